@@ -1,0 +1,14 @@
+# Notes
+
+## Open questions
+- SPEC.md merges hunks "where they overlap". Should two hunks that only touch be merged too? Here they are, as in `diff -u`: changes share a hunk if at most twice the context lies between them.
+- An item that isn't equal to itself, such as a NaN, can't be given back "as judged by the supplied equality". Here it's deleted and inserted like any other unmatched item, so the result holds the second sequence's own item.
+
+## Rules that must always hold
+1. Applying the script to the first sequence gives the second, as judged by my equality.
+2. Applying all the hunks does the same, whatever context I chose.
+3. No script has fewer insertions and deletions than the one I get.
+4. Each hunk shows as much context as I asked for, where there is that much, and no item is in two hunks.
+5. Similar sequences are compared quickly, however long they are: time grows with the combined length times the number of edits.
+6. Working memory grows no faster than the combined length.
+7. The same inputs always give me the same script.
