@@ -1,0 +1,166 @@
+// Finds a longest common subsequence by the linear-space method in section 4b of Eugene Myers, "An
+// O(ND) Difference Algorithm and Its Variations" (1986).
+//
+// A script is a path through a grid that has `before` along its top and `after` down its side. A
+// deletion moves right, an insertion moves down, and keeping an item moves diagonally. Searches
+// from two opposite corners meet halfway along a shortest path, and then each half is solved in the
+// same way.
+//
+// The paper identifies a path by its diagonal. Here it's identified by how many deletions and
+// insertions it makes, so that paths that would leave the grid are never tried. That keeps a short
+// sequence quick to compare with a long one.
+
+// A stretch of items that the two sequences have in common.
+pub data Match { before_at: Size, after_at: Size, size: Size }
+
+// A place in the grid, after x items of `before` and y items of `after`.
+data Point { x: Size, y: Size }
+
+type Direction = forward | backward
+
+// A frontier describes the paths from one corner that make some number of edits. Item i is the most
+// that such a path can keep if i of its edits are insertions. One pair serves the whole search.
+type Frontiers { forward: List<Size> = [], backward: List<Size> = [] }
+
+// Returns the stretches of a longest common subsequence, in order. None is empty, and none
+// continues the one before it.
+pub fn matches<T>(before: [T], after: [T], equal: fn(T, T) -> Bool) -> List<Match> {
+  var found = List<Match>(), frontiers = Frontiers {}
+  end = Point { x: before.size, y: after.size }
+  add_matches(before, after, equal, Point { x: 0, y: 0 }, end, edit frontiers, edit found)
+  found
+}
+
+// Adds the matches between two points. Each level of the recursion halves the number of edits, so
+// it's never deep.
+fn add_matches<T>(
+  before: [T],
+  after: [T],
+  equal: fn(T, T) -> Bool,
+  start: Point,
+  end: Point,
+  edit frontiers: Frontiers,
+  edit found: List<Match>,
+) {
+  prefix = slide(before[start.x..end.x], after[start.y..end.y], equal, :forward, 0, 0, 0)
+  first = Point { x: start.x + prefix, y: start.y + prefix }
+  suffix = slide(before[first.x..end.x], after[first.y..end.y], equal, :backward, 0, 0, 0)
+  last = Point { x: end.x - suffix, y: end.y - suffix }
+
+  add_match(edit found, start, prefix)
+  if first.x < last.x and first.y < last.y {
+    offset = midpoint(before[first.x..last.x], after[first.y..last.y], equal, edit frontiers)
+    middle = Point { x: first.x + offset.x, y: first.y + offset.y }
+    add_matches(before, after, equal, first, middle, edit frontiers, edit found)
+    add_matches(before, after, equal, middle, last, edit frontiers, edit found)
+  }
+
+  add_match(edit found, last, suffix)
+}
+
+fn add_match(edit found: List<Match>, start: Point, size: Size) {
+  if size == 0 { return }
+  if edit found.last() is some(last) and last.end() == start {
+    last.size += size
+  } else {
+    found.push(Match { before_at: start.x, after_at: start.y, size })
+  }
+}
+
+fn Match.end(self) -> Point { Point { x: @before_at + @size, y: @after_at + @size } }
+
+// Returns a point on a shortest path that has half of the path's edits before it, rounded up.
+fn midpoint<T>(
+  before: [T],
+  after: [T],
+  equal: fn(T, T) -> Bool,
+  edit frontiers: Frontiers,
+) -> Point {
+  frontiers.forward.clear()
+  frontiers.backward.clear()
+  advance(before, after, equal, :forward, 0, edit frontiers.forward)
+  advance(before, after, equal, :backward, 0, edit frontiers.backward)
+
+  var ahead: Size = 0, behind: Size = 0  // The edits that each search has made.
+  loop {
+    if meeting(frontiers, ahead, behind, before.size, after.size) is some(point) { return point }
+    if ahead == behind {
+      ahead += 1
+      advance(before, after, equal, :forward, ahead, edit frontiers.forward)
+    } else {
+      behind += 1
+      advance(before, after, equal, :backward, behind, edit frontiers.backward)
+    }
+  }
+}
+
+// Looks for a forward path and a backward one that together cross the grid, and returns the end of
+// the forward one.
+fn meeting(frontiers: Frontiers, ahead: Size, behind: Size, width: Size, height: Size) -> Point? {
+  // A whole path keeps or edits each item of both sequences, so its number of edits decides how
+  // many items it keeps, deletes and inserts.
+  unedited = width + height - ahead - behind
+  kept = unedited / 2
+  if unedited % 2 != 0 or kept > min(width, height) { return none }
+  all_deletes = width - kept
+  all_inserts = height - kept
+
+  for inserts in max(0, ahead - all_deletes)..min(ahead, all_inserts) + 1 {
+    count = frontiers.forward[inserts]
+    if count + frontiers.backward[all_inserts - inserts] >= kept {
+      return Point { x: ahead - inserts + count, y: inserts + count }
+    }
+  }
+
+  none
+}
+
+// Turns the frontier for one edit fewer into the frontier for `edits`. The one for 0 edits is made
+// from an empty list. It's inlined so that each direction gets a loop of its own.
+inline fn advance<T>(
+  before: [T],
+  after: [T],
+  equal: fn(T, T) -> Bool,
+  direction: Direction,
+  edits: Size,
+  edit frontier: List<Size>,
+) {
+  if edits <= after.size { frontier.push(0) }
+
+  // Going down the list leaves each item's predecessor as it was until the item has used it.
+  for inserts in reverse max(0, edits - before.size)..frontier.size {
+    by_deleting = frontier[inserts]
+    by_inserting = if inserts > 0 { frontier[inserts - 1] } else { 0 }
+    kept = max(by_deleting, by_inserting)
+    frontier[inserts] = slide(before, after, equal, direction, edits - inserts, inserts, kept)
+  }
+}
+
+// Follows a path along its diagonal for as long as the items match, and returns how many items it
+// has then kept in all. If its last edit took it over the grid's edge, it gives up a kept item.
+inline fn slide<T>(
+  before: [T],
+  after: [T],
+  equal: fn(T, T) -> Bool,
+  direction: Direction,
+  deletes: Size,
+  inserts: Size,
+  kept: Size,
+) -> Size {
+  room = min(before.size - deletes, after.size - inserts)
+  for count in kept..room {
+    x = direction.index(deletes + count, before.size)
+    y = direction.index(inserts + count, after.size)
+    if not equal(before[x], after[y]) { return count }
+  }
+
+  room
+}
+
+// The index of the item that a search comes to after it has passed some others.
+fn Direction.index(self, passed: Int, size: Size) -> Int {
+  match self {
+    :forward => passed
+    :backward => size - 1 - passed
+  }
+}
