@@ -1,0 +1,108 @@
+import ./model { Digit, all_words, related, table_lcs }
+
+fn diff_bytes(before: Str, after: Str) -> Script<u8> {
+  diff(before.bytes, after.bytes, (a, b) => a == b)
+}
+
+fn shown(runs: [Run<u8>]) -> Text {
+  runs.map(run => "{["=", "-", "+"][Int(run.action)]}{run.items.utf8_lossy()}").join(" ")
+}
+
+fn script_of(before: Str, after: Str) -> Text { shown(diff_bytes(before, after).runs) }
+
+test script_of {
+  "", ""              => ""
+  "abc", "abc"        => "=abc"
+  "", "abc"           => "+abc"
+  "abc", ""           => "-abc"
+  "abc", "xy"         => "-abc +xy"
+  "kitten", "sitting" => "-k +s =itt -e +i =n +g"
+}
+
+// Users would see their diffs move if the choice among equally short scripts changed.
+test "ties are always broken the same way" {
+  expect script_of("aa", "aaa") == "=aa +a"
+  expect script_of("xaa", "ya") == "-xa +y =a"
+  expect script_of("ab", "ba") == "-a =b +a"
+  expect script_of("abcabba", "cbabac") == "-ab =c -a =b +a =ba +c"
+}
+
+fn expect_shortest_script(before: [u8], after: [u8], equal: fn(u8, u8) -> Bool) {
+  script = diff(before, after, equal)
+  expect script.edit_count() == before.size + after.size - 2 * table_lcs(before, after, equal)
+  expect script.runs == diff(before, after, equal).runs
+
+  applied = script.apply(before)
+  expect applied.size == after.size
+
+  var x = 0, y = 0
+  for at, run in script.runs {
+    size = run.items.size
+    expect size > 0 and run.before_at == x and run.after_at == y
+    if script.runs.get(at - 1) is some(previous) {
+      expect previous.action != run.action
+      expect not (previous.action is :insert and run.action is :delete)
+    }
+
+    expect run.items == if run.action is :insert { after[y..y + size] } else { before[x..x + size] }
+    if run.action is :keep {
+      expect every i in 0..size { equal(before[x + i], after[y + i]) }
+    }
+
+    if run.action is not :insert { x += size }
+    if run.action is not :delete {
+      expect applied[y..y + size] == run.items
+      y += size
+    }
+
+    expect run.before_end() == x and run.after_end() == y
+  }
+
+  expect x == before.size and y == after.size
+}
+
+test "every pair of short words gets a shortest script" {
+  words = all_words("abc", 4)
+  for before in words {
+    for after in words { expect_shortest_script(before, after, (a, b) => a == b) }
+  }
+}
+
+test "any relation gets a shortest script" (
+  before: List<Digit>,
+  after: List<Digit>,
+  relation: u16,
+) {
+  expect_shortest_script(before, after, (a, b) => related(relation, a, b))
+}
+
+test "kept items come from the first sequence" {
+  before = ["Red", "Green", "Blue"]
+  after = ["RED", "pink", "BLUE"]
+  script = diff(before, after, (a, b) => a.equals_no_case_ascii(b))
+  expect script.edit_count() == 2
+  expect script.apply(before) == ["Red", "pink", "Blue"]
+}
+
+test "an item that isn't equal to itself is replaced" {
+  numbers = [1.0, 0.0 / 0.0]
+  script = diff(numbers, numbers, (a, b) => a == b)
+  expect script.runs.map(run => run.action) == [:keep, :delete, :insert]
+  expect script.apply(numbers)[1].is_nan()
+}
+
+unique type Ticket { id: Int }
+
+test "items that can't be copied can be compared" {
+  before = [Ticket { id: 1 }, Ticket { id: 2 }]
+  after = [Ticket { id: 2 }]
+  expect diff(before, after, (a, b) => a.id == b.id).runs[0].items[0].id == 1
+}
+
+test "a script refuses a sequence of another size" {
+  script = diff_bytes("abc", "abd")
+  expect script.apply("ab") fails WrongSize { expected: 3, actual: 2 }
+  expect script.apply("abcd") fails WrongSize { expected: 3, actual: 4 }
+  expect "{WrongSize { expected: 3, actual: 2 }}"
+    == "the script is for a sequence of size 3, and not 2"
+}
