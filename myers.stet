@@ -2,8 +2,11 @@
 //
 //     script = myers.diff(before, after, (a, b) => a.id == b.id)
 //     for run in script.runs { draw(run.action, run.items) }
+//     for hunk in script.hunks(3) { draw_hunk(hunk) }  // with 3 items of context
 
 pub module
+
+part hunks
 
 import ./search
 

@@ -106,3 +106,86 @@ test "a script refuses a sequence of another size" {
   expect "{WrongSize { expected: 3, actual: 2 }}"
     == "the script is for a sequence of size 3, and not 2"
 }
+
+fn hunks_of(before: Str, after: Str, context: Context) -> Text {
+  diff_bytes(before, after).hunks(context).map(hunk => shown(hunk.runs)).join(" | ")
+}
+
+test hunks_of {
+  "", "", 3                       => ""
+  "abc", "abc", 3                 => ""
+  "", "abc", 3                    => "+abc"
+  "abcdefg", "abcXefg", 0         => "-d +X"
+  "abcdefg", "abcXefg", 2         => "=bc -d +X =ef"
+  "abcdefg", "abcXefg", 9         => "=abc -d +X =efg"
+  "XabcY", "abc", 2               => "-X =abc -Y"   // The contexts overlap.
+  "XabcdY", "abcd", 2             => "-X =abcd -Y"  // They touch.
+  "XabcdeY", "abcde", 2           => "-X =ab | =de -Y"
+  "aXbYc", "abc", Int.max_value() => "=a -X =b -Y =c"
+}
+
+// One item of a script.
+data Row { action: Action, x: Int, y: Int, item: u8 }
+
+fn rows_of(runs: [Run<u8>]) -> List<Row> {
+  runs.flat_map(run => List.filled_by(run.items.size, i => Row {
+    action: run.action,
+    x: run.before_at + if run.action is :insert { 0 } else { i },
+    y: run.after_at + if run.action is :delete { 0 } else { i },
+    item: run.items[i],
+  }))
+}
+
+// A row is shown if it's within `context` rows of a change, and neighboring rows are shown
+// together.
+fn plain_hunks(rows: [Row], context: Int) -> List<List<Row>> {
+  var hunks = List<List<Row>>(), was_shown = false
+  for at, row in rows {
+    nearby = rows[max(0, at - context)..min(rows.size, at + context + 1)]
+    is_shown = nearby.any(other => other.action is not :keep)
+    if is_shown and not was_shown { hunks.push([]) }
+    if is_shown { hunks[hunks.size - 1].push(row) }
+    was_shown = is_shown
+  }
+
+  hunks
+}
+
+fn expect_plain_hunks(before: [u8], after: [u8], context: Context) {
+  script = diff(before, after, (a, b) => a == b)
+  hunks = script.hunks(context)
+  expect hunks.map(hunk => rows_of(hunk.runs)) == plain_hunks(rows_of(script.runs), context)
+  for hunk in hunks {
+    rows = rows_of(hunk.runs)
+    expect hunk.runs.all(run => not run.items.is_empty())
+    expect hunk.before_at == rows[0].x and hunk.after_at == rows[0].y
+    expect hunk.before_size == rows.count(row => row.action is not :insert)
+    expect hunk.after_size == rows.count(row => row.action is not :delete)
+  }
+}
+
+// Two sequences that follow a pattern of kept, deleted and inserted items, all of them different.
+fn pair_from(pattern: [u8]) -> (List<u8>, List<u8>) {
+  var before = List<u8>(), after = List<u8>()
+  for at, mark in pattern {
+    if mark != '+' { before.push(u8(at)) }
+    if mark != '-' { after.push(u8(at)) }
+  }
+
+  (before, after)
+}
+
+test "every short pattern of changes has the hunks of the plain version" {
+  for pattern in all_words("=-+", 7) {
+    (before, after) = pair_from(pattern)
+    for context in 0..=3 { expect_plain_hunks(before, after, context) }
+  }
+}
+
+test "any script has the hunks of the plain version" (
+  before: List<Digit>,
+  after: List<Digit>,
+  context: Digit,
+) {
+  expect_plain_hunks(before, after, context)
+}

@@ -1,0 +1,61 @@
+// Groups a script's changes into hunks.
+
+part of myers
+
+// A number of kept items to show on each side of a change.
+pub type Context = Int where it >= 0
+
+// Changes that are close together, with the kept items between and around them. The positions and
+// sizes say which part of each sequence the runs cover.
+pub type Hunk<T> {
+  pub readonly before_at: Size,
+  pub readonly before_size: Size,
+  pub readonly after_at: Size,
+  pub readonly after_size: Size,
+  pub readonly runs: List<Run<T>>,
+}
+
+// Returns the changes in order, with up to `context` kept items on each side. Changes share a hunk
+// if their contexts would overlap or touch. Equal sequences have no hunks.
+pub fn Script.hunks(self, context: Context) -> List<Hunk<T>> {
+  var hunks = List<Hunk<T>>(), first: Size = 0  // The first run that isn't in a hunk yet.
+  for at, run in @runs {
+    // This subtracts, since twice the context might overflow.
+    is_long = run.items.size - context > context
+    if run.action is :keep and (is_long or at == 0 or at == @runs.size - 1) {
+      if first < at { hunks.push(@hunk(first, at, context)) }
+      first = at + 1
+    }
+  }
+
+  if first < @runs.size { hunks.push(@hunk(first, @runs.size, context)) }
+  hunks
+}
+
+// Makes a hunk of the runs in first..end, with context from the kept run on each side.
+fn Script.hunk(self, first: Size, end: Size, context: Context) -> Hunk<T> {
+  var runs = List<Run<T>>()
+  if context > 0 and first > 0 { runs.push(@runs[first - 1].last_kept(context)) }
+  runs.extend(@runs[first..end])
+  if context > 0 and end < @runs.size { runs.push(@runs[end].first_kept(context)) }
+
+  before_at = runs[0].before_at
+  after_at = runs[0].after_at
+  before_size = runs[runs.size - 1].before_end() - before_at
+  after_size = runs[runs.size - 1].after_end() - after_at
+  Hunk { before_at, before_size, after_at, after_size, runs }
+}
+
+fn Run.first_kept(self, most: Context) -> Run<T> {
+  Run { ..self, items: @items[..min(most, @items.size)] }
+}
+
+fn Run.last_kept(self, most: Context) -> Run<T> {
+  skipped = max(0, @items.size - most)
+  Run {
+    action: @action,
+    before_at: @before_at + skipped,
+    after_at: @after_at + skipped,
+    items: @items[skipped..],
+  }
+}
