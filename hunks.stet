@@ -1,4 +1,4 @@
-// Groups a script's changes into hunks.
+// Groups a script's changes into hunks, and applies them.
 
 part of myers
 
@@ -13,6 +13,14 @@ pub type Hunk<T> {
   pub readonly after_at: Size,
   pub readonly after_size: Size,
   pub readonly runs: List<Run<T>>,
+  source_size: Size,  // The size of the whole first sequence.
+}
+
+// The hunk at this index doesn't come after the one that was given before it.
+pub data OutOfOrder { index: Size }
+
+OutOfOrder is Shown {
+  fn text(self) -> Text { "hunk {@index} doesn't come after the hunk before it" }
 }
 
 // Returns the changes in order, with up to `context` kept items on each side. Changes share a hunk
@@ -43,7 +51,7 @@ fn Script.hunk(self, first: Size, end: Size, context: Context) -> Hunk<T> {
   after_at = runs[0].after_at
   before_size = runs[runs.size - 1].before_end() - before_at
   after_size = runs[runs.size - 1].after_end() - after_at
-  Hunk { before_at, before_size, after_at, after_size, runs }
+  Hunk { before_at, before_size, after_at, after_size, runs, source_size: @before_size }
 }
 
 fn Run.first_kept(self, most: Context) -> Run<T> {
@@ -58,4 +66,25 @@ fn Run.last_kept(self, most: Context) -> Run<T> {
     after_at: @after_at + skipped,
     items: @items[skipped..],
   }
+}
+
+// Applies a script's hunks to its first sequence. All of them give what the script does, and
+// leaving one out leaves its items as they were. Like Script.apply, it goes by position.
+pub fn apply_hunks<T: Copy>(before: [T], hunks: [Hunk<T>]) -> List<T> fails WrongSize | OutOfOrder {
+  var out = List<T>(), done: Size = 0
+  for index, hunk in hunks {
+    if before.size != hunk.source_size {
+      fail WrongSize { expected: hunk.source_size, actual: before.size }
+    }
+
+    // A script's hunks never touch. Allowing that would let a repeated insertion through.
+    if index > 0 and hunk.before_at <= done { fail OutOfOrder { index } }
+
+    out.extend(before[done..hunk.before_at])
+    add_output(edit out, before, hunk.runs)
+    done = hunk.before_at + hunk.before_size
+  }
+
+  out.extend(before[done..])
+  out
 }

@@ -31,12 +31,12 @@ pub fn Run.after_end(self) -> Size {
 // where items are replaced, the deletion comes before the insertion.
 pub type Script<T> { pub readonly runs: List<Run<T>>, before_size: Size }
 
-// A script was applied to a sequence that can't be the one that it was made from.
+// A script or a hunk was applied to a sequence that can't be the one that it was made from.
 pub data WrongSize { expected: Size, actual: Size }
 
 WrongSize is Shown {
   fn text(self) -> Text {
-    "the script is for a sequence of size {@expected}, and not {@actual}"
+    "the diff is for a sequence of size {@expected}, and not {@actual}"
   }
 }
 

@@ -104,7 +104,7 @@ test "a script refuses a sequence of another size" {
   expect script.apply("ab") fails WrongSize { expected: 3, actual: 2 }
   expect script.apply("abcd") fails WrongSize { expected: 3, actual: 4 }
   expect "{WrongSize { expected: 3, actual: 2 }}"
-    == "the script is for a sequence of size 3, and not 2"
+    == "the diff is for a sequence of size 3, and not 2"
 }
 
 fn hunks_of(before: Str, after: Str, context: Context) -> Text {
@@ -155,6 +155,7 @@ fn expect_plain_hunks(before: [u8], after: [u8], context: Context) {
   script = diff(before, after, (a, b) => a == b)
   hunks = script.hunks(context)
   expect hunks.map(hunk => rows_of(hunk.runs)) == plain_hunks(rows_of(script.runs), context)
+  expect apply_hunks(before, hunks) == after
   for hunk in hunks {
     rows = rows_of(hunk.runs)
     expect hunk.runs.all(run => not run.items.is_empty())
@@ -188,4 +189,31 @@ test "any script has the hunks of the plain version" (
   context: Digit,
 ) {
   expect_plain_hunks(before, after, context)
+}
+
+test "all the hunks give what the script does, for any relation" (
+  before: List<Digit>,
+  after: List<Digit>,
+  relation: u16,
+  context: Context,
+) {
+  script = diff(before, after, (a, b) => related(relation, a, b))
+  expect apply_hunks(before, script.hunks(context)) == script.apply(before)
+}
+
+test "a hunk that's left out leaves its items as they were" {
+  before = "a12345b12345c"
+  hunks = diff_bytes(before, "12345BB12345CCC").hunks(each(0..=2))
+  expect apply_hunks(before.bytes, hunks[..0]) == before.bytes
+  expect apply_hunks(before.bytes, hunks[1..2]) == "a12345BB12345c".bytes
+  expect apply_hunks(before.bytes, [hunks[0], hunks[2]]) == "12345b12345CCC".bytes
+}
+
+test "hunks are refused if they're swapped, repeated or for another size" {
+  hunks = diff_bytes("ab", "XabY").hunks(0)
+  expect apply_hunks("ab".bytes, hunks.reversed()) fails OutOfOrder { index: 1 }
+  expect apply_hunks("ab".bytes, [hunks[0], hunks[0]]) fails OutOfOrder { index: 1 }
+  expect apply_hunks("a".bytes, hunks) fails WrongSize { expected: 2, actual: 1 }
+  expect apply_hunks("abc".bytes, hunks) fails WrongSize { expected: 2, actual: 3 }
+  expect "{OutOfOrder { index: 1 }}" == "hunk 1 doesn't come after the hunk before it"
 }
