@@ -1,3 +1,4 @@
+import random
 import ./model { Digit, all_words, related, table_lcs }
 
 fn diff_bytes(before: Str, after: Str) -> Script<u8> {
@@ -216,4 +217,50 @@ test "hunks are refused if they're swapped, repeated or for another size" {
   expect apply_hunks("a".bytes, hunks) fails WrongSize { expected: 2, actual: 1 }
   expect apply_hunks("abc".bytes, hunks) fails WrongSize { expected: 2, actual: 3 }
   expect "{OutOfOrder { index: 1 }}" == "hunk 1 doesn't come after the hunk before it"
+}
+
+fn comparisons(before: [Int], after: [Int]) -> Int {
+  var calls = 0
+  _ = diff(before, after, (a, b) => {
+    calls += 1
+    a == b
+  })
+
+  calls
+}
+
+fn count_from(first: Int, size: Size) -> List<Int> { List.filled_by(size, i => first + i) }
+
+// Items that repeat are the hard case, since many diagonals then have long stretches that match.
+test "comparisons grow with the combined length times the edits" (seed: u32) {
+  var rng = random.new(seed)
+  period = 1 + rng.below(5)
+  before = List.filled_by(2000, i => i % period)
+  var after = copy before
+  for _ in 0..rng.below(12) { after.insert(rng.below(after.size), rng.below(period + 1)) }
+  for _ in 0..rng.below(12) { _ = after.remove(rng.below(after.size)) }
+
+  edits = diff(before, after, (a, b) => a == b).edit_count()
+  expect comparisons(before, after) <= (before.size + after.size) * (edits + 1)
+}
+
+test "equal sequences take one comparison for each item" {
+  expect comparisons(count_from(0, 1000), count_from(0, 1000)) == 1000
+}
+
+test "unrelated sequences take about as many comparisons as the table, even if one is short" {
+  (width, height) = each((300, 300), (20_000, 5), (5, 20_000))
+  expect comparisons(count_from(0, width), count_from(width, height)) <= 3 * width * height
+}
+
+// A table for these would have a trillion cells.
+test "a million items with a few changes" {
+  before = count_from(0, 1_000_000)
+  var after = copy before
+  for at in 0..after.size by 100_000 { after[at] = -1 }
+
+  script = diff(before, after, (a, b) => a == b)
+  expect script.edit_count() == 20
+  expect script.apply(before) == after and apply_hunks(before, script.hunks(3)) == after
+  expect comparisons(before, after) <= 10 * before.size
 }

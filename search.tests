@@ -34,3 +34,11 @@ test "longer and lopsided sequences agree with the table" (seed: u32) {
   after = List.filled_by(rng.below(120), _ => rng.below(values))
   expect_longest(before, after, (a, b) => a == b)
 }
+
+test "the frontiers hold one number for each edit, and one to start from" {
+  before = List.filled(200, 0)
+  after = List.filled(300, 1)
+  var frontiers = Frontiers {}
+  _ = midpoint(before, after, (a, b) => a == b, edit frontiers)
+  expect frontiers.forward.size == 251 and frontiers.backward.size == 251
+}
