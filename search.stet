@@ -10,6 +10,8 @@
 // insertions it makes, so that paths that would leave the grid are never tried. That keeps a short
 // sequence quick to compare with a long one.
 
+import hint
+
 // A stretch of items that the two sequences have in common.
 pub data Match { before_at: Size, after_at: Size, size: Size }
 
@@ -116,8 +118,8 @@ fn meeting(frontiers: Frontiers, ahead: Size, behind: Size, width: Size, height:
 }
 
 // Turns the frontier for one edit fewer into the frontier for `edits`. The one for 0 edits is made
-// from an empty list. It's inlined so that each direction gets a loop of its own.
-inline fn advance<T>(
+// from an empty list.
+fn advance<T>(
   before: [T],
   after: [T],
   equal: fn(T, T) -> Bool,
@@ -125,7 +127,25 @@ inline fn advance<T>(
   edits: Size,
   edit frontier: List<Size>,
 ) {
+  // Nearly all the time is spent here. It's about twice as fast if the loop has the registers to
+  // itself, and is built once for each direction.
+  hint.no_inline()
   if edits <= after.size { frontier.push(0) }
+  match direction {
+    :forward => extend_paths(before, after, equal, :forward, edits, edit frontier)
+    :backward => extend_paths(before, after, equal, :backward, edits, edit frontier)
+  }
+}
+
+inline fn extend_paths<T>(
+  before: [T],
+  after: [T],
+  equal: fn(T, T) -> Bool,
+  direction: Direction,
+  edits: Size,
+  edit frontier: [Size],
+) {
+  require frontier.size <= min(edits, after.size) + 1
 
   // Going down the list leaves each item's predecessor as it was until the item has used it.
   for inserts in reverse max(0, edits - before.size)..frontier.size {
@@ -158,7 +178,7 @@ inline fn slide<T>(
 }
 
 // The index of the item that a search comes to after it has passed some others.
-fn Direction.index(self, passed: Int, size: Size) -> Int {
+inline fn Direction.index(self, passed: Int, size: Size) -> Int {
   match self {
     :forward => passed
     :backward => size - 1 - passed
