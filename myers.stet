@@ -41,9 +41,9 @@ WrongSize is Shown {
 }
 
 // Returns a script with the fewest insertions and deletions that turns `before` into `after`.
-// `equal` is given an item of `before` and then one of `after`. It can be any test that always
-// gives the same answer for the same two items.
-pub fn diff<T>(before: [T], after: [T], equal: fn(T, T) -> Bool) -> Script<T> {
+// `equal` is given an item of `before` and then one of `after`. It can be any test at all, and
+// needn't be symmetric or transitive.
+pub fn diff<T>(before: [T], after: [T], equal: pure fn(T, T) -> Bool) -> Script<T> {
   var runs = List<Run<T>>(), x: Size = 0, y: Size = 0
   for found in search.matches(before, after, equal) {
     add_run(edit runs, :delete, x, y, before[x..found.before_at])

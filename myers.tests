@@ -219,14 +219,23 @@ test "hunks are refused if they're swapped, repeated or for another size" {
   expect "{OutOfOrder { index: 1 }}" == "hunk 1 doesn't come after the hunk before it"
 }
 
-fn comparisons(before: [Int], after: [Int]) -> Int {
-  var calls = 0
-  _ = diff(before, after, (a, b) => {
-    calls += 1
-    a == b
-  })
+// The equality has to be pure, so it can't count its own calls, but a test records a port's.
+port Judge {
+  same(a: Int, b: Int) pure -> Bool
+}
 
-  calls
+type PlainJudge {}
+
+PlainJudge is Judge {
+  fn same(self, a: Int, b: Int) -> Bool { a == b }
+}
+
+with Judge = PlainJudge {}
+
+fn comparisons(before: [Int], after: [Int]) -> Int {
+  earlier = Judge.same.calls.size
+  _ = diff(before, after, (a, b) => Judge.same(a, b))
+  Judge.same.calls.size - earlier
 }
 
 fn count_from(first: Int, size: Size) -> List<Int> { List.filled_by(size, i => first + i) }
@@ -262,5 +271,11 @@ test "a million items with a few changes" {
   script = diff(before, after, (a, b) => a == b)
   expect script.edit_count() == 20
   expect script.apply(before) == after and apply_hunks(before, script.hunks(3)) == after
+}
+
+test "a long sequence with a few changes takes a few comparisons for each item" {
+  before = count_from(0, 50_000)
+  var after = copy before
+  for at in 0..after.size by 5000 { after[at] = -1 }
   expect comparisons(before, after) <= 10 * before.size
 }

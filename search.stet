@@ -10,7 +10,13 @@
 // insertions it makes, so that paths that would leave the grid are never tried. That keeps a short
 // sequence quick to compare with a long one.
 
+part proofs/search
+
 import hint
+import ./lcs {
+  Equality, common_prefix, common_suffix, cut, cut_at_waypoint, first_item, from_the_start,
+  is_diagonal, is_pair, last_item, lcs, sliced, waypoint,
+}
 
 // A stretch of items that the two sequences have in common.
 pub data Match { before_at: Size, after_at: Size, size: Size }
@@ -24,9 +30,38 @@ type Direction = forward | backward
 // that such a path can keep if i of its edits are insertions. One pair serves the whole search.
 type Frontiers { forward: List<Size> = [], backward: List<Size> = [] }
 
-// Returns the stretches of a longest common subsequence, in order. None is empty, and none
-// continues the one before it.
-pub fn matches<T>(before: [T], after: [T], equal: fn(T, T) -> Bool) -> List<Match> {
+// Whether these are stretches of matching items, in order, that end by (x, y). None is empty, and
+// none continues the one before it.
+pub spec fn are_matches<T: Exact>(
+  before: [T],
+  after: [T],
+  equal: Equality<T>,
+  found: [Match],
+  x: Int,
+  y: Int,
+) -> Bool {
+  every at, each in found {
+    each.size > 0
+      and each.before_at + each.size <= x
+      and each.after_at + each.size <= y
+      and is_diagonal(before, after, equal, each.before_at, each.after_at, each.size)
+      and (at == 0 or is_past(each, found[at - 1]))
+  }
+}
+
+spec fn is_past(next: Match, previous: Match) -> Bool {
+  deleted = next.before_at - previous.before_at - previous.size
+  inserted = next.after_at - previous.after_at - previous.size
+  deleted >= 0 and inserted >= 0 and deleted + inserted > 0
+}
+
+pub spec fn total(found: [Match]) -> Int { found.sum(each => each.size) }
+
+// Returns the stretches of a longest common subsequence.
+pub fn matches<T>(before: [T], after: [T], equal: Equality<T>) -> List<Match> {
+  claim are_matches(before, after, equal, result, before.size, after.size)
+  claim total(result) == lcs(before, after, equal, 0, 0, before.size, after.size)
+
   var found = List<Match>(), frontiers = Frontiers {}
   end = Point { x: before.size, y: after.size }
   add_matches(before, after, equal, Point { x: 0, y: 0 }, end, edit frontiers, edit found)
@@ -38,29 +73,62 @@ pub fn matches<T>(before: [T], after: [T], equal: fn(T, T) -> Bool) -> List<Matc
 fn add_matches<T>(
   before: [T],
   after: [T],
-  equal: fn(T, T) -> Bool,
+  equal: Equality<T>,
   start: Point,
   end: Point,
   edit frontiers: Frontiers,
   edit found: List<Match>,
 ) {
+  proved require start.x <= end.x <= before.size, start.y <= end.y <= after.size
+  proved require are_matches(before, after, equal, found, start.x, start.y)
+  claim are_matches(before, after, equal, found, end.x, end.y)
+  claim total(found) == total(old found) + lcs(before, after, equal, start.x, start.y, end.x, end.y)
+
   prefix = slide(before[start.x..end.x], after[start.y..end.y], equal, :forward, 0, 0, 0)
   first = Point { x: start.x + prefix, y: start.y + prefix }
   suffix = slide(before[first.x..end.x], after[first.y..end.y], equal, :backward, 0, 0, 0)
   last = Point { x: end.x - suffix, y: end.y - suffix }
 
+  prove is_diagonal(before, after, equal, start.x, start.y, prefix) by {
+    prefix_matches(before, after, equal, start, end, prefix)
+  }
+
+  prove is_diagonal(before, after, equal, last.x, last.y, suffix) by {
+    suffix_matches(before, after, equal, first, end, suffix)
+  }
+
+  proof common_prefix(before, after, equal, start.x, start.y, end.x, end.y, prefix)
+  proof common_suffix(before, after, equal, first.x, first.y, end.x, end.y, suffix)
+
+  spec at_start = found
   add_match(edit found, start, prefix)
+  proof still_matches(before, after, equal, at_start, found, start, prefix)
   if first.x < last.x and first.y < last.y {
     offset = midpoint(before[first.x..last.x], after[first.y..last.y], equal, edit frontiers)
     middle = Point { x: first.x + offset.x, y: first.y + offset.y }
+    proof {
+      spec width = last.x - first.x
+      spec height = last.y - first.y
+      sliced(before, after, equal, first.x, first.y, last.x, last.y, 0, 0, width, height)
+      sliced(before, after, equal, first.x, first.y, last.x, last.y, 0, 0, offset.x, offset.y)
+      sliced(
+        before, after, equal, first.x, first.y, last.x, last.y, offset.x, offset.y, width, height,
+      )
+    }
+
     add_matches(before, after, equal, first, middle, edit frontiers, edit found)
     add_matches(before, after, equal, middle, last, edit frontiers, edit found)
   }
 
+  spec at_last = found
   add_match(edit found, last, suffix)
+  proof still_matches(before, after, equal, at_last, found, last, suffix)
 }
 
 fn add_match(edit found: List<Match>, start: Point, size: Size) {
+  claim is_with_match(old found, found, start, size)
+  claim total(found) == total(old found) + size
+
   if size == 0 { return }
   if edit found.last() is some(last) and last.end() == start {
     last.size += size
@@ -72,12 +140,12 @@ fn add_match(edit found: List<Match>, start: Point, size: Size) {
 fn Match.end(self) -> Point { Point { x: @before_at + @size, y: @after_at + @size } }
 
 // Returns a point on a shortest path that has half of the path's edits before it, rounded up.
-fn midpoint<T>(
-  before: [T],
-  after: [T],
-  equal: fn(T, T) -> Bool,
-  edit frontiers: Frontiers,
-) -> Point {
+fn midpoint<T>(before: [T], after: [T], equal: Equality<T>, edit frontiers: Frontiers) -> Point {
+  spec longest = lcs(before, after, equal, 0, 0, before.size, after.size)
+  spec fewest = before.size + after.size - 2 * longest
+
+  claim is_cut(before, after, equal, result, (fewest + 1) / 2)
+
   frontiers.forward.clear()
   frontiers.backward.clear()
   advance(before, after, equal, :forward, 0, edit frontiers.forward)
@@ -85,7 +153,20 @@ fn midpoint<T>(
 
   var ahead: Size = 0, behind: Size = 0  // The edits that each search has made.
   loop {
-    if meeting(frontiers, ahead, behind, before.size, after.size) is some(point) { return point }
+    invariant behind <= ahead <= behind + 1 and ahead + behind <= fewest
+    invariant is_frontier(before, after, equal, :forward, ahead, frontiers.forward)
+    invariant is_frontier(before, after, equal, :backward, behind, frontiers.backward)
+    decreases fewest - ahead - behind
+
+    if meeting(frontiers, ahead, behind, before.size, after.size) is some(point) {
+      proof meeting_is_a_cut(before, after, equal, frontiers, ahead, behind, point)
+      return point
+    }
+
+    proof if ahead + behind == fewest {
+      searches_meet(before, after, equal, frontiers, ahead, behind)
+    }
+
     if ahead == behind {
       ahead += 1
       advance(before, after, equal, :forward, ahead, edit frontiers.forward)
@@ -99,6 +180,19 @@ fn midpoint<T>(
 // Looks for a forward path and a backward one that together cross the grid, and returns the end of
 // the forward one.
 fn meeting(frontiers: Frontiers, ahead: Size, behind: Size, width: Size, height: Size) -> Point? {
+  proved require frontiers.forward.size == min(ahead, height) + 1
+  proved require frontiers.backward.size == min(behind, height) + 1
+  proved require ahead + behind <= width + height
+  claim if result is some(point) {
+    meets(frontiers, ahead, behind, width, height, point.y - (point.x + point.y - ahead) / 2)
+      and point.x + point.y - ahead
+        == 2 * frontiers.forward[point.y - (point.x + point.y - ahead) / 2]
+  }
+
+  claim if result is none {
+    every inserts in 0..=ahead { not meets(frontiers, ahead, behind, width, height, inserts) }
+  }
+
   // A whole path keeps or edits each item of both sequences, so its number of edits decides how
   // many items it keeps, deletes and inserts.
   unedited = width + height - ahead - behind
@@ -122,11 +216,14 @@ fn meeting(frontiers: Frontiers, ahead: Size, behind: Size, width: Size, height:
 fn advance<T>(
   before: [T],
   after: [T],
-  equal: fn(T, T) -> Bool,
+  equal: Equality<T>,
   direction: Direction,
   edits: Size,
   edit frontier: List<Size>,
 ) {
+  proved require is_frontier(before, after, equal, direction, edits - 1, frontier)
+  claim is_frontier(before, after, equal, direction, edits, frontier)
+
   // Nearly all the time is spent here. It's about twice as fast if the loop has the registers to
   // itself, and is built once for each direction.
   hint.no_inline()
@@ -140,19 +237,46 @@ fn advance<T>(
 inline fn extend_paths<T>(
   before: [T],
   after: [T],
-  equal: fn(T, T) -> Bool,
+  equal: Equality<T>,
   direction: Direction,
   edits: Size,
   edit frontier: [Size],
 ) {
   require frontier.size <= min(edits, after.size) + 1
+  proved require frontier.size == min(edits, after.size) + 1
+  proved require is_frontier(
+    before,
+    after,
+    equal,
+    direction,
+    edits - 1,
+    frontier[..min(edits, frontier.size)],
+  )
+  proved require edits > after.size or frontier[edits] == 0
+  claim is_frontier(before, after, equal, direction, edits, frontier)
 
   // Going down the list leaves each item's predecessor as it was until the item has used it.
   for inserts in reverse max(0, edits - before.size)..frontier.size {
+    invariant every i in 0..min(inserts, frontier.size) { frontier[i] == (old frontier)[i] }
+    invariant every i in inserts..frontier.size {
+      is_furthest(before, after, equal, direction, edits - i, i, frontier[i])
+    }
+
     by_deleting = frontier[inserts]
     by_inserting = if inserts > 0 { frontier[inserts - 1] } else { 0 }
     kept = max(by_deleting, by_inserting)
     frontier[inserts] = slide(before, after, equal, direction, edits - inserts, inserts, kept)
+    proof one_more_edit(
+      before,
+      after,
+      equal,
+      direction,
+      edits - inserts,
+      inserts,
+      by_deleting,
+      by_inserting,
+      frontier[inserts],
+    )
   }
 }
 
@@ -161,14 +285,21 @@ inline fn extend_paths<T>(
 inline fn slide<T>(
   before: [T],
   after: [T],
-  equal: fn(T, T) -> Bool,
+  equal: Equality<T>,
   direction: Direction,
   deletes: Size,
   inserts: Size,
   kept: Size,
 ) -> Size {
+  proved require deletes <= before.size, inserts <= after.size
+  claim is_slide(before, after, equal, direction, deletes, inserts, kept, result)
+
   room = min(before.size - deletes, after.size - inserts)
   for count in kept..room {
+    invariant every i in kept..count {
+      is_next_pair(before, after, equal, direction, deletes + i, inserts + i)
+    }
+
     x = direction.index(deletes + count, before.size)
     y = direction.index(inserts + count, after.size)
     if not equal(before[x], after[y]) { return count }
