@@ -51,7 +51,7 @@ fn Script.hunk(self, first: Size, end: Size, context: Context) -> Hunk<T> {
   after_at = runs[0].after_at
   before_size = runs[runs.size - 1].before_end() - before_at
   after_size = runs[runs.size - 1].after_end() - after_at
-  Hunk { before_at, before_size, after_at, after_size, runs, source_size: @before_size }
+  Hunk { before_at, before_size, after_at, after_size, runs, source_size: @before.size }
 }
 
 fn Run.first_kept(self, most: Context) -> Run<T> {

@@ -6,8 +6,9 @@
 
 pub module
 
-part hunks
+part hunks, terms, proofs/scripts
 
+import ./lcs { Equality, common_suffix, cut, is_diagonal, is_pair, lcs }
 import ./search
 
 pub type Action = keep | delete | insert
@@ -29,7 +30,9 @@ pub fn Run.after_end(self) -> Size {
 
 // The runs cover both sequences, in order. None is empty, neighbors have different actions, and
 // where items are replaced, the deletion comes before the insertion.
-pub type Script<T> { pub readonly runs: List<Run<T>>, before_size: Size }
+pub type Script<T> { pub readonly runs: List<Run<T>>, before: [T] }
+  claim is_tidy(@runs) and is_chain(@runs) and end_of(@runs).0 == @before.size
+  claim every run in @runs { run_end(run).0 <= @before.size }
 
 // A script or a hunk was applied to a sequence that can't be the one that it was made from.
 pub data WrongSize { expected: Size, actual: Size }
@@ -44,8 +47,27 @@ WrongSize is Shown {
 // `equal` is given an item of `before` and then one of `after`. It can be any test at all, and
 // needn't be symmetric or transitive.
 pub fn diff<T>(before: [T], after: [T], equal: pure fn(T, T) -> Bool) -> Script<T> {
+  spec longest = lcs(before, after, equal, 0, 0, before.size, after.size)
+
+  claim identical(result.before, before)
+  claim is_script(result.runs, before, after, equal, before.size, after.size)
+  claim edits_in(result.runs) == before.size + after.size - 2 * longest
+
+  matches = search.matches(before, after, equal)
   var runs = List<Run<T>>(), x: Size = 0, y: Size = 0
-  for found in search.matches(before, after, equal) {
+  for at, found in matches {
+    invariant x <= before.size and y <= after.size
+    invariant if at == 0 {
+      runs.is_empty()
+    } else {
+      x == matches[at - 1].before_at + matches[at - 1].size
+        and y == matches[at - 1].after_at + matches[at - 1].size
+    }
+
+    invariant runs.is_empty() or runs[runs.size - 1].action is :keep
+    invariant is_tidy(runs) and is_script(runs, before, after, equal, x, y)
+    invariant edits_in(runs) == x + y - 2 * search.total(matches[..at])
+
     add_run(edit runs, :delete, x, y, before[x..found.before_at])
     add_run(edit runs, :insert, found.before_at, y, after[y..found.after_at])
     x = found.before_at + found.size
@@ -55,7 +77,7 @@ pub fn diff<T>(before: [T], after: [T], equal: pure fn(T, T) -> Bool) -> Script<
 
   add_run(edit runs, :delete, x, y, before[x..])
   add_run(edit runs, :insert, before.size, y, after[y..])
-  Script { runs, before_size: before.size }
+  Script { runs, before }
 }
 
 fn add_run<T>(
@@ -72,14 +94,19 @@ fn add_run<T>(
 
 // The number of items that are inserted or deleted. It's 0 if the two sequences are equal.
 pub fn Script.edit_count(self) -> Int {
+  claim result == edits_in(@runs)
+
   @runs.sum(run => if run.action is :keep { 0 } else { run.items.size })
 }
 
 // Returns the second sequence, given the first. Kept items are copied from `before`, so they keep
 // whatever the equality ignored. It goes by position, and only checks the size of `before`.
 pub fn Script.apply<T: Copy>(self, before: [T]) -> List<T> fails WrongSize {
-  if before.size != @before_size {
-    fail WrongSize { expected: @before_size, actual: before.size }
+  claim fails == (before.size != @before.size)
+  claim if succeeds { identical(result, output(before, @runs)) }
+
+  if before.size != @before.size {
+    fail WrongSize { expected: @before.size, actual: before.size }
   }
 
   var out = List<T>()
@@ -89,8 +116,11 @@ pub fn Script.apply<T: Copy>(self, before: [T]) -> List<T> fails WrongSize {
 
 fn add_output<T: Copy>(edit out: List<T>, before: [T], runs: [Run<T>]) {
   from before, runs
+  claim identical(out, old out + output(before, runs))
 
-  for run in runs {
+  for at, run in runs {
+    invariant identical(out, old out + output(before, runs[..at]))
+
     match run.action {
       :keep => out.extend(before[run.before_at..run.before_end()])
       :delete => {}
