@@ -15,6 +15,8 @@ pub type Hunk<T> {
   pub readonly runs: List<Run<T>>,
   source_size: Size,  // The size of the whole first sequence.
 }
+  claim @before_at + @before_size <= @source_size
+  claim every run in @runs { run_end(run).0 <= @source_size }
 
 // The hunk at this index doesn't come after the one that was given before it.
 pub data OutOfOrder { index: Size }
@@ -26,22 +28,51 @@ OutOfOrder is Shown {
 // Returns the changes in order, with up to `context` kept items on each side. Changes share a hunk
 // if their contexts would overlap or touch. Equal sequences have no hunks.
 pub fn Script.hunks(self, context: Context) -> List<Hunk<T>> {
+  claim can_apply(result, @before.size)
+  claim identical(patched(@before, result, @before.size), output(@before, @runs))
+
   var hunks = List<Hunk<T>>(), first: Size = 0  // The first run that isn't in a hunk yet.
   for at, run in @runs {
+    spec x = end_of(@runs[..first]).0
+
+    invariant first <= at and (first == 0 or @runs[first - 1].action is :keep)
+    invariant can_apply(hunks, @before.size) and hunks_end(hunks) <= x
+    invariant hunks.is_empty() or first == @runs.size or hunks_end(hunks) < x - context
+    invariant identical(patched(@before, hunks, x), output(@before, @runs[..first]))
+
     // This subtracts, since twice the context might overflow.
     is_long = run.items.size - context > context
     if run.action is :keep and (is_long or at == 0 or at == @runs.size - 1) {
-      if first < at { hunks.push(@hunk(first, at, context)) }
+      spec earlier = hunks
+      if first < at {
+        hunks.push(@hunk(first, at, context))
+        proof one_more_hunk(self, earlier, hunks[hunks.size - 1], first, at, context)
+      }
+
+      proof if first == at {
+        past_the_hunks(@before, hunks, run.before_at, run_end(run).0)
+      }
+
       first = at + 1
     }
   }
 
-  if first < @runs.size { hunks.push(@hunk(first, @runs.size, context)) }
+  spec earlier = hunks
+  if first < @runs.size {
+    hunks.push(@hunk(first, @runs.size, context))
+    proof one_more_hunk(self, earlier, hunks[hunks.size - 1], first, @runs.size, context)
+  }
+
   hunks
 }
 
 // Makes a hunk of the runs in first..end, with context from the kept run on each side.
 fn Script.hunk(self, first: Size, end: Size, context: Context) -> Hunk<T> {
+  proved require first < end <= @runs.size
+  proved require first == 0 or @runs[first - 1].action is :keep
+  proved require end == @runs.size or @runs[end].action is :keep
+  claim is_hunk(self, result, first, end, context)
+
   var runs = List<Run<T>>()
   if context > 0 and first > 0 { runs.push(@runs[first - 1].last_kept(context)) }
   runs.extend(@runs[first..end])
@@ -71,8 +102,14 @@ fn Run.last_kept(self, most: Context) -> Run<T> {
 // Applies a script's hunks to its first sequence. All of them give what the script does, and
 // leaving one out leaves its items as they were. Like Script.apply, it goes by position.
 pub fn apply_hunks<T: Copy>(before: [T], hunks: [Hunk<T>]) -> List<T> fails WrongSize | OutOfOrder {
+  claim succeeds == can_apply(hunks, before.size)
+  claim if succeeds { identical(result, patched(before, hunks, before.size)) }
+
   var out = List<T>(), done: Size = 0
   for index, hunk in hunks {
+    invariant can_apply(hunks[..index], before.size) and done == hunks_end(hunks[..index])
+    invariant identical(out, patched(before, hunks[..index], done))
+
     if before.size != hunk.source_size {
       fail WrongSize { expected: hunk.source_size, actual: before.size }
     }

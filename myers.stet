@@ -6,7 +6,7 @@
 
 pub module
 
-part hunks, terms, proofs/scripts
+part hunks, terms, proofs/scripts, proofs/hunks
 
 import ./lcs { Equality, common_suffix, cut, is_diagonal, is_pair, lcs }
 import ./search

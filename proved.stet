@@ -12,6 +12,14 @@ fn apply_script(before: [Int], after: [Int], equal: Equality<Int>) -> List<Int> 
   script.apply(before)
 }
 
+// Applying all the hunks gives exactly what the script does, whatever the context.
+fn apply_both(before: [Int], after: [Int], equal: Equality<Int>, context: myers.Context) -> Bool {
+  claim succeeds and result
+
+  script = diff(before, after, equal)
+  myers.apply_hunks(before, script.hunks(context)) == script.apply(before)
+}
+
 // The count agrees with the table, and no other script has fewer edits.
 fn count_edits(before: [Int], after: [Int], equal: Equality<Int>, other: [Run<Int>]) -> Int {
   claim result
@@ -29,7 +37,14 @@ fn count_edits(before: [Int], after: [Int], equal: Equality<Int>, other: [Run<In
 
 // A claim about a function that takes a closure is proved for the closures that it's given. The
 // ones here stand for every equality, since `pairs` can be any relation at all.
-pub fn with_any_relation(before: [Int], after: [Int], pairs: Set<(Int, Int)>, other: [Run<Int>]) {
+pub fn with_any_relation(
+  before: [Int],
+  after: [Int],
+  pairs: Set<(Int, Int)>,
+  other: [Run<Int>],
+  context: myers.Context,
+) {
   _ = apply_script(before, after, (a, b) => pairs.has((a, b)))
+  _ = apply_both(before, after, (a, b) => pairs.has((a, b)), context)
   _ = count_edits(before, after, (a, b) => pairs.has((a, b)), other)
 }

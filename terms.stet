@@ -84,3 +84,26 @@ pub spec fn is_as_good<T>(items: [T], wanted: [T], equal: Equality<T>) -> Bool {
   items.size == wanted.size
     and every at, item in items { equal(item, wanted[at]) or identical(item, wanted[at]) }
 }
+
+// Where the last hunk ends in the first sequence.
+spec fn hunks_end<T>(hunks: [Hunk<T>]) -> Int {
+  if hunks.last() is some(last) { last.before_at + last.before_size } else { 0 }
+}
+
+// The hunks are for a sequence of this size, and are in order with a gap between each two.
+pub spec fn can_apply<T>(hunks: [Hunk<T>], size: Int) -> Bool {
+  every at, hunk in hunks {
+    hunk.source_size == size
+      and (at == 0 or hunks[at - 1].before_at + hunks[at - 1].before_size < hunk.before_at)
+  }
+}
+
+// What before[..end] becomes when each hunk's part of it is replaced by that hunk's output.
+pub spec fn patched<T>(before: [T], hunks: [Hunk<T>], end: Int) -> [T] {
+  decreases hunks.size
+
+  last = hunks.last() else return part_of(before, 0, end)
+  patched(before, hunks[..hunks.size - 1], last.before_at)
+    + output(before, last.runs)
+    + part_of(before, hunks_end(hunks), end)
+}

@@ -1,0 +1,67 @@
+// Why the hunks do what the script does.
+
+part of myers
+
+// Whether a hunk stands for the script's runs in first..end, and for the context around them.
+spec fn is_hunk<T>(script: Script<T>, hunk: Hunk<T>, first: Int, end: Int, context: Int) -> Bool {
+  require 0 <= first < end <= script.runs.size
+
+  start = script.runs[first].before_at
+  stop = run_end(script.runs[end - 1]).0
+  lead = if first == 0 { 0 } else { min(context, script.runs[first - 1].items.size) }
+  trail = if end == script.runs.size { 0 } else { min(context, script.runs[end].items.size) }
+  hunk.source_size == script.before.size
+    and hunk.before_at == start - lead
+    and hunk.before_at + hunk.before_size == stop + trail
+    and identical(
+      output(script.before, hunk.runs),
+      part_of(script.before, start - lead, start)
+        + output(script.before, script.runs[first..end])
+        + part_of(script.before, stop, stop + trail),
+    )
+}
+
+// Past the last hunk, the first sequence is copied as it is.
+proof fn past_the_hunks<T>(before: [T], hunks: [Hunk<T>], near: Int, far: Int) {
+  require hunks_end(hunks) <= near <= far <= before.size
+  claim identical(patched(before, hunks, far), patched(before, hunks, near) + before[near..far])
+}
+
+// The script's output up to the end of the kept run that follows is what the hunks give there.
+proof fn one_more_hunk<T>(
+  script: Script<T>,
+  hunks: [Hunk<T>],
+  hunk: Hunk<T>,
+  first: Int,
+  end: Int,
+  context: Int,
+) {
+  spec before = script.before
+  spec runs = script.runs
+  spec through = min(end + 1, runs.size)
+
+  require 0 <= first < end <= runs.size, context >= 0, is_hunk(script, hunk, first, end, context)
+  require end == runs.size or runs[end].action is :keep
+  require hunks_end(hunks) <= hunk.before_at
+  require identical(patched(before, hunks, runs[first].before_at), output(before, runs[..first]))
+
+  claim identical(
+    patched(before, hunks + [hunk], run_end(runs[through - 1]).0),
+    output(before, runs[..through]),
+  )
+
+  past_the_hunks(before, hunks, hunk.before_at, runs[first].before_at)
+  prove identical(runs[..through], runs[..first] + runs[first..end] + runs[end..through])
+  prove identical(
+    output(before, runs[..through]),
+    output(before, runs[..first])
+      + output(before, runs[first..end])
+      + output(before, runs[end..through]),
+  )
+  prove identical(
+    output(before, runs[end..through]),
+    before[run_end(runs[end - 1]).0..run_end(runs[through - 1]).0],
+  )
+  prove identical((hunks + [hunk])[..hunks.size], hunks)
+  unfold patched(before, hunks + [hunk], run_end(runs[through - 1]).0) 1
+}
