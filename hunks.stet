@@ -28,6 +28,7 @@ OutOfOrder is Shown {
 // Returns the changes in order, with up to `context` kept items on each side. Changes share a hunk
 // if their contexts would overlap or touch. Equal sequences have no hunks.
 pub fn Script.hunks(self, context: Context) -> List<Hunk<T>> {
+  claim never panics
   claim can_apply(result, @before.size)
   claim identical(patched(@before, result, @before.size), output(@before, @runs))
 
@@ -73,6 +74,8 @@ fn Script.hunk(self, first: Size, end: Size, context: Context) -> Hunk<T> {
   proved require end == @runs.size or @runs[end].action is :keep
   claim is_hunk(self, result, first, end, context)
 
+  prove every at in first..end { @runs[first].after_at <= @runs[at].after_at }
+
   var runs = List<Run<T>>()
   if context > 0 and first > 0 { runs.push(@runs[first - 1].last_kept(context)) }
   runs.extend(@runs[first..end])
@@ -102,6 +105,7 @@ fn Run.last_kept(self, most: Context) -> Run<T> {
 // Applies a script's hunks to its first sequence. All of them give what the script does, and
 // leaving one out leaves its items as they were. Like Script.apply, it goes by position.
 pub fn apply_hunks<T: Copy>(before: [T], hunks: [Hunk<T>]) -> List<T> fails WrongSize | OutOfOrder {
+  claim never panics
   claim succeeds == can_apply(hunks, before.size)
   claim if succeeds { identical(result, patched(before, hunks, before.size)) }
 

@@ -158,6 +158,24 @@ pub proof fn common_prefix<T: Exact>(
   }
 }
 
+// If neither the first items nor the last ones match, one edit isn't enough.
+pub proof fn two_edits<T: Exact>(
+  a: [T],
+  b: [T],
+  equal: Equality<T>,
+  x0: Int,
+  y0: Int,
+  x: Int,
+  y: Int,
+) {
+  require x0 < x, y0 < y, not is_pair(a, b, equal, x0, y0), not is_pair(a, b, equal, x - 1, y - 1)
+  claim x - x0 + y - y0 - 2 * lcs(a, b, equal, x0, y0, x, y) >= 2
+
+  from_the_start(a, b, equal, x0, y0, x, y)
+  unfold lcs(a, b, equal, x0 + 1, y0, x, y) 1
+  unfold lcs(a, b, equal, x0, y0 + 1, x, y) 1
+}
+
 // Cutting the sequences at any (x1, y1) can only lose matches.
 pub proof fn cut<T: Exact>(
   a: [T],

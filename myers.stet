@@ -32,7 +32,8 @@ pub fn Run.after_end(self) -> Size {
 // where items are replaced, the deletion comes before the insertion.
 pub type Script<T> { pub readonly runs: List<Run<T>>, before: [T] }
   claim is_tidy(@runs) and is_chain(@runs) and end_of(@runs).0 == @before.size
-  claim every run in @runs { run_end(run).0 <= @before.size }
+  claim every run in @runs { run_end(run).0 <= @before.size and run_end(run).1 <= 1 << 56 }
+  claim edits_in(@runs) <= 1 << 57  // These two limits are from Size.
 
 // A script or a hunk was applied to a sequence that can't be the one that it was made from.
 pub data WrongSize { expected: Size, actual: Size }
@@ -49,6 +50,8 @@ WrongSize is Shown {
 pub fn diff<T>(before: [T], after: [T], equal: pure fn(T, T) -> Bool) -> Script<T> {
   spec longest = lcs(before, after, equal, 0, 0, before.size, after.size)
 
+  claim terminates
+  claim never panics except ["deep recursion"]
   claim identical(result.before, before)
   claim is_script(result.runs, before, after, equal, before.size, after.size)
   claim edits_in(result.runs) == before.size + after.size - 2 * longest
@@ -94,6 +97,7 @@ fn add_run<T>(
 
 // The number of items that are inserted or deleted. It's 0 if the two sequences are equal.
 pub fn Script.edit_count(self) -> Int {
+  claim never panics
   claim result == edits_in(@runs)
 
   @runs.sum(run => if run.action is :keep { 0 } else { run.items.size })
@@ -102,6 +106,7 @@ pub fn Script.edit_count(self) -> Int {
 // Returns the second sequence, given the first. Kept items are copied from `before`, so they keep
 // whatever the equality ignored. It goes by position, and only checks the size of `before`.
 pub fn Script.apply<T: Copy>(self, before: [T]) -> List<T> fails WrongSize {
+  claim never panics
   claim fails == (before.size != @before.size)
   claim if succeeds { identical(result, output(before, @runs)) }
 

@@ -15,7 +15,7 @@ part proofs/search
 import hint
 import ./lcs {
   Equality, common_prefix, common_suffix, cut, cut_at_waypoint, first_item, from_the_start,
-  is_diagonal, is_pair, last_item, lcs, sliced, waypoint,
+  is_diagonal, is_pair, last_item, lcs, sliced, two_edits, waypoint,
 }
 
 // A stretch of items that the two sequences have in common.
@@ -68,8 +68,7 @@ pub fn matches<T>(before: [T], after: [T], equal: Equality<T>) -> List<Match> {
   found
 }
 
-// Adds the matches between two points. Each level of the recursion halves the number of edits, so
-// it's never deep.
+// Adds the matches between two points.
 fn add_matches<T>(
   before: [T],
   after: [T],
@@ -79,10 +78,14 @@ fn add_matches<T>(
   edit frontiers: Frontiers,
   edit found: List<Match>,
 ) {
+  spec longest = lcs(before, after, equal, start.x, start.y, end.x, end.y)
+
+  decreases end.x - start.x + end.y - start.y - 2 * longest
   proved require start.x <= end.x <= before.size, start.y <= end.y <= after.size
   proved require are_matches(before, after, equal, found, start.x, start.y)
+  claim terminates
   claim are_matches(before, after, equal, found, end.x, end.y)
-  claim total(found) == total(old found) + lcs(before, after, equal, start.x, start.y, end.x, end.y)
+  claim total(found) == total(old found) + longest
 
   prefix = slide(before[start.x..end.x], after[start.y..end.y], equal, :forward, 0, 0, 0)
   first = Point { x: start.x + prefix, y: start.y + prefix }
@@ -109,6 +112,7 @@ fn add_matches<T>(
     proof {
       spec width = last.x - first.x
       spec height = last.y - first.y
+      two_edits(before, after, equal, first.x, first.y, last.x, last.y)
       sliced(before, after, equal, first.x, first.y, last.x, last.y, 0, 0, width, height)
       sliced(before, after, equal, first.x, first.y, last.x, last.y, 0, 0, offset.x, offset.y)
       sliced(
@@ -116,6 +120,7 @@ fn add_matches<T>(
       )
     }
 
+    // allow(deep-input): each level halves the number of edits, so there are fewer than 64.
     add_matches(before, after, equal, first, middle, edit frontiers, edit found)
     add_matches(before, after, equal, middle, last, edit frontiers, edit found)
   }
