@@ -50,10 +50,6 @@ pub fn Script.hunks(self, context: Context) -> List<Hunk<T>> {
         proof one_more_hunk(self, earlier, hunks[hunks.size - 1], first, at, context)
       }
 
-      proof if first == at {
-        past_the_hunks(@before, hunks, run.before_at, run_end(run).0)
-      }
-
       first = at + 1
     }
   }
@@ -112,7 +108,6 @@ pub fn apply_hunks<T: Copy>(before: [T], hunks: [Hunk<T>]) -> List<T> fails Wron
   var out = List<T>(), done: Size = 0
   for index, hunk in hunks {
     invariant can_apply(hunks[..index], before.size) and done == hunks_end(hunks[..index])
-    invariant identical(out, patched(before, hunks[..index], done))
 
     if before.size != hunk.source_size {
       fail WrongSize { expected: hunk.source_size, actual: before.size }

@@ -43,7 +43,6 @@ pub proof fn last_item<T: Exact>(
   claim 0 <= lcs(a, b, equal, x0, y0, x, y) - lcs(a, b, equal, x0, y0, x - 1, y) <= 1
   claim 0 <= lcs(a, b, equal, x0, y0, x, y) - lcs(a, b, equal, x0, y0, x, y - 1) <= 1
 
-  unfold lcs(a, b, equal, x0, y0, x, y) 1
   if x > x0 and y > y0 {
     last_item(a, b, equal, x0, y0, x - 1, y)
     last_item(a, b, equal, x0, y0, x, y - 1)
@@ -64,9 +63,6 @@ pub proof fn first_item<T: Exact>(
   claim 0 <= lcs(a, b, equal, x0, y0, x, y) - lcs(a, b, equal, x0 + 1, y0, x, y) <= 1
   claim 0 <= lcs(a, b, equal, x0, y0, x, y) - lcs(a, b, equal, x0, y0 + 1, x, y) <= 1
 
-  unfold lcs(a, b, equal, x0, y0, x, y) 1
-  unfold lcs(a, b, equal, x0 + 1, y0, x, y) 1
-  unfold lcs(a, b, equal, x0, y0 + 1, x, y) 1
   if x > x0 and y > y0 {
     first_item(a, b, equal, x0, y0, x - 1, y - 1)
     first_item(a, b, equal, x0, y0, x - 1, y)
@@ -93,10 +89,6 @@ pub proof fn from_the_start<T: Exact>(
       max(lcs(a, b, equal, x0 + 1, y0, x, y), lcs(a, b, equal, x0, y0 + 1, x, y))
     }
 
-  unfold lcs(a, b, equal, x0, y0, x, y) 1
-  unfold lcs(a, b, equal, x0 + 1, y0, x, y) 1
-  unfold lcs(a, b, equal, x0, y0 + 1, x, y) 1
-  unfold lcs(a, b, equal, x0 + 1, y0 + 1, x, y) 1
   if x > x0 + 1 { from_the_start(a, b, equal, x0, y0, x - 1, y) }
   if y > y0 + 1 { from_the_start(a, b, equal, x0, y0, x, y - 1) }
   if x > x0 + 1 and y > y0 + 1 { from_the_start(a, b, equal, x0, y0, x - 1, y - 1) }
@@ -129,11 +121,7 @@ pub proof fn common_suffix<T: Exact>(
   decreases size
   claim lcs(a, b, equal, x0, y0, x, y) == lcs(a, b, equal, x0, y0, x - size, y - size) + size
 
-  if size > 0 {
-    prove is_pair(a, b, equal, x - 1, y - 1)
-    unfold lcs(a, b, equal, x0, y0, x, y) 1
-    common_suffix(a, b, equal, x0, y0, x - 1, y - 1, size - 1)
-  }
+  if size > 0 { common_suffix(a, b, equal, x0, y0, x - 1, y - 1, size - 1) }
 }
 
 // Nor at the start.
@@ -152,7 +140,6 @@ pub proof fn common_prefix<T: Exact>(
   claim lcs(a, b, equal, x0, y0, x, y) == size + lcs(a, b, equal, x0 + size, y0 + size, x, y)
 
   if size > 0 {
-    prove is_pair(a, b, equal, x0, y0)
     from_the_start(a, b, equal, x0, y0, x, y)
     common_prefix(a, b, equal, x0 + 1, y0 + 1, x, y, size - 1)
   }
@@ -172,8 +159,6 @@ pub proof fn two_edits<T: Exact>(
   claim x - x0 + y - y0 - 2 * lcs(a, b, equal, x0, y0, x, y) >= 2
 
   from_the_start(a, b, equal, x0, y0, x, y)
-  unfold lcs(a, b, equal, x0 + 1, y0, x, y) 1
-  unfold lcs(a, b, equal, x0, y0 + 1, x, y) 1
 }
 
 // Cutting the sequences at any (x1, y1) can only lose matches.
@@ -193,8 +178,6 @@ pub proof fn cut<T: Exact>(
   claim lcs(a, b, equal, x0, y0, x1, y1) + lcs(a, b, equal, x1, y1, x, y)
     <= lcs(a, b, equal, x0, y0, x, y)
 
-  unfold lcs(a, b, equal, x0, y0, x, y) 1
-  unfold lcs(a, b, equal, x1, y1, x, y) 1
   last_item(a, b, equal, x0, y0, x, y)
   if x > x1 { cut(a, b, equal, x0, y0, x1, y1, x - 1, y) }
   if y > y1 { cut(a, b, equal, x0, y0, x1, y1, x, y - 1) }
@@ -221,8 +204,6 @@ pub proof fn sliced<T: Exact>(
   claim lcs(a[left..right], b[top..bottom], equal, x0, y0, x, y)
     == lcs(a, b, equal, left + x0, top + y0, left + x, top + y)
 
-  unfold lcs(a[left..right], b[top..bottom], equal, x0, y0, x, y) 1
-  unfold lcs(a, b, equal, left + x0, top + y0, left + x, top + y) 1
   if x > x0 and y > y0 {
     sliced(a, b, equal, left, top, right, bottom, x0, y0, x - 1, y - 1)
     sliced(a, b, equal, left, top, right, bottom, x0, y0, x - 1, y)
@@ -273,10 +254,6 @@ pub proof fn cut_at_waypoint<T: Exact>(
   claim 0 <= point.0 <= x and 0 <= point.1 <= y and point.0 + point.1 - 2 * kept == edits
   claim kept + lcs(a, b, equal, point.0, point.1, x, y) >= lcs(a, b, equal, 0, 0, x, y)
 
-  unfold waypoint(a, b, equal, x, y, edits) 1
-  unfold lcs(a, b, equal, 0, 0, x, y) 1
-  unfold lcs(a, b, equal, point.0, point.1, x, y) 1
-  last_item(a, b, equal, point.0, point.1, x, y)
   if x + y - 2 * lcs(a, b, equal, 0, 0, x, y) > edits {
     if x > 0 and y > 0 and is_pair(a, b, equal, x - 1, y - 1) {
       cut_at_waypoint(a, b, equal, x - 1, y - 1, edits)

@@ -123,9 +123,7 @@ fn add_output<T: Copy>(edit out: List<T>, before: [T], runs: [Run<T>]) {
   from before, runs
   claim identical(out, old out + output(before, runs))
 
-  for at, run in runs {
-    invariant identical(out, old out + output(before, runs[..at]))
-
+  for run in runs {
     match run.action {
       :keep => out.extend(before[run.before_at..run.before_end()])
       :delete => {}

@@ -92,14 +92,6 @@ fn add_matches<T>(
   suffix = slide(before[first.x..end.x], after[first.y..end.y], equal, :backward, 0, 0, 0)
   last = Point { x: end.x - suffix, y: end.y - suffix }
 
-  prove is_diagonal(before, after, equal, start.x, start.y, prefix) by {
-    prefix_matches(before, after, equal, start, end, prefix)
-  }
-
-  prove is_diagonal(before, after, equal, last.x, last.y, suffix) by {
-    suffix_matches(before, after, equal, first, end, suffix)
-  }
-
   proof common_prefix(before, after, equal, start.x, start.y, end.x, end.y, prefix)
   proof common_suffix(before, after, equal, first.x, first.y, end.x, end.y, suffix)
 
@@ -125,9 +117,7 @@ fn add_matches<T>(
     add_matches(before, after, equal, middle, last, edit frontiers, edit found)
   }
 
-  spec at_last = found
   add_match(edit found, last, suffix)
-  proof still_matches(before, after, equal, at_last, found, last, suffix)
 }
 
 fn add_match(edit found: List<Match>, start: Point, size: Size) {
@@ -262,7 +252,7 @@ inline fn extend_paths<T>(
 
   // Going down the list leaves each item's predecessor as it was until the item has used it.
   for inserts in reverse max(0, edits - before.size)..frontier.size {
-    invariant every i in 0..min(inserts, frontier.size) { frontier[i] == (old frontier)[i] }
+    // The items from here on already describe the new frontier.
     invariant every i in inserts..frontier.size {
       is_furthest(before, after, equal, direction, edits - i, i, frontier[i])
     }
@@ -301,10 +291,6 @@ inline fn slide<T>(
 
   room = min(before.size - deletes, after.size - inserts)
   for count in kept..room {
-    invariant every i in kept..count {
-      is_next_pair(before, after, equal, direction, deletes + i, inserts + i)
-    }
-
     x = direction.index(deletes + count, before.size)
     y = direction.index(inserts + count, after.size)
     if not equal(before[x], after[y]) { return count }

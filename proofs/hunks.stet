@@ -51,17 +51,5 @@ proof fn one_more_hunk<T>(
   )
 
   past_the_hunks(before, hunks, hunk.before_at, runs[first].before_at)
-  prove identical(runs[..through], runs[..first] + runs[first..end] + runs[end..through])
-  prove identical(
-    output(before, runs[..through]),
-    output(before, runs[..first])
-      + output(before, runs[first..end])
-      + output(before, runs[end..through]),
-  )
-  prove identical(
-    output(before, runs[end..through]),
-    before[run_end(runs[end - 1]).0..run_end(runs[through - 1]).0],
-  )
-  prove identical((hunks + [hunk])[..hunks.size], hunks)
   unfold patched(before, hunks + [hunk], run_end(runs[through - 1]).0) 1
 }

@@ -2,22 +2,6 @@
 
 part of myers
 
-proof fn without_last_run<T>(
-  runs: [Run<T>],
-  before: [T],
-  after: [T],
-  equal: Equality<T>,
-  x: Int,
-  y: Int,
-) {
-  spec last = runs[runs.size - 1]
-
-  require not runs.is_empty(), is_script(runs, before, after, equal, x, y)
-
-  claim is_script(runs[..runs.size - 1], before, after, equal, last.before_at, last.after_at)
-  claim is_true_run(last, before, after, equal) and run_end(last) == (x, y)
-}
-
 // Applying a script gives the second sequence.
 pub proof fn gives_after<T>(
   runs: [Run<T>],
@@ -33,14 +17,7 @@ pub proof fn gives_after<T>(
 
   if runs.last() is some(last) {
     earlier = runs[..runs.size - 1]
-    without_last_run(runs, before, after, equal, x, y)
     gives_after(earlier, before, after, equal, last.before_at, last.after_at)
-    prove identical(output(before, runs), output(before, earlier) + run_output(before, last))
-    if last.action is :keep {
-      prove every j in last.after_at..y { equal(before[j - y + x], after[j]) } by {
-        prove is_pair(before, after, equal, j - y + x, j)
-      }
-    }
   }
 }
 
@@ -58,7 +35,6 @@ pub proof fn has_enough_edits<T>(
   claim edits_in(runs) >= x + y - 2 * lcs(before, after, equal, 0, 0, x, y)
 
   if runs.last() is some(last) {
-    without_last_run(runs, before, after, equal, x, y)
     has_enough_edits(runs[..runs.size - 1], before, after, equal, last.before_at, last.after_at)
     cut(before, after, equal, 0, 0, last.before_at, last.after_at, x, y)
     if last.action is :keep {

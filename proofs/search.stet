@@ -107,13 +107,7 @@ proof fn best_step<T: Exact>(
       }
   }
 
-  if direction is :forward {
-    unfold lcs(a, b, equal, 0, 0, x, y) 1
-    last_item(a, b, equal, 0, 0, x, y)
-    last_item(a, b, equal, 0, 0, x - 1, y)
-    last_item(a, b, equal, 0, 0, x, y - 1)
-  } else {
-    first_item(a, b, equal, a.size - x, b.size - y, a.size, b.size)
+  if direction is :backward {
     first_item(a, b, equal, a.size - x + 1, b.size - y, a.size, b.size)
     first_item(a, b, equal, a.size - x, b.size - y + 1, a.size, b.size)
     if x > 0 and y > 0 {
@@ -167,7 +161,6 @@ proof fn reaches<T: Exact>(
   require is_furthest(a, b, equal, direction, deletes, inserts, furthest)
   claim (best(a, b, equal, direction, deletes + kept, inserts + kept) >= kept) == (kept <= furthest)
 
-  unfold is_furthest(a, b, equal, direction, deletes, inserts, furthest) 1
   if kept <= furthest {
     along_diagonal(a, b, equal, direction, deletes, inserts, kept, furthest)
   } else {
@@ -228,8 +221,6 @@ proof fn one_more_edit<T: Exact>(
       reaches(a, b, equal, direction, deletes, inserts - 1, by_inserting, end + 1)
     }
   }
-
-  unfold is_furthest(a, b, equal, direction, deletes, inserts, end) 1
 }
 
 // Whether the forward path with this many insertions reaches the backward path on its diagonal.
@@ -286,8 +277,6 @@ proof fn meeting_is_a_cut<T: Exact>(
 
   kept = (a.size + b.size - ahead - behind) / 2
   other = b.size - kept - inserts
-  prove is_furthest(a, b, equal, :forward, ahead - inserts, inserts, count)
-  unfold is_furthest(a, b, equal, :forward, ahead - inserts, inserts, count) 1
   cut(a, b, equal, 0, 0, point.x, point.y, a.size, b.size)
   reaches(a, b, equal, :backward, behind - other, other, frontiers.backward[other], kept - count)
 }
@@ -317,55 +306,6 @@ proof fn searches_meet<T: Exact>(
   other = b.size - kept - inserts
   reaches(a, b, equal, :forward, ahead - inserts, inserts, frontiers.forward[inserts], count)
   reaches(a, b, equal, :backward, behind - other, other, frontiers.backward[other], kept - count)
-  prove meets(frontiers, ahead, behind, a.size, b.size, inserts)
-}
-
-proof fn prefix_matches<T: Exact>(
-  a: [T],
-  b: [T],
-  equal: Equality<T>,
-  start: Point,
-  end: Point,
-  size: Int,
-) {
-  require start.x <= end.x <= a.size, start.y <= end.y <= b.size
-  require is_slide(a[start.x..end.x], b[start.y..end.y], equal, :forward, 0, 0, 0, size)
-  claim is_diagonal(a, b, equal, start.x, start.y, size)
-
-  prove every i in start.x..start.x + size { is_pair(a, b, equal, i, i - start.x + start.y) } by {
-    prove is_next_pair(
-      a[start.x..end.x],
-      b[start.y..end.y],
-      equal,
-      :forward,
-      i - start.x,
-      i - start.x,
-    )
-  }
-}
-
-proof fn suffix_matches<T: Exact>(
-  a: [T],
-  b: [T],
-  equal: Equality<T>,
-  start: Point,
-  end: Point,
-  size: Int,
-) {
-  require start.x <= end.x <= a.size, start.y <= end.y <= b.size
-  require is_slide(a[start.x..end.x], b[start.y..end.y], equal, :backward, 0, 0, 0, size)
-  claim is_diagonal(a, b, equal, end.x - size, end.y - size, size)
-
-  prove every i in end.x - size..end.x { is_pair(a, b, equal, i, i - end.x + end.y) } by {
-    prove is_next_pair(
-      a[start.x..end.x],
-      b[start.y..end.y],
-      equal,
-      :backward,
-      end.x - 1 - i,
-      end.x - 1 - i,
-    )
-  }
 }
 
 // Whether `next` is `found` with one more match, which is joined to the last if it continues that.
