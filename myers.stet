@@ -8,7 +8,7 @@ pub module
 
 part hunks, terms, proofs/scripts, proofs/hunks
 
-import ./lcs { Equality, common_suffix, cut, is_diagonal, is_pair, lcs }
+import ./lcs { Equality, common_suffix, cut, is_diagonal, lcs }
 import ./search
 
 pub type Action = keep | delete | insert

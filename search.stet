@@ -15,7 +15,7 @@ part proofs/search
 import hint
 import ./lcs {
   Equality, common_prefix, common_suffix, cut, cut_at_waypoint, first_item, from_the_start,
-  is_diagonal, is_pair, last_item, lcs, sliced, two_edits, waypoint,
+  is_diagonal, is_pair, lcs, sliced, two_edits, waypoint,
 }
 
 // A stretch of items that the two sequences have in common.
