@@ -12,7 +12,6 @@
 
 part proofs/search
 
-import hint
 import ./lcs {
   Equality, common_prefix, common_suffix, cut, cut_at_waypoint, first_item, from_the_start,
   is_diagonal, is_pair, lcs, sliced, two_edits, waypoint,
@@ -219,10 +218,10 @@ fn advance<T>(
   proved require is_frontier(before, after, equal, direction, edits - 1, frontier)
   claim is_frontier(before, after, equal, direction, edits, frontier)
 
-  // Nearly all the time is spent here. It's about twice as fast if the loop has the registers to
-  // itself, and is built once for each direction.
-  hint.no_inline()
   if edits <= after.size { frontier.push(0) }
+
+  // Nearly all the time is spent here, so the loop is built once for each direction. It's about
+  // half as fast if this function is marked inline too.
   match direction {
     :forward => extend_paths(before, after, equal, :forward, edits, edit frontier)
     :backward => extend_paths(before, after, equal, :backward, edits, edit frontier)
