@@ -12,3 +12,8 @@
 5. Similar sequences are compared quickly, however long they are: time grows with the combined length times the number of edits.
 6. Working memory grows no faster than the combined length.
 7. The same inputs always give me the same script.
+
+## Other rules
+- Applying an empty list of hunks gives the sequence back, whatever its size.
+- A negative context is the caller's mistake, and panics. There's no largest one.
+- Hunks from different scripts for one sequence can be applied together, if they're in order and don't touch.

@@ -1,2 +1,62 @@
 # myers
-Shortest diffs between sequences of any type, by the linear-space form of the Myers algorithm.
+Shortest diffs between sequences of any type, by the linear-space form of the Myers algorithm. You supply two sequences and an equality, and get a script of what to keep, delete and insert. Its changes can be grouped into hunks with context.
+
+Add the package to your program with `stet add PATH/TO/THIS/FOLDER libs/myers`, and then:
+
+```stet
+import libs/myers
+
+fn main() {
+  before = ["Red", "Green", "Blue", "Gray"]
+  after = ["RED", "Pink", "BLUE", "GRAY"]
+  script = myers.diff(before, after, (a, b) => a.equals_no_case_ascii(b))
+
+  // This prints keep ["Red"], delete ["Green"], insert ["Pink"] and keep ["Blue"].
+  for hunk in script.hunks(1) {
+    for run in hunk.runs { Console.print("{run.action.name} {run.items}") }
+  }
+
+  Console.print("{script.apply(before)}")  // ["Red", "Pink", "Blue", "Gray"]
+}
+```
+
+demo/main.stet has a review tool that prints changed lines, and a list view that works out which rows to update. Build it with `stet build demo/main.stet -o tmp/demo`.
+
+## Calls
+| Call | What it gives |
+|-|-|
+| `diff(before, after, equal)` | A shortest script. `equal` gets an item of `before` and then one of `after`. It has to be pure, but needn't be symmetric or transitive. |
+| `script.runs` | The runs, in order. Each has an `action` (`:keep`, `:delete` or `:insert`), its `items`, and its position in each sequence, from 0: `before_at` to `before_end()`, and `after_at` to `after_end()`. |
+| `script.edit_count()` | The number of items that are inserted or deleted. |
+| `script.apply(before)` | The second sequence, as a new list. |
+| `script.hunks(context)` | The changes, with up to `context` kept items on each side. Changes share a hunk if their contexts would overlap or touch. Each hunk has `runs`, `before_at`, `before_size`, `after_at` and `after_size`. |
+| `apply_hunks(before, hunks)` | The first sequence with those hunks applied. Pass them all, or just the ones that a reviewer accepted. It fails with `OutOfOrder` if they're swapped or repeated. |
+
+- **A script borrows both sequences,** so no item is copied until you apply it, and it can't outlive them.
+- **Kept items come from the first sequence,** so they keep whatever the equality ignored. The item that matched `run.items[i]` is `after[run.after_at + i]`.
+- **Applying goes by position.** A sequence of another size fails with `WrongSize`, but the items aren't compared again, so this is no tool for patching a sequence that has changed since.
+- **Ties are always broken the same way.** A common start is kept first, and then a common end. Where items are replaced, the deletion comes before the insertion.
+
+## Speed
+Time grows with the combined length times the number of edits, and working memory with just the number of edits. It never settles for a longer script to save time, so limit the size of input that you don't trust. These times are from bench/main.stet, on integers:
+
+| Sequences | Edits | Time |
+|-|-:|-:|
+| A million items, 100 replaced | 200 | 10 ms |
+| A million items, 10,000 replaced | 20,000 | 1.7 s |
+| A million items against 10 others | 1,000,010 | 60 ms |
+| 20,000 items each, nothing in common | 40,000 | 1 s |
+
+## What's proved
+- Applying the script to the first sequence succeeds and gives the second: each item is the second's own, or one that the equality accepts in its place.
+- Applying all the hunks gives exactly the same, for any context. No two hunks cover the same item of the first sequence.
+- The number of edits agrees with the table-based method, and no script has fewer.
+- The runs cover both sequences in order, and hold the items at their positions. None is empty, neighbors have different actions, and no deletion directly follows an insertion.
+- `diff` ends. It doesn't panic unless the equality does or the stack runs out, and its recursion halves the edits at each level. `edit_count`, `apply`, `hunks` and `apply_hunks` never panic.
+
+The proofs are checked for sequences of Int, of any length, with any relation as the equality. Other types run the same generic code. proved.stet states the first three promises, in the terms of terms.stet and lcs.stet.
+
+## What's only tested
+- Which context a hunk shows, when hunks merge, and their positions in the second sequence are compared with a plain version.
+- The choice among equally short scripts is checked on examples.
+- Time is checked by counting comparisons, and memory by the size of the search's lists and a run on a million items.
