@@ -1,6 +1,8 @@
 // The slow, plain versions and the inputs that the other tests share. Nothing here calls the
 // package.
 
+import random
+
 // With so few values, generated sequences have many ways to line up.
 pub type Digit = u8 where it <= 3
 
@@ -33,6 +35,37 @@ pub fn all_words(letters: [u8], longest: Size) -> List<List<u8>> {
   }
 
   words
+}
+
+// A sequence of up to `longest` items, and what it becomes when blocks are inserted, deleted,
+// replaced, moved and repeated. The seed also decides how often items recur, from always to never.
+pub fn edited_pair(seed: u32, longest: Size) -> (List<Int>, List<Int>) {
+  var rng = random.new(seed)
+  recurring = rng.below(6)
+  before = any_items(edit rng, rng.below(longest + 1), recurring)
+  largest = 1 + rng.below(20)
+
+  var after = copy before
+  for _ in 0..rng.below(2 + longest / 16) {
+    start = rng.below(after.size + 1)
+    end = min(after.size, start + 1 + rng.below(largest))
+    block = copy after[start..end]
+    kind = rng.below(6)
+    if kind < 3 { after.remove_range(start, end) }
+    at = if kind is 2 | 3 { rng.below(after.size + 1) } else { start }
+    match kind {
+      0 => {}
+      1 | 5 => after.replace_range(at, at, any_items(edit rng, 1 + rng.below(largest), recurring))
+      else => after.replace_range(at, at, block)
+    }
+  }
+
+  (before, after)
+}
+
+// Of every five items, about `recurring` are from a set of three.
+fn any_items(edit rng: random.Rng, size: Size, recurring: Int) -> List<Int> {
+  List.filled_by(size, _ => rng.below(if rng.below(5) < recurring { 3 } else { 1 << 30 }))
 }
 
 expect table_lcs("abcabba".bytes, "cbabac".bytes, (a, b) => a == b) == 4

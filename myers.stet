@@ -9,6 +9,7 @@ pub module
 part hunks, terms, proofs/scripts, proofs/hunks
 
 import ./lcs { Equality, common_suffix, cut, is_diagonal, lcs }
+import ./plain
 import ./search
 
 pub type Action = keep | delete | insert
@@ -69,7 +70,7 @@ pub fn diff<T>(before: [T], after: [T], equal: pure fn(T, T) -> Bool) -> Script<
 
     invariant runs.is_empty() or runs[runs.size - 1].action is :keep
     invariant is_tidy(runs) and is_script(runs, before, after, equal, x, y)
-    invariant edits_in(runs) == x + y - 2 * search.total(matches[..at])
+    invariant edits_in(runs) == x + y - 2 * plain.total(matches[..at])
 
     add_run(edit runs, :delete, x, y, before[x..found.before_at])
     add_run(edit runs, :insert, found.before_at, y, after[y..found.after_at])

@@ -1,6 +1,6 @@
 // Why the search finds a longest common subsequence.
 
-part of search
+part of plain
 
 // The most that can be kept of the x and y items that are nearest to a search's corner.
 spec fn best<T: Exact>(

@@ -1,0 +1,203 @@
+// The search from one corner of the grid, which is where nearly all the time goes.
+//
+// As in plain.stet, a path is identified by how many deletions and insertions it makes. Here one
+// that's at the grid's edge keeps its count, since no shortest path can come of it either way.
+
+import ./lcs { Equality }
+
+pub type Direction = forward | backward
+
+// How many items a path keeps. It's narrow so that a vector holds many.
+pub type Count = u32
+
+// The most deletions and insertions that a path is allowed.
+pub data Limits { deletes: Size, inserts: Size }
+
+// The paths that make some number of edits. The one with `first + i` insertions keeps `counts[i]`.
+pub data Frontier { edits: Size, first: Size, counts: [Count] }
+
+pub inline fn Frontier.end(self) -> Size { @first + @counts.size }
+
+pub inline fn Frontier.kept(self, inserts: Int) -> Size { @counts[inserts - @first] }
+
+// Where a frontier is in a search's `cells`.
+data Entry { edits: Size, first: Size, size: Size, at: Size }
+
+pub type Search {
+  pub readonly direction: Direction,
+  pub readonly most_kept: Size = 0,  // No path so far keeps more.
+  latest: Entry = Entry { edits: 0, first: 0, size: 0, at: 1 },
+  // The frontiers' counts, in order. There's a 0 on each side of each, for the paths that it lacks.
+  cells: List<Count> = [],
+}
+
+// The old frontiers are dropped when they take up this many cells.
+const spare_cells = 2048
+
+pub fn Search.new(direction: Direction) -> Search { Search { direction } }
+
+pub inline fn Search.edits(self) -> Size { @latest.edits }
+
+pub inline fn Search.frontier(self) -> Frontier {
+  Entry { edits, first, size, at } = @latest
+  Frontier { edits, first, counts: @cells[at..at + size] }
+}
+
+// Begins again, with the path that makes no edits.
+pub fn Search.start<T>(edit self, before: [T], after: [T], equal: Equality<T>) {
+  @most_kept = slide(before, after, equal, @direction, 0, 0, 0)
+  @latest = Entry { edits: 0, first: 0, size: 1, at: 1 }
+  @cells.clear()
+  @cells.extend([0, Count(@most_kept), 0])
+}
+
+// Goes on until the paths have made this many edits.
+pub fn Search.advance_to<T>(
+  edit self,
+  before: [T],
+  after: [T],
+  equal: Equality<T>,
+  limits: Limits,
+  edits: Size,
+) {
+  while @edits() < edits { @step(before, after, equal, limits) }
+}
+
+// Gives each path one more edit.
+pub fn Search.step<T>(edit self, before: [T], after: [T], equal: Equality<T>, limits: Limits) {
+  if @latest.at > spare_cells { @drop_old_frontiers() }
+
+  previous = @latest
+  edits = previous.edits + 1
+  first = max(previous.first, edits - limits.deletes)
+  size = min(previous.first + previous.size, limits.inserts) + 1 - first
+  at = @cells.size
+  @latest = Entry { edits, first, size, at }
+  @cells.grow_by(size + 1, 0)
+
+  from_at = previous.at + first - previous.first - 1
+  take_better(@cells[..at][from_at..from_at + size + 1], edit @cells[at..][..size])
+  edit counts = @cells[at..at + size]
+
+  // The loop is built once for each direction.
+  most_kept = match @direction {
+    :forward => slide_forward(before, after, equal, edits - first, first, edit counts)
+    :backward => slide_backward(before, after, equal, edits - first, first, edit counts)
+  }
+
+  @most_kept = max(@most_kept, most_kept)
+}
+
+fn Search.drop_old_frontiers(edit self) {
+  @cells.copy_items(@latest.at, 1, @latest.size + 1)
+  @cells.truncate(@latest.size + 2)
+  @latest.at = 1
+}
+
+// A path gets its last edit by an insertion or by a deletion, whichever has kept more.
+simd fn take_better(previous: [Count], edit counts: [Count]) {
+  require previous.size == counts.size + 1
+
+  for i in 0..counts.size { counts[i] = max(previous[i], previous[i + 1]) }
+}
+
+fn slide_forward<T>(
+  before: [T],
+  after: [T],
+  equal: Equality<T>,
+  deletes: Size,
+  inserts: Size,
+  edit counts: [Count],
+) -> Size {
+  slide_all(before, after, equal, :forward, deletes, inserts, edit counts)
+}
+
+fn slide_backward<T>(
+  before: [T],
+  after: [T],
+  equal: Equality<T>,
+  deletes: Size,
+  inserts: Size,
+  edit counts: [Count],
+) -> Size {
+  slide_all(before, after, equal, :backward, deletes, inserts, edit counts)
+}
+
+// Slides each path of a frontier, given the edits of the first. Returns the most that's kept by any
+// that moved.
+inline fn slide_all<T>(
+  before: [T],
+  after: [T],
+  equal: Equality<T>,
+  direction: Direction,
+  deletes: Size,
+  inserts: Size,
+  edit counts: [Count],
+) -> Size {
+  require counts.size <= deletes + 1
+
+  var most_kept: Size = 0, at: Size = 0
+  loop {
+    i = next_match(before, after, equal, direction, deletes, inserts, counts, at)
+    if i >= counts.size { return most_kept }
+    kept = slide(before, after, equal, direction, deletes - i, inserts + i, Int(counts[i]) + 1)
+    counts[i] = Count(kept)
+    most_kept = max(most_kept, kept)
+    at = i + 1
+  }
+}
+
+// Finds the next path that has come to two items that match. Few have, so this is the hot loop.
+inline fn next_match<T>(
+  before: [T],
+  after: [T],
+  equal: Equality<T>,
+  direction: Direction,
+  deletes: Size,
+  inserts: Size,
+  counts: [Count],
+  start: Size,
+) -> Size {
+  require counts.size <= deletes + 1
+
+  for i in start..counts.size {
+    x = deletes - i + Int(counts[i])
+    y = inserts + i + Int(counts[i])
+    if x < before.size
+        and y < after.size
+        and equal(before[direction.index(x, before.size)], after[direction.index(y, after.size)]) {
+      return i
+    }
+  }
+
+  counts.size
+}
+
+// Follows a path along its diagonal for as long as the items match, and returns how many items it
+// has then kept in all.
+pub inline fn slide<T>(
+  before: [T],
+  after: [T],
+  equal: Equality<T>,
+  direction: Direction,
+  deletes: Size,
+  inserts: Size,
+  kept: Size,
+) -> Size {
+  room = min(before.size - deletes, after.size - inserts)
+  for count in kept..room {
+    x = direction.index(deletes + count, before.size)
+    y = direction.index(inserts + count, after.size)
+    if not equal(before[x], after[y]) { return count }
+  }
+
+  room
+}
+
+// The index of the item that a search comes to after it has passed some others.
+inline fn Direction.index(self, passed: Int, size: Size) -> Int {
+  match self {
+    :forward => passed
+    :backward => size - 1 - passed
+  }
+}
