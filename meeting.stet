@@ -31,12 +31,11 @@ pub inline fn Point.minus(self, other: Point) -> Point {
 pub data Meeting { middle: Point, end: Point }
 
 // One pair serves a whole diff, so that their memory is used again.
-pub type Searches {
-  pub readonly forward: Search = Search.new(:forward),
-  pub readonly backward: Search = Search.new(:backward),
-}
+pub type Searches { pub readonly forward: Search, pub readonly backward: Search }
 
-pub fn Searches.new() -> Searches { Searches {} }
+pub fn Searches.new(budget: Size) -> Searches {
+  Searches { forward: Search.new(:forward, budget), backward: Search.new(:backward, budget) }
+}
 
 // Meets after half of a shortest path's edits, rounded up, without knowing how many it has.
 pub fn Searches.meet<T>(edit self, before: [T], after: [T], equal: Equality<T>) -> Meeting {
@@ -62,6 +61,11 @@ pub fn Searches.meet_after<T>(
   end: Point,
   ahead: Size,
 ) -> Point {
+  if end.kept == 0 {
+    deletes = min(ahead, end.deletes)
+    return Point { deletes, inserts: ahead - deletes }
+  }
+
   limits = Limits { deletes: end.deletes, inserts: end.inserts }
   @forward.start(before, after, equal)
   @backward.start(before, after, equal)

@@ -18,37 +18,70 @@ pub data Frontier { edits: Size, first: Size, counts: [Count] }
 
 pub inline fn Frontier.end(self) -> Size { @first + @counts.size }
 
-pub inline fn Frontier.kept(self, inserts: Int) -> Size { @counts[inserts - @first] }
+// It's 0 if there's no such path.
+pub inline fn Frontier.kept(self, inserts: Int) -> Size { @counts.get(inserts - @first) else 0 }
 
 // Where a frontier is in a search's `cells`.
 data Entry { edits: Size, first: Size, size: Size, at: Size }
 
+// A search remembers all its frontiers while they fit in its budget, and after that a few dozen
+// that are evenly spaced. So its memory is linear in the number of edits.
 pub type Search {
   pub readonly direction: Direction,
   pub readonly most_kept: Size = 0,  // No path so far keeps more.
+  budget: Size,                      // This counts cells.
+  earlier: List<Entry> = [],
   latest: Entry = Entry { edits: 0, first: 0, size: 0, at: 1 },
   // The frontiers' counts, in order. There's a 0 on each side of each, for the paths that it lacks.
   cells: List<Count> = [],
 }
 
-// The old frontiers are dropped when they take up this many cells.
-const spare_cells = 2048
+// The most frontiers that are left when they're thinned, apart from the latest.
+const landmarks = 48
 
-pub fn Search.new(direction: Direction) -> Search { Search { direction } }
+pub fn Search.new(direction: Direction, budget: Size) -> Search { Search { direction, budget } }
 
 pub inline fn Search.edits(self) -> Size { @latest.edits }
 
-pub inline fn Search.frontier(self) -> Frontier {
-  Entry { edits, first, size, at } = @latest
-  Frontier { edits, first, counts: @cells[at..at + size] }
+pub inline fn Search.frontier(self) -> Frontier { @frontier_at(@latest) }
+
+// How many earlier frontiers it remembers. The first is always one of them.
+pub inline fn Search.remembered(self) -> Size { @earlier.size }
+
+pub inline fn Search.recall(self, index: Size) -> Frontier { @frontier_at(@earlier[index]) }
+
+inline fn Search.frontier_at(self, entry: Entry) -> Frontier {
+  Frontier { edits: entry.edits, first: entry.first, counts: @cells[entry.at..][..entry.size] }
 }
 
 // Begins again, with the path that makes no edits.
 pub fn Search.start<T>(edit self, before: [T], after: [T], equal: Equality<T>) {
   @most_kept = slide(before, after, equal, @direction, 0, 0, 0)
-  @latest = Entry { edits: 0, first: 0, size: 1, at: 1 }
+  @restart(Frontier { edits: 0, first: 0, counts: [Count(@most_kept)] })
+}
+
+// Begins again, from those of a frontier's paths that are within the limits.
+pub fn Search.resume(edit self, frontier: Frontier, limits: Limits) {
+  first = max(frontier.first, frontier.edits - limits.deletes)
+  end = min(frontier.end(), limits.inserts + 1)
+  counts = frontier.counts[first - frontier.first..end - frontier.first]
+  @most_kept = counts.max() else 0
+  @restart(Frontier { edits: frontier.edits, first, counts })
+}
+
+inline fn Search.restart(edit self, frontier: Frontier) {
+  @earlier.clear()
+  @latest = Entry {
+    edits: frontier.edits,
+    first: frontier.first,
+    size: frontier.counts.size,
+    at: 1,
+  }
+
   @cells.clear()
-  @cells.extend([0, Count(@most_kept), 0])
+  @cells.push(0)
+  @cells.extend(frontier.counts)
+  @cells.push(0)
 }
 
 // Goes on until the paths have made this many edits.
@@ -65,9 +98,10 @@ pub fn Search.advance_to<T>(
 
 // Gives each path one more edit.
 pub fn Search.step<T>(edit self, before: [T], after: [T], equal: Equality<T>, limits: Limits) {
-  if @latest.at > spare_cells { @drop_old_frontiers() }
+  if @cells.size > @budget { @thin() }
 
   previous = @latest
+  @earlier.push(previous)
   edits = previous.edits + 1
   first = max(previous.first, edits - limits.deletes)
   size = min(previous.first + previous.size, limits.inserts) + 1 - first
@@ -88,10 +122,24 @@ pub fn Search.step<T>(edit self, before: [T], after: [T], equal: Equality<T>, li
   @most_kept = max(@most_kept, most_kept)
 }
 
-fn Search.drop_old_frontiers(edit self) {
-  @cells.copy_items(@latest.at, 1, @latest.size + 1)
-  @cells.truncate(@latest.size + 2)
-  @latest.at = 1
+// Keeps the first frontier in each stride of edits. Strides only double, so the spacing stays even.
+fn Search.thin(edit self) {
+  start = (@earlier.first() else @latest).edits
+  var stride = 1
+  while stride * landmarks < @edits() - start { stride *= 2 }
+  @earlier.dedup_by(entry => (entry.edits - start) / stride)
+
+  var at: Size = 1
+  for edit entry in @earlier { move_entry(edit @cells, edit entry, edit at) }
+  move_entry(edit @cells, edit @latest, edit at)
+  @cells.truncate(at)
+  @budget = max(@budget, at + at / 2)
+}
+
+fn move_entry(edit cells: [Count], edit entry: Entry, edit at: Size) {
+  if entry.at != at { cells.copy_items(entry.at, at, entry.size + 1) }
+  entry.at = at
+  at += entry.size + 1
 }
 
 // A path gets its last edit by an insertion or by a deletion, whichever has kept more.
@@ -192,6 +240,26 @@ pub inline fn slide<T>(
   }
 
   room
+}
+
+// Follows a path back toward its corner for as long as the items match, and returns how many items
+// it had then kept.
+pub inline fn slide_back<T>(
+  before: [T],
+  after: [T],
+  equal: Equality<T>,
+  direction: Direction,
+  deletes: Size,
+  inserts: Size,
+  kept: Size,
+) -> Size {
+  for count in reverse 0..kept {
+    x = direction.index(deletes + count, before.size)
+    y = direction.index(inserts + count, after.size)
+    if not equal(before[x], after[y]) { return count + 1 }
+  }
+
+  0
 }
 
 // The index of the item that a search comes to after it has passed some others.

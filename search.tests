@@ -2,7 +2,9 @@ import random
 import ./model { Digit, all_words, edited_pair, related }
 
 fn expect_plain<T>(before: [T], after: [T], equal: fn(T, T) -> Bool) {
-  expect matches(before, after, equal) == plain.matches(before, after, equal)
+  expected = plain.matches(before, after, equal)
+  expect matches(before, after, equal) == expected
+  expect matches(before, after, equal, budget: 0) == expected  // Short sequences then act as long.
 }
 
 test "every pair of short words gets the plain version's matches" {
