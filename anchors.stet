@@ -6,7 +6,7 @@
 
 import ./lcs { Equality }
 import ./meeting { Point, Searches }
-import ./paths { Direction, Frontier, Limits, Search, slide_back }
+import ./paths { Direction, Frontier, Limits, Search, Tuning, slide_back }
 
 // Every shortest path comes to `start`, and then keeps `size` items.
 pub data Anchor { start: Point, size: Size }
@@ -27,7 +27,7 @@ type Trace {
   // shortest path. That's `too_many` for one that can't.
   needs: List<Size>,
   widest: Size,  // The trace gives up if it has more paths than this, as it would then be slow.
-  budget: Size,
+  tuning: Tuning,
   anchors: List<Anchor> = [],
 }
 
@@ -38,14 +38,14 @@ pub fn find_anchors<T>(
   equal: Equality<T>,
   searches: Searches,
   end: Point,
-  budget: Size,
+  tuning: Tuning,
 ) -> List<Anchor> {
   if end.kept == 0 { return [] }
 
-  var anchors = trace_search(before, after, equal, searches.forward, searches.backward, end, budget)
+  var anchors = trace_search(before, after, equal, searches.forward, searches.backward, end, tuning)
   anchors.reverse()
   for anchor in trace_search(
-    before, after, equal, searches.backward, searches.forward, end, budget,
+    before, after, equal, searches.backward, searches.forward, end, tuning,
   ) {
     anchors.push(Anchor { start: end.minus(anchor.end()), size: anchor.size })
   }
@@ -61,7 +61,7 @@ fn trace_search<T>(
   search: Search,
   other: Search,
   end: Point,
-  budget: Size,
+  tuning: Tuning,
 ) -> List<Anchor> {
   own = search.frontier()
   opposite = other.frontier()
@@ -72,7 +72,7 @@ fn trace_search<T>(
     needs[inserts] = need_within(end.kept - opposite.kept(end.inserts - inserts), own.kept(inserts))
   }
 
-  var paths = Trace { edits: own.edits, low, high, needs, widest: 128 + end.edits() / 32, budget }
+  var paths = Trace { edits: own.edits, low, high, needs, widest: 128 + end.edits() / 32, tuning }
   paths.narrow()
   paths.follow(before, after, equal, search)
   take paths.anchors
@@ -89,7 +89,7 @@ inline fn Trace.narrow(edit self) {
 
 // Goes back from a search's latest frontier to its first.
 fn Trace.follow<T>(edit self, before: [T], after: [T], equal: Equality<T>, search: Search) {
-  var replay = Search.new(search.direction, @budget)
+  var replay = Search.new(search.direction, @tuning)
   for index in reverse 0..search.remembered() {
     if @high - @low > @widest { return }
     frontier = search.recall(index)
@@ -100,7 +100,7 @@ fn Trace.follow<T>(edit self, before: [T], after: [T], equal: Equality<T>, searc
       // are worked out again.
       limits = Limits { deletes: @edits - @low, inserts: @high }
       replay.resume(frontier, limits)
-      replay.advance_to(before, after, equal, limits, @edits - 1)
+      while replay.edits() < @edits - 1 { replay.step(before, after, equal, limits) }
       @step_back(before, after, equal, search.direction, replay.frontier())
 
       // allow(deep-input): a replay has a small fraction of the edits of its search.

@@ -1,7 +1,7 @@
 // Runs the searches from two opposite corners until they meet on a shortest path.
 
 import ./lcs { Equality }
-import ./paths { Limits, Search }
+import ./paths { Limits, Search, Tuning }
 
 // A place in the grid, by what a shortest path has done on the way there.
 pub data Point { deletes: Size = 0, inserts: Size = 0, kept: Size = 0 }
@@ -26,28 +26,49 @@ pub inline fn Point.minus(self, other: Point) -> Point {
   }
 }
 
-// Where the searches met, and the far corner. Of the shortest paths, `middle` is on one that has
-// made the fewest insertions by then, and is as far along its diagonal as it can be.
-pub data Meeting { middle: Point, end: Point }
+// The forward paths that reach a backward one make from `low` to `high` insertions, and together
+// they end at `end`.
+pub data Crossing { low: Size, high: Size, end: Point }
 
 // One pair serves a whole diff, so that their memory is used again.
 pub type Searches { pub readonly forward: Search, pub readonly backward: Search }
 
-pub fn Searches.new(budget: Size) -> Searches {
-  Searches { forward: Search.new(:forward, budget), backward: Search.new(:backward, budget) }
+pub fn Searches.new(tuning: Tuning) -> Searches {
+  Searches { forward: Search.new(:forward, tuning), backward: Search.new(:backward, tuning) }
 }
 
 // Meets after half of a shortest path's edits, rounded up, without knowing how many it has.
-pub fn Searches.meet<T>(edit self, before: [T], after: [T], equal: Equality<T>) -> Meeting {
-  limits = Limits { deletes: before.size, inserts: after.size }
+pub fn Searches.meet<T>(edit self, before: [T], after: [T], equal: Equality<T>) -> Crossing {
   @forward.start(before, after, equal)
   @backward.start(before, after, equal)
+  var ahead = Limits { deletes: before.size, inserts: after.size }, behind = ahead, may_leap = true
   loop {
-    if @meeting(before.size, after.size) is some(meeting) { return meeting }
-    if @forward.edits() == @backward.edits() {
-      @forward.step(before, after, equal, limits)
+    if @crossing(before.size, after.size) is some(crossing) { return crossing }
+
+    // Paths can only cross after every other edit, so a leap has to start at one of those.
+    unedited = before.size + after.size - @forward.edits() - @backward.edits()
+    steps = min(@forward.leap_size(), unedited / 2)
+    if steps > 1 and unedited % 2 == 0 and may_leap {
+      @forward.leap(before, after, equal, ahead, steps)
+      @backward.leap(before, after, equal, behind, steps)
+
+      // If they met during the leap, it's made again by steps, for the paths that lead to a
+      // crossing.
+      if @crossing(before.size, after.size) is some(Crossing { low, high, end }) {
+        ahead = Limits { deletes: @forward.edits() - low, inserts: high }
+        behind = Limits {
+          deletes: end.deletes - @forward.edits() + high,
+          inserts: end.inserts - low,
+        }
+
+        may_leap = false
+        @forward.undo()
+        @backward.undo()
+      }
+    } else if @forward.edits() == @backward.edits() {
+      @forward.step(before, after, equal, ahead)
     } else {
-      @backward.step(before, after, equal, limits)
+      @backward.step(before, after, equal, behind)
     }
   }
 }
@@ -71,12 +92,19 @@ pub fn Searches.meet_after<T>(
   @backward.start(before, after, equal)
   @forward.advance_to(before, after, equal, limits, ahead)
   @backward.advance_to(before, after, equal, limits, end.edits() - ahead)
-  meeting = @meeting(before.size, after.size) else panic("a shortest path has that many edits")
-  meeting.middle
+  crossing = @crossing(before.size, after.size) else panic("a shortest path has that many edits")
+  @middle(crossing)
 }
 
-// Looks for a forward path and a backward one that together cross the grid.
-inline fn Searches.meeting(self, width: Size, height: Size) -> Meeting? {
+// Where to cut the grid, which is at the end of the crossing path with the fewest insertions.
+pub inline fn Searches.middle(self, crossing: Crossing) -> Point {
+  ahead = @forward.frontier()
+  inserts = crossing.low
+  Point { deletes: ahead.edits - inserts, inserts, kept: ahead.kept(inserts) }
+}
+
+// Looks for forward paths and backward ones that together cross the grid.
+inline fn Searches.crossing(self, width: Size, height: Size) -> Crossing? {
   // A whole path keeps or edits each item of both sequences, so its number of edits decides how
   // many items it keeps, deletes and inserts.
   unedited = width + height - @forward.edits() - @backward.edits()
@@ -90,13 +118,10 @@ inline fn Searches.meeting(self, width: Size, height: Size) -> Meeting? {
   end = Point { deletes: width - kept, inserts: height - kept, kept }
   ahead = @forward.frontier()
   behind = @backward.frontier()
-  low = max(ahead.first, end.inserts + 1 - behind.end())
-  for inserts in low..min(ahead.end(), end.inserts + 1 - behind.first) {
-    if ahead.kept(inserts) + behind.kept(end.inserts - inserts) >= kept {
-      middle = Point { deletes: ahead.edits - inserts, inserts, kept: ahead.kept(inserts) }
-      return Meeting { middle, end }
-    }
-  }
-
-  none
+  var low = max(ahead.first, end.inserts + 1 - behind.end())
+  var high = min(ahead.end() - 1, end.inserts - behind.first)
+  while low <= high and ahead.kept(low) + behind.kept(end.inserts - low) < kept { low += 1 }
+  if low > high { return none }
+  while ahead.kept(high) + behind.kept(end.inserts - high) < kept { high -= 1 }
+  Crossing { low, high, end }
 }

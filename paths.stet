@@ -3,6 +3,8 @@
 // As in plain.stet, a path is identified by how many deletions and insertions it makes. Here one
 // that's at the grid's edge keeps its count, since no shortest path can come of it either way.
 
+part leaps
+
 import ./lcs { Equality }
 
 pub type Direction = forward | backward
@@ -21,6 +23,12 @@ pub inline fn Frontier.end(self) -> Size { @first + @counts.size }
 // It's 0 if there's no such path.
 pub inline fn Frontier.kept(self, inserts: Int) -> Size { @counts.get(inserts - @first) else 0 }
 
+// These only affect time and memory. Tests make them small, so that short sequences act as long.
+pub data Tuning {
+  budget: Size = 1 << 17,  // This many cells take 512 KB, and hold all the frontiers of 500 edits.
+  wide: Size = 512,        // A frontier with this many paths is worth leaping from.
+}
+
 // Where a frontier is in a search's `cells`.
 data Entry { edits: Size, first: Size, size: Size, at: Size }
 
@@ -29,7 +37,8 @@ data Entry { edits: Size, first: Size, size: Size, at: Size }
 pub type Search {
   pub readonly direction: Direction,
   pub readonly most_kept: Size = 0,  // No path so far keeps more.
-  budget: Size,                      // This counts cells.
+  tuning: Tuning,
+  budget: Size,  // It thins its frontiers when they take more cells than this.
   earlier: List<Entry> = [],
   latest: Entry = Entry { edits: 0, first: 0, size: 0, at: 1 },
   // The frontiers' counts, in order. There's a 0 on each side of each, for the paths that it lacks.
@@ -39,7 +48,9 @@ pub type Search {
 // The most frontiers that are left when they're thinned, apart from the latest.
 const landmarks = 48
 
-pub fn Search.new(direction: Direction, budget: Size) -> Search { Search { direction, budget } }
+pub fn Search.new(direction: Direction, tuning: Tuning) -> Search {
+  Search { direction, tuning, budget: tuning.budget }
+}
 
 pub inline fn Search.edits(self) -> Size { @latest.edits }
 
@@ -93,22 +104,20 @@ pub fn Search.advance_to<T>(
   limits: Limits,
   edits: Size,
 ) {
-  while @edits() < edits { @step(before, after, equal, limits) }
+  while @edits() < edits {
+    steps = min(@leap_size(), edits - @edits())
+    if steps > 1 {
+      @leap(before, after, equal, limits, steps)
+    } else {
+      @step(before, after, equal, limits)
+    }
+  }
 }
 
 // Gives each path one more edit.
 pub fn Search.step<T>(edit self, before: [T], after: [T], equal: Equality<T>, limits: Limits) {
-  if @cells.size > @budget { @thin() }
-
-  previous = @latest
-  @earlier.push(previous)
-  edits = previous.edits + 1
-  first = max(previous.first, edits - limits.deletes)
-  size = min(previous.first + previous.size, limits.inserts) + 1 - first
-  at = @cells.size
-  @latest = Entry { edits, first, size, at }
-  @cells.grow_by(size + 1, 0)
-
+  previous = @add_frontier(limits, 1)
+  Entry { edits, first, size, at } = @latest
   from_at = previous.at + first - previous.first - 1
   take_better(@cells[..at][from_at..from_at + size + 1], edit @cells[at..][..size])
   edit counts = @cells[at..at + size]
@@ -120,6 +129,20 @@ pub fn Search.step<T>(edit self, before: [T], after: [T], equal: Equality<T>, li
   }
 
   @most_kept = max(@most_kept, most_kept)
+}
+
+// Makes room for the frontier that has some more edits, and returns the one before it.
+inline fn Search.add_frontier(edit self, limits: Limits, steps: Size) -> Entry {
+  if @cells.size > @budget { @thin() }
+
+  previous = @latest
+  edits = previous.edits + steps
+  first = max(previous.first, edits - limits.deletes)
+  size = min(previous.first + previous.size + steps, limits.inserts + 1) - first
+  @earlier.push(previous)
+  @latest = Entry { edits, first, size, at: @cells.size }
+  @cells.grow_by(size + 1, 0)
+  previous
 }
 
 // Keeps the first frontier in each stride of edits. Strides only double, so the spacing stays even.

@@ -7,20 +7,17 @@
 import ./anchors { Anchor, find_anchors }
 import ./lcs { Equality }
 import ./meeting { Point, Searches }
-import ./paths { Count, Direction, slide }
+import ./paths { Count, Direction, Tuning, slide }
 import ./plain { Match }
-
-// This is 512 KB for each direction, and holds all the frontiers of up to a thousand edits.
-const usual_budget = 1 << 17
 
 type Diff { searches: Searches, found: List<Match> = [] }
 
-// Returns the stretches of a longest common subsequence. The budget only affects time and memory.
+// Returns the stretches of a longest common subsequence.
 pub fn matches<T>(
   before: [T],
   after: [T],
   equal: Equality<T>,
-  budget: Size = usual_budget,
+  tuning: Tuning = Tuning {},
 ) -> List<Match> {
   tested claim same as plain.matches
 
@@ -33,13 +30,13 @@ pub fn matches<T>(
   first = Point { kept: prefix }
   var last = first.plus(Point { deletes: old_items.size, inserts: new_items.size })
 
-  var diff = Diff { searches: Searches.new(budget) }
+  var diff = Diff { searches: Searches.new(tuning) }
   diff.add_match(Point {}, prefix)
   if not old_items.is_empty() and not new_items.is_empty() {
-    meeting = diff.searches.meet(old_items, new_items, equal)
-    middle = first.plus(meeting.middle)
-    last = first.plus(meeting.end)
-    var anchors = find_anchors(old_items, new_items, equal, diff.searches, meeting.end, budget)
+    crossing = diff.searches.meet(old_items, new_items, equal)
+    middle = first.plus(diff.searches.middle(crossing))
+    last = first.plus(crossing.end)
+    var anchors = find_anchors(old_items, new_items, equal, diff.searches, crossing.end, tuning)
     for edit anchor in anchors { anchor.start.kept += prefix }
     diff.add_matches(before, after, equal, first, middle, anchors)
     diff.add_matches(before, after, equal, middle, last, anchors)

@@ -4,7 +4,8 @@ import ./model { Digit, all_words, edited_pair, related }
 fn expect_plain<T>(before: [T], after: [T], equal: fn(T, T) -> Bool) {
   expected = plain.matches(before, after, equal)
   expect matches(before, after, equal) == expected
-  expect matches(before, after, equal, budget: 0) == expected  // Short sequences then act as long.
+  expect matches(before, after, equal, Tuning { budget: 0 }) == expected
+  expect matches(before, after, equal, Tuning { budget: 0, wide: 4 }) == expected
 }
 
 test "every pair of short words gets the plain version's matches" {
