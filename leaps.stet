@@ -20,7 +20,7 @@ data Leap { source: Frontier, edits: Size, limits: Limits }
 
 // How many edits are best made at once. The last leap goes too far, so this is a small share.
 pub inline fn Search.leap_size(self) -> Size {
-  if @latest.size < @tuning.wide { 1 } else { max(2, min(@latest.size / 16, 256)) }
+  if @latest.size < @tuning.wide { 1 } else { max(2, min(@latest.size / 16, 512)) }
 }
 
 pub fn Search.leap<T>(

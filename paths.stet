@@ -25,9 +25,12 @@ pub inline fn Frontier.kept(self, inserts: Int) -> Size { @counts.get(inserts - 
 
 // These only affect time and memory. Tests make them small, so that short sequences act as long.
 pub data Tuning {
-  budget: Size = 1 << 17,  // This many cells take 512 KB, and hold all the frontiers of 500 edits.
-  wide: Size = 512,        // A frontier with this many paths is worth leaping from.
+  budget: Size where it <= usual_budget = usual_budget,
+  wide: Size = 512,  // A frontier with this many paths is worth leaping from.
 }
+
+// This many cells take 512 KB, and hold all the frontiers of 500 edits.
+const usual_budget = 1 << 17
 
 // Where a frontier is in a search's `cells`.
 data Entry { edits: Size, first: Size, size: Size, at: Size }
@@ -139,6 +142,10 @@ inline fn Search.add_frontier(edit self, limits: Limits, steps: Size) -> Entry {
   edits = previous.edits + steps
   first = max(previous.first, edits - limits.deletes)
   size = min(previous.first + previous.size + steps, limits.inserts + 1) - first
+
+  // A search that gets this far may well fill its budget, and growing by stages would copy it
+  // often.
+  if previous.edits == 16 { @cells.reserve(max(0, @budget - @cells.size)) }
   @earlier.push(previous)
   @latest = Entry { edits, first, size, at: @cells.size }
   @cells.grow_by(size + 1, 0)
@@ -209,17 +216,20 @@ inline fn slide_all<T>(
 
   var most_kept: Size = 0, at: Size = 0
   loop {
-    i = next_match(before, after, equal, direction, deletes, inserts, counts, at)
+    i = skip_stuck(before, after, equal, direction, deletes, inserts, counts, at)
     if i >= counts.size { return most_kept }
-    kept = slide(before, after, equal, direction, deletes - i, inserts + i, Int(counts[i]) + 1)
-    counts[i] = Count(kept)
+    kept = slide(before, after, equal, direction, deletes - i, inserts + i, counts[i])
+    counts[i] = max(counts[i], Count(kept))
     most_kept = max(most_kept, kept)
     at = i + 1
   }
 }
 
-// Finds the next path that has come to two items that match. Few have, so this is the hot loop.
-inline fn next_match<T>(
+const group = 8
+
+// Skips paths that have come to two items that don't match. Nearly all have, so this is the hot
+// loop.
+inline fn skip_stuck<T>(
   before: [T],
   after: [T],
   equal: Equality<T>,
@@ -231,7 +241,24 @@ inline fn next_match<T>(
 ) -> Size {
   require counts.size <= deletes + 1
 
-  for i in start..counts.size {
+  // A group of paths is unrolled, and needs just one test for the grid's edges in each.
+  var at = start
+  while at + group <= counts.size {
+    olds = direction.rest(before, deletes - at - (group - 1))
+    news = direction.rest(after, inserts + at)
+    room = min(olds.size, news.size) - (group - 1)
+    for i in 0..group {
+      kept = Int(counts[at + i])
+      if kept >= room { return at + i }
+      x = direction.index(kept + (group - 1 - i), olds.size)
+      y = direction.index(kept + i, news.size)
+      if equal(olds[x], news[y]) { return at + i }
+    }
+
+    at += group
+  }
+
+  for i in at..counts.size {
     x = deletes - i + Int(counts[i])
     y = inserts + i + Int(counts[i])
     if x < before.size
@@ -290,5 +317,13 @@ inline fn Direction.index(self, passed: Int, size: Size) -> Int {
   match self {
     :forward => passed
     :backward => size - 1 - passed
+  }
+}
+
+// The items that a search has still to come to after it has passed some.
+inline fn Direction.rest<T>(self, items: [T], passed: Int) -> [T] {
+  match self {
+    :forward => items[passed..]
+    :backward => items[..items.size - passed]
   }
 }
