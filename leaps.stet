@@ -20,7 +20,8 @@ data Leap { source: Frontier, edits: Size, limits: Limits }
 
 // How many edits are best made at once. The last leap goes too far, so this is a small share.
 pub inline fn Search.leap_size(self) -> Size {
-  if @latest.size < @tuning.wide { 1 } else { max(2, min(@latest.size / 16, 512)) }
+  if @latest.size < @tuning.wide or @edits() < @next_leap { return 1 }
+  max(2, min(@latest.size / 16, 512))
 }
 
 pub fn Search.leap<T>(
@@ -41,18 +42,19 @@ pub fn Search.leap<T>(
   leader = source.first + (counts.find_max_by(count => count) else 0)
   split = (leader + steps / 2 - first).clamp(0, size)
   edit ends = @cells[at..][..size]
-  match @direction {
+  rises = match @direction {
     :forward => {
       leap.fill(before, after, equal, :forward, :columns, first, edit ends[..split])
-      leap.fill(before, after, equal, :forward, :rows, first + split, edit ends[split..])
+        + leap.fill(before, after, equal, :forward, :rows, first + split, edit ends[split..])
     }
     :backward => {
       leap.fill(before, after, equal, :backward, :columns, first, edit ends[..split])
-      leap.fill(before, after, equal, :backward, :rows, first + split, edit ends[split..])
+        + leap.fill(before, after, equal, :backward, :rows, first + split, edit ends[split..])
     }
   }
 
   @most_kept = max(@most_kept, @frontier().counts.max() else 0)
+  if rises * Int(@tuning.flat) > size * steps { @next_leap = 2 * edits }
 }
 
 // Takes back the last step or leap.
@@ -62,7 +64,7 @@ pub fn Search.undo(edit self) {
 }
 
 // Works out part of the new frontier, whose paths have `first` insertions and up, by filling in the
-// lines that end there and those that lead to them.
+// lines that end there and those that lead to them. Returns how often their counts rose.
 inline fn Leap.fill<T>(
   self,
   before: [T],
@@ -72,15 +74,15 @@ inline fn Leap.fill<T>(
   axis: Axis,
   first: Size,
   edit ends: [Count],
-) {
-  if ends.is_empty() { return }
+) -> Int {
+  if ends.is_empty() { return 0 }
 
   (first_line, last_line, limit) = match axis {
     :rows => (@source.edits + 1 - @source.end(), @edits - first, @limits.inserts)
     :columns => (@source.first, first + ends.size - 1, @limits.deletes)
   }
 
-  var above = List<Rise>(), rises = List<Rise>()
+  var above = List<Rise>(), rises = List<Rise>(), all_rises = 0
   for line in first_line..=last_line {
     var at: Size = max(0, @source.edits + 1 - line), next: Size = 0
     var kept = @source.kept(if axis is :rows { @source.edits - line } else { line })
@@ -109,8 +111,11 @@ inline fn Leap.fill<T>(
 
     index = (if axis is :rows { @edits - line } else { line }) - first
     if 0 <= index < ends.size { ends[index] = Count(kept) }
+    all_rises += rises.size - 1
     swap(edit above, edit rises)
   }
+
+  all_rises
 }
 
 // The first of the items in start..end of one sequence that matches the other's item at `fixed`, or

@@ -258,7 +258,7 @@ test "equal sequences take one comparison for each item" {
 }
 
 test "unrelated sequences take about as many comparisons as the table, even if one is short" {
-  (width, height) = each((300, 300), (20_000, 5), (5, 20_000))
+  (width, height) = each((300, 300), (20_000, 5), (5, 20_000), (1000, 70), (70, 1000))
   expect comparisons(count_from(0, width), count_from(width, height)) <= 3 * width * height
 }
 

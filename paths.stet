@@ -25,8 +25,14 @@ pub inline fn Frontier.kept(self, inserts: Int) -> Size { @counts.get(inserts - 
 
 // These only affect time and memory. Tests make them small, so that short sequences act as long.
 pub data Tuning {
+  // The plain search is quicker if a sequence has fewer items than this.
+  short: Size = 64,
+  // A search thins its frontiers when they take more cells than this.
   budget: Size where it <= usual_budget = usual_budget,
-  wide: Size = 512,  // A frontier with this many paths is worth leaping from.
+  // A frontier with this many paths is worth leaping from.
+  wide: Size = 512,
+  // But steps are quicker if a line's counts rise more often than once in this many edits.
+  flat: u8 = 8,
 }
 
 // This many cells take 512 KB, and hold all the frontiers of 500 edits.
@@ -41,7 +47,8 @@ pub type Search {
   pub readonly direction: Direction,
   pub readonly most_kept: Size = 0,  // No path so far keeps more.
   tuning: Tuning,
-  budget: Size,  // It thins its frontiers when they take more cells than this.
+  budget: Size,         // This grows if even the thinned frontiers nearly fill it.
+  next_leap: Size = 0,  // It only steps until it has made this many edits.
   earlier: List<Entry> = [],
   latest: Entry = Entry { edits: 0, first: 0, size: 0, at: 1 },
   // The frontiers' counts, in order. There's a 0 on each side of each, for the paths that it lacks.
@@ -84,6 +91,7 @@ pub fn Search.resume(edit self, frontier: Frontier, limits: Limits) {
 }
 
 inline fn Search.restart(edit self, frontier: Frontier) {
+  @next_leap = 0
   @earlier.clear()
   @latest = Entry {
     edits: frontier.edits,

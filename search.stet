@@ -21,7 +21,10 @@ pub fn matches<T>(
 ) -> List<Match> {
   tested claim same as plain.matches
 
-  if min(before.size, after.size) > Count.max_value() { return plain.matches(before, after, equal) }
+  most_kept = min(before.size, after.size)
+  if most_kept < tuning.short or most_kept > Count.max_value() {
+    return plain.matches(before, after, equal)
+  }
 
   prefix = slide(before, after, equal, :forward, 0, 0, 0)
   suffix = slide(before[prefix..], after[prefix..], equal, :backward, 0, 0, 0)
