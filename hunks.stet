@@ -73,6 +73,7 @@ fn Script.hunk(self, first: Size, end: Size, context: Context) -> Hunk<T> {
   prove every at in first..end { @runs[first].after_at <= @runs[at].after_at }
 
   var runs = List<Run<T>>()
+  runs.reserve_exact(end - first + 2)
   if context > 0 and first > 0 { runs.push(@runs[first - 1].last_kept(context)) }
   runs.extend(@runs[first..end])
   if context > 0 and end < @runs.size { runs.push(@runs[end].first_kept(context)) }

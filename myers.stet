@@ -59,6 +59,7 @@ pub fn diff<T>(before: [T], after: [T], equal: pure fn(T, T) -> Bool) -> Script<
 
   matches = search.matches(before, after, equal)
   var runs = List<Run<T>>(), x: Size = 0, y: Size = 0
+  runs.reserve_exact(3 * matches.size + 2)
   for at, found in matches {
     invariant x <= before.size and y <= after.size
     invariant if at == 0 {
@@ -116,6 +117,7 @@ pub fn Script.apply<T: Copy>(self, before: [T]) -> List<T> fails WrongSize {
   }
 
   var out = List<T>()
+  if @runs.last() is some(last) { out.reserve_exact(last.after_end()) }
   add_output(edit out, before, @runs)
   out
 }

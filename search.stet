@@ -132,13 +132,9 @@ fn Diff.midpoint<T>(
   )
 }
 
+// No match continues the one before it, since each cut is as far along its diagonal as it can be.
 fn Diff.add_match(edit self, start: Point, size: Size) {
-  if size == 0 { return }
-  if edit @found.last() is some(last)
-      and last.before_at + last.size == start.x()
-      and last.after_at + last.size == start.y() {
-    last.size += size
-  } else {
+  if size > 0 {
     @found.push(Match { before_at: start.x(), after_at: start.y(), size })
   }
 }
