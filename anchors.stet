@@ -103,7 +103,7 @@ fn Trace.follow<T>(edit self, before: [T], after: [T], equal: Equality<T>, searc
       while replay.edits() < @edits - 1 { replay.step(before, after, equal, limits) }
       @step_back(before, after, equal, search.direction, replay.frontier())
 
-      // allow(deep-input): a replay has a small fraction of the edits of its search.
+      // allow(may-not-terminate): a replay covers a small fraction of its search's edits.
       @follow(before, after, equal, replay)
     }
   }

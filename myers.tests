@@ -100,6 +100,15 @@ test "items that can't be copied can be compared" {
   expect diff(before, after, (a, b) => a.id == b.id).runs[0].items[0].id == 1
 }
 
+shared type Counter { count: Int }
+type Gauge { id: Int, counter: Counter }
+
+// This wouldn't compile if the search used several cores.
+test "items that have to stay on one thread can be compared" {
+  gauges = [Gauge { id: 1, counter: Counter { count: 0 } }]
+  expect diff(gauges, gauges, (a, b) => a.id == b.id).edit_count() == 0
+}
+
 test "a script refuses a sequence of another size" {
   script = diff_bytes("abc", "abd")
   expect script.apply("ab") fails WrongSize { expected: 3, actual: 2 }

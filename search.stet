@@ -86,7 +86,7 @@ fn Diff.add_matches<T>(
   } else {
     middle = @midpoint(before, after, equal, first, last, anchors)
 
-    // allow(deep-input): each level halves the number of edits, so there are fewer than 64.
+    // allow(may-not-terminate): each level halves the number of edits, so there are fewer than 64.
     @add_matches(before, after, equal, first, middle, anchors)
     @add_matches(before, after, equal, middle, last, anchors)
   }
