@@ -151,6 +151,8 @@ fn midpoint<T>(before: [T], after: [T], equal: Equality<T>, edit frontiers: Fron
   var ahead: Size = 0, behind: Size = 0  // The edits that each search has made.
   loop {
     invariant behind <= ahead <= behind + 1 and ahead + behind <= fewest
+
+    // The prover can find these two, but they say why the loop works.
     invariant is_frontier(before, after, equal, :forward, ahead, frontiers.forward)
     invariant is_frontier(before, after, equal, :backward, behind, frontiers.backward)
     decreases fewest - ahead - behind
