@@ -12,6 +12,7 @@
 5. Similar sequences are compared quickly, however long they are: time grows with the combined length times the number of edits.
 6. Working memory grows no faster than the combined length.
 7. The same inputs always give me the same script.
+8. I can compare items of any type, even one that has to stay on one thread, such as an open file.
 
 ## Other rules
 - Applying an empty list of hunks gives the sequence back, whatever its size.

@@ -38,25 +38,42 @@ demo/main.stet has a review tool that prints changed lines, and a list view that
 - **Ties are always broken the same way.** A common start is kept first, and then a common end. Where items are replaced, the deletion comes before the insertion.
 
 ## Speed
-Time grows with the combined length times the number of edits, and working memory with just the number of edits. It never settles for a longer script to save time, so limit the size of input that you don't trust. These times are from bench/main.stet, on integers:
+Time grows with the combined length times the number of edits. Working memory is at most a few hundred bytes for each edit, on top of about 1 MB that's only touched as it's needed. It never settles for a longer script to save time, so limit the size of input that you don't trust. A diff runs on your own thread, so its items can be of any type. To use more cores, compare several pairs at once with `parallel.map`.
+
+These times are from bench/load.stet, and include the hunks or applying the script:
+
+| Work | Edits | Time |
+|-|-:|-:|
+| 2,000 source files of 100 to 5,000 lines | 675,000 | 0.4 s |
+| Two files of 100,000 lines | 54,000 | 0.6 s |
+| A rewritten file of 10,000 lines | 17,000 | 0.26 s |
+| 100 refreshes of a list of 50,000 rows | 67,000 | 0.2 s |
+
+These are from bench/main.stet, on integers:
 
 | Sequences | Edits | Time |
 |-|-:|-:|
-| A million items, 100 replaced | 200 | 10 ms |
-| A million items, 10,000 replaced | 20,000 | 1.7 s |
-| A million items against 10 others | 1,000,010 | 60 ms |
-| 20,000 items each, nothing in common | 40,000 | 1 s |
+| A million items, 100 replaced | 200 | 2 ms |
+| A million items, 10,000 replaced | 20,000 | 110 ms |
+| A million items against 10 others | 1,000,010 | 65 ms |
+| 20,000 items each, nothing in common | 40,000 | 230 ms |
 
 ## What's proved
-- Applying the script to the first sequence succeeds and gives the second: each item is the second's own, or one that the equality accepts in its place.
-- Applying all the hunks gives exactly the same, for any context. No two hunks cover the same item of the first sequence.
-- The number of edits agrees with the table-based method, and no script has fewer.
-- The runs cover both sequences in order, and hold the items at their positions. None is empty, neighbors have different actions, and no deletion directly follows an insertion.
-- `diff` ends. It doesn't panic unless the equality does or the stack runs out, and its recursion halves the edits at each level. `edit_count`, `apply`, `hunks` and `apply_hunks` never panic.
+`diff` uses a fast search, which is only tested to give the same answers as the plain one in plain.stet. These hold for any script that `diff` returns:
+- Applying it to the first sequence succeeds, and applying all the hunks gives exactly the same, for any context. No two hunks cover the same item of the first sequence.
+- The runs follow on from each other, and cover the first sequence. None is empty, neighbors have different actions, and no deletion directly follows an insertion. For this, the order of the search's matches is checked on every call.
+- `edit_count`, `apply`, `hunks` and `apply_hunks` never panic.
 
-The proofs are checked for sequences of Int, of any length, with any relation as the equality. Other types run the same generic code. proved.stet states the first three promises, in the terms of terms.stet and lcs.stet.
+These are proved only with the plain search:
+- Applying the script to the first sequence gives the second: each item is the second's own, or one that the equality accepts in its place.
+- The number of edits agrees with the table-based method, and no script has fewer.
+- The runs cover both sequences, and hold the items at their positions.
+- The diff ends. It doesn't panic unless the equality does or the stack runs out, and its recursion halves the edits at each level.
+
+The proofs are checked for sequences of Int, of any length, with any relation as the equality. Other types run the same generic code. proved.stet states the main promises, in the terms of terms.stet and lcs.stet.
 
 ## What's only tested
+- That `diff` ends without a panic, and gives exactly the plain search's script, ties included. That's compared on every pair of short words, on generated edits and relations, and on the benchmark's load.
 - Which context a hunk shows, when hunks merge, and their positions in the second sequence are compared with a plain version.
 - The choice among equally short scripts is checked on examples.
-- Time is checked by counting comparisons, and memory by the size of the search's lists and a run on a million items.
+- Time is checked by counting comparisons, and memory by the size of the searches' lists and a run on a million items.
