@@ -4,9 +4,10 @@
 // trace goes back through each search's frontiers, one edit at a time. Where just one path of a
 // frontier is left, every shortest path goes along its diagonal.
 
+import ./corners { Direction }
 import ./lcs { Equality }
 import ./meeting { Point, Searches }
-import ./paths { Direction, Frontier, Limits, Search, Tuning, slide_back }
+import ./paths { Frontier, Limits, Search, Tuning, slide_back }
 
 // Every shortest path comes to `start`, and then keeps `size` items.
 pub data Anchor { start: Point, size: Size }

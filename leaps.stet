@@ -133,23 +133,23 @@ inline fn first_match<T>(
   if axis is :rows {
     if fixed >= before.size { return end }
     item = before[direction.index(fixed, before.size)]
-    direction.find(after, start, end, other => equal(item, other))
+    find_from(direction, after, start, end, other => equal(item, other))
   } else {
     if fixed >= after.size { return end }
     item = after[direction.index(fixed, after.size)]
-    direction.find(before, start, end, other => equal(other, item))
+    find_from(direction, before, start, end, other => equal(other, item))
   }
 }
 
-inline fn Direction.find<T>(
-  self,
+inline fn find_from<T>(
+  direction: Direction,
   items: [T],
   start: Size,
   end: Size,
   test: pure fn(T) -> Bool,
 ) -> Size {
   stop = min(end, items.size)
-  match self {
+  match direction {
     :forward => for i in start..stop {
       if test(items[i]) { return i }
     }

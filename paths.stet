@@ -5,9 +5,8 @@
 
 part leaps
 
+import ./corners { Direction }
 import ./lcs { Equality }
-
-pub type Direction = forward | backward
 
 // How many items a path keeps. It's narrow so that a vector holds many.
 pub type Count = u32
@@ -318,20 +317,4 @@ pub inline fn slide_back<T>(
   }
 
   0
-}
-
-// The index of the item that a search comes to after it has passed some others.
-inline fn Direction.index(self, passed: Int, size: Size) -> Int {
-  match self {
-    :forward => passed
-    :backward => size - 1 - passed
-  }
-}
-
-// The items that a search has still to come to after it has passed some.
-inline fn Direction.rest<T>(self, items: [T], passed: Int) -> [T] {
-  match self {
-    :forward => items[passed..]
-    :backward => items[..items.size - passed]
-  }
 }

@@ -15,9 +15,10 @@
 
 part proofs/plain
 
+import ./corners { Direction, best, best_step, is_next_pair }
 import ./lcs {
-  Equality, common_prefix, common_suffix, cut, cut_at_waypoint, first_item, from_the_start,
-  is_diagonal, is_pair, lcs, sliced, two_edits, waypoint,
+  Equality, common_prefix, common_suffix, cut, cut_at_waypoint, is_diagonal, lcs, sliced, two_edits,
+  waypoint,
 }
 
 // A stretch of items that the two sequences have in common.
@@ -25,8 +26,6 @@ pub data Match { before_at: Size, after_at: Size, size: Size }
 
 // A place in the grid, after x items of `before` and y items of `after`.
 data Point { x: Size, y: Size }
-
-type Direction = forward | backward
 
 // A frontier describes the paths from one corner that make some number of edits. Item i is the most
 // that such a path can keep if i of its edits are insertions. One pair serves the whole search.
@@ -295,8 +294,8 @@ inline fn slide<T>(
 
   room = min(before.size - deletes, after.size - inserts)
   for count in kept..room {
-    x = direction.index(deletes + count, before.size)
-    y = direction.index(inserts + count, after.size)
+    x = index_from(direction, deletes + count, before.size)
+    y = index_from(direction, inserts + count, after.size)
     if not equal(before[x], after[y]) { return count }
   }
 
@@ -304,8 +303,8 @@ inline fn slide<T>(
 }
 
 // The index of the item that a search comes to after it has passed some others.
-inline fn Direction.index(self, passed: Int, size: Size) -> Int {
-  match self {
+inline fn index_from(direction: Direction, passed: Int, size: Size) -> Int {
+  match direction {
     :forward => passed
     :backward => size - 1 - passed
   }

@@ -5,9 +5,10 @@
 // grid. So the others use what it found (anchors.stet), and cost very little.
 
 import ./anchors { Anchor, find_anchors }
+import ./corners { Direction }
 import ./lcs { Equality }
 import ./meeting { Point, Searches }
-import ./paths { Count, Direction, Tuning, slide }
+import ./paths { Count, Tuning, slide }
 import ./plain { Match }
 
 type Diff { searches: Searches, found: List<Match> = [] }
