@@ -3,10 +3,11 @@
 // As in plain.stet, a path is identified by how many deletions and insertions it makes. Here one
 // that's at the grid's edge keeps its count, since no shortest path can come of it either way.
 
-part leaps
+part leaps, proofs/paths
 
-import ./corners { Direction }
+import ./corners { Direction, is_next_pair }
 import ./lcs { Equality }
+import ./proofs/furthest { slid }
 
 // How many items a path keeps. It's narrow so that a vector holds many.
 pub type Count = u32
@@ -194,6 +195,12 @@ fn slide_forward<T>(
   inserts: Size,
   edit counts: [Count],
 ) -> Size {
+  proved require can_count(before, after) and deletes <= before.size
+  proved require counts.size <= deletes + 1 and inserts + counts.size <= after.size + 1
+  claim never panics
+  claim terminates
+  claim have_slid(before, after, equal, :forward, deletes, inserts, old counts, counts, result)
+
   slide_all(before, after, equal, :forward, deletes, inserts, edit counts)
 }
 
@@ -205,6 +212,12 @@ fn slide_backward<T>(
   inserts: Size,
   edit counts: [Count],
 ) -> Size {
+  proved require can_count(before, after) and deletes <= before.size
+  proved require counts.size <= deletes + 1 and inserts + counts.size <= after.size + 1
+  claim never panics
+  claim terminates
+  claim have_slid(before, after, equal, :backward, deletes, inserts, old counts, counts, result)
+
   slide_all(before, after, equal, :backward, deletes, inserts, edit counts)
 }
 
@@ -220,9 +233,22 @@ inline fn slide_all<T>(
   edit counts: [Count],
 ) -> Size {
   require counts.size <= deletes + 1
+  proved require can_count(before, after) and deletes <= before.size
+  proved require counts.size <= deletes + 1 and inserts + counts.size <= after.size + 1
+  claim never panics
+  claim terminates
+  claim have_slid(before, after, equal, direction, deletes, inserts, old counts, counts, result)
 
   var most_kept: Size = 0, at: Size = 0
   loop {
+    invariant at <= counts.size and every i in at..counts.size { counts[i] == (old counts)[i] }
+    invariant every i in 0..at {
+      counts[i] == slid(before, after, equal, direction, deletes - i, inserts + i, (old counts)[i])
+        and counts[i] <= max((old counts)[i], most_kept)
+    }
+
+    decreases counts.size - at
+
     i = skip_stuck(before, after, equal, direction, deletes, inserts, counts, at)
     if i >= counts.size { return most_kept }
     kept = slide(before, after, equal, direction, deletes - i, inserts + i, counts[i])
@@ -247,6 +273,14 @@ inline fn skip_stuck<T>(
   start: Size,
 ) -> Size {
   require counts.size <= deletes + 1
+  proved require deletes <= before.size and inserts + counts.size <= after.size + 1
+  proved require start <= counts.size
+  claim never panics
+  claim terminates
+  claim start <= result <= counts.size
+  claim every i in start..result {
+    slid(before, after, equal, direction, deletes - i, inserts + i, counts[i]) == counts[i]
+  }
 
   // A group of paths is unrolled, and needs just one test for the grid's edges in each.
   var at = start
@@ -289,8 +323,19 @@ pub inline fn slide<T>(
   inserts: Size,
   kept: Size,
 ) -> Size {
+  spec end = slid(before, after, equal, direction, deletes, inserts, kept)
+
+  proved require deletes <= before.size, inserts <= after.size
+  claim never panics
+  claim result == min(end, min(before.size - deletes, after.size - inserts))
+  claim every i in kept..result {
+    is_next_pair(before, after, equal, direction, deletes + i, inserts + i)
+  }
+
   room = min(before.size - deletes, after.size - inserts)
   for count in kept..room {
+    invariant slid(before, after, equal, direction, deletes, inserts, count) == end
+
     x = direction.index(deletes + count, before.size)
     y = direction.index(inserts + count, after.size)
     if not equal(before[x], after[y]) { return count }
@@ -310,6 +355,16 @@ pub inline fn slide_back<T>(
   inserts: Size,
   kept: Size,
 ) -> Size {
+  proved require deletes + kept <= before.size, inserts + kept <= after.size
+  claim never panics
+  claim result <= kept
+  claim every i in result..kept {
+    is_next_pair(before, after, equal, direction, deletes + i, inserts + i)
+  }
+
+  claim result == 0
+    or not is_next_pair(before, after, equal, direction, deletes + result - 1, inserts + result - 1)
+
   for count in reverse 0..kept {
     x = direction.index(deletes + count, before.size)
     y = direction.index(inserts + count, after.size)
