@@ -3,11 +3,11 @@
 // As in plain.stet, a path is identified by how many deletions and insertions it makes. Here one
 // that's at the grid's edge keeps its count, since no shortest path can come of it either way.
 
-part leaps, proofs/paths
+part leaps, proofs/paths, proofs/cells
 
 import ./corners { Direction, is_next_pair }
 import ./lcs { Equality }
-import ./proofs/furthest { slid }
+import ./proofs/furthest { after_arrival, arrival, furthest, slid }
 
 // How many items a path keeps. It's narrow so that a vector holds many.
 pub type Count = u32
@@ -59,6 +59,8 @@ pub type Search {
 const landmarks = 48
 
 pub fn Search.new(direction: Direction, tuning: Tuning) -> Search {
+  claim result.direction == direction
+
   Search { direction, tuning, budget: tuning.budget }
 }
 
@@ -77,12 +79,26 @@ inline fn Search.frontier_at(self, entry: Entry) -> Frontier {
 
 // Begins again, with the path that makes no edits.
 pub fn Search.start<T>(edit self, before: [T], after: [T], equal: Equality<T>) {
+  spec all = Limits { deletes: before.size, inserts: after.size }
+
+  proved require can_count(before, after)
+  claim never panics
+  claim @is_sound(before, after, equal, all) and @direction == old @direction and @edits() == 0
+
   @most_kept = slide(before, after, equal, @direction, 0, 0, 0)
   @restart(Frontier { edits: 0, first: 0, counts: [Count(@most_kept)] })
+  proof after_arrival(before, after, equal, @direction, 0, 0, 0)
+  proof fresh_is_sound(self, before, after, equal, all)
 }
 
 // Begins again, from those of a frontier's paths that are within the limits.
 pub fn Search.resume(edit self, frontier: Frontier, limits: Limits) {
+  proved require frontier.covers(limits) and frontier.edits <= limits.deletes + limits.inserts
+  proved require limits.deletes <= 1 << 48 and limits.inserts <= 1 << 48
+  claim never panics
+  claim @is_resumed(frontier, limits) and @direction == old @direction
+  claim @edits() == frontier.edits and @origin() == frontier.edits
+
   first = max(frontier.first, frontier.edits - limits.deletes)
   end = min(frontier.end(), limits.inserts + 1)
   counts = frontier.counts[first - frontier.first..end - frontier.first]
@@ -91,6 +107,9 @@ pub fn Search.resume(edit self, frontier: Frontier, limits: Limits) {
 }
 
 inline fn Search.restart(edit self, frontier: Frontier) {
+  claim @is_laid_out() and @current() == frontier and @earlier.is_empty()
+  claim @direction == old @direction and @most_kept == old @most_kept
+
   @next_leap = 0
   @earlier.clear()
   @latest = Entry {
@@ -127,10 +146,29 @@ pub fn Search.advance_to<T>(
 
 // Gives each path one more edit.
 pub fn Search.step<T>(edit self, before: [T], after: [T], equal: Equality<T>, limits: Limits) {
+  proved require @is_sound(before, after, equal, limits)
+  proved require @edits() < limits.deletes + limits.inserts
+  claim never panics
+  claim terminates
+  claim @is_sound(before, after, equal, limits) and @direction == old @direction
+  claim @edits() == (old self).edits() + 1 and @origin() == (old self).origin()
+
+  proof latest_is_right(self, before, after, equal, limits)
   previous = @add_frontier(limits, 1)
+  spec prepared = self
   Entry { edits, first, size, at } = @latest
   from_at = previous.at + first - previous.first - 1
   take_better(@cells[..at][from_at..from_at + size + 1], edit @cells[at..][..size])
+  prove every i in 0..size {
+    @cells[at + i] == arrival(before, after, equal, @direction, edits - first - i, first + i)
+      and @cells[at + i] <= @most_kept
+  } by {
+    padded_count(prepared.cells, previous, first + i - 1)
+    padded_count(prepared.cells, previous, first + i)
+    kept_is_furthest(before, after, equal, @direction, (old self).current(), limits, first + i - 1)
+    kept_is_furthest(before, after, equal, @direction, (old self).current(), limits, first + i)
+  }
+
   edit counts = @cells[at..at + size]
 
   // The loop is built once for each direction.
@@ -140,12 +178,32 @@ pub fn Search.step<T>(edit self, before: [T], after: [T], equal: Equality<T>, li
   }
 
   @most_kept = max(@most_kept, most_kept)
+  prove every i in 0..size {
+    @cells[at + i] == furthest(before, after, equal, @direction, edits - first - i, first + i)
+  } by {
+    after_arrival(before, after, equal, @direction, edits - first - i, first + i, 0)
+  }
+
+  proof filled_is_sound(old self, prepared, self, before, after, equal, limits)
 }
 
 // Makes room for the frontier that has some more edits, and returns the one before it.
 inline fn Search.add_frontier(edit self, limits: Limits, steps: Size) -> Entry {
+  proved require @is_laid_out() and @current().covers(limits)
+  proved require 0 < steps <= limits.deletes + limits.inserts - @edits()
+  proved require limits.deletes <= 1 << 48 and limits.inserts <= 1 << 48
+  claim never panics
+  claim terminates
+  claim @follows(old self) and @most_kept == old @most_kept
+  claim is_stored(@cells, result) and precedes(result, @latest)
+  claim frontier_in(@cells, result) == (old self).current()
+  claim @latest.edits == old @latest.edits + steps and @latest.at + @latest.size + 1 == @cells.size
+  claim @latest.first == max(0, @latest.edits - limits.deletes)
+  claim @latest.first + @latest.size == min(@latest.edits, limits.inserts) + 1
+
   if @cells.size > @budget { @thin() }
 
+  spec thinned = self
   previous = @latest
   edits = previous.edits + steps
   first = max(previous.first, edits - limits.deletes)
@@ -157,24 +215,57 @@ inline fn Search.add_frontier(edit self, limits: Limits, steps: Size) -> Entry {
   @earlier.push(previous)
   @latest = Entry { edits, first, size, at: @cells.size }
   @cells.grow_by(size + 1, 0)
+  proof one_more_entry(old self, thinned, self)
   previous
 }
 
 // Keeps the first frontier in each stride of edits. Strides only double, so the spacing stays even.
 fn Search.thin(edit self) {
+  proved require @is_laid_out() and @edits() <= 1 << 49
+  claim never panics
+  claim terminates
+  claim @is_thinned(old self)
+
   start = (@earlier.first() else @latest).edits
   var stride = 1
-  while stride * landmarks < @edits() - start { stride *= 2 }
+  while stride * landmarks < @edits() - start {
+    decreases (1 << 50) - stride
+
+    stride *= 2
+  }
+
+  proof fewer_entries(@earlier, start, stride)
   @earlier.dedup_by(entry => (entry.edits - start) / stride)
 
+  spec chosen = @earlier
+  spec source = @cells
+  prove every entry in chosen { is_stored(source, entry) and precedes(entry, @latest) }
   var at: Size = 1
-  for edit entry in @earlier { move_entry(edit @cells, edit entry, edit at) }
+  for index, edit entry in @earlier {
+    invariant @earlier.size == chosen.size and @earlier[index..] == chosen[index..]
+    invariant are_moved(source, chosen[..index], @cells, @earlier[..index], at)
+    invariant is_waiting(source, @cells, at, chosen.get(index) else @latest)
+
+    spec (cells, free, moved) = (@cells, at, @earlier[..index])
+    move_entry(edit @cells, edit entry, edit at)
+    proof one_more_moved(source, chosen[..index], cells, moved, free, chosen[index], @cells, entry)
+  }
+
+  spec (cells, free, last) = (@cells, at, @latest)
   move_entry(edit @cells, edit @latest, edit at)
+  proof one_more_moved(source, chosen, cells, @earlier, free, last, @cells, @latest)
+  spec packed = @cells
   @cells.truncate(at)
   @budget = max(@budget, at + at / 2)
+  proof all_moved(old self, chosen, packed, self)
 }
 
 fn move_entry(edit cells: [Count], edit entry: Entry, edit at: Size) {
+  proved require at <= entry.at and entry.at + entry.size < cells.size
+  claim never panics
+  claim is_move(old cells, old entry, cells, entry)
+  claim entry.at == old at and at == entry.at + entry.size + 1
+
   if entry.at != at { cells.copy_items(entry.at, at, entry.size + 1) }
   entry.at = at
   at += entry.size + 1
@@ -183,6 +274,7 @@ fn move_entry(edit cells: [Count], edit entry: Entry, edit at: Size) {
 // A path gets its last edit by an insertion or by a deletion, whichever has kept more.
 simd fn take_better(previous: [Count], edit counts: [Count]) {
   require previous.size == counts.size + 1
+  claim every i in 0..counts.size { counts[i] == max(previous[i], previous[i + 1]) }
 
   for i in 0..counts.size { counts[i] = max(previous[i], previous[i + 1]) }
 }
