@@ -3,11 +3,11 @@
 // As in plain.stet, a path is identified by how many deletions and insertions it makes. Here one
 // that's at the grid's edge keeps its count, since no shortest path can come of it either way.
 
-part leaps, proofs/paths, proofs/cells
+part leaps, proofs/paths, proofs/cells, proofs/leaps
 
 import ./corners { Direction, is_next_pair }
 import ./lcs { Equality }
-import ./proofs/furthest { after_arrival, arrival, furthest, slid }
+import ./proofs/furthest { after_arrival, arrival, furthest, more_edits, slid, within_slide }
 
 // How many items a path keeps. It's narrow so that a vector holds many.
 pub type Count = u32
@@ -134,7 +134,18 @@ pub fn Search.advance_to<T>(
   limits: Limits,
   edits: Size,
 ) {
+  proved require @is_sound(before, after, equal, limits)
+  proved require @edits() <= edits <= limits.deletes + limits.inserts
+  claim never panics
+  claim terminates
+  claim @is_sound(before, after, equal, limits) and @direction == old @direction
+  claim @edits() == edits
+
   while @edits() < edits {
+    invariant @is_sound(before, after, equal, limits) and @direction == old @direction
+    invariant @edits() <= edits
+    decreases edits - @edits()
+
     steps = min(@leap_size(), edits - @edits())
     if steps > 1 {
       @leap(before, after, equal, limits, steps)
