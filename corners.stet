@@ -20,6 +20,10 @@ pub inline fn Direction.rest<T>(self, items: [T], passed: Int) -> [T] {
   }
 }
 
+pub spec fn Direction.opposite(self) -> Direction {
+  if self is :forward { :backward } else { :forward }
+}
+
 // The most that can be kept of the x and y items that are nearest to a search's corner.
 pub spec fn best<T: Exact>(
   a: [T],

@@ -133,6 +133,16 @@ pub spec fn Search.is_sound<T: Exact>(
     }
 }
 
+// What it takes to look at the latest frontier, whatever the items are.
+pub spec fn Search.is_readable(self, width: Int, height: Int) -> Bool {
+  frontier = @current()
+  @is_laid_out()
+    and max(width, height) <= 1 << 48
+    and frontier.is_inside(width, height)
+    and frontier.first + frontier.counts.size <= frontier.edits + 1
+    and frontier.is_at_most(@most_kept)
+}
+
 pub proof fn latest_is_right<T: Exact>(
   search: Search,
   a: [T],
