@@ -4,10 +4,19 @@
 // trace goes back through each search's frontiers, one edit at a time. Where just one path of a
 // frontier is left, every shortest path goes along its diagonal.
 
-import ./corners { Direction }
+part proofs/anchors
+
+import ./corners { Direction, is_next_pair }
 import ./lcs { Equality }
-import ./meeting { Point, Searches }
-import ./paths { Frontier, Limits, Search, Tuning, slide_back }
+import ./meeting { Crossing, Point, Searches }
+import ./paths {
+  Frontier, Limits, Search, Tuning, can_count, earlier_is_right, is_frontier, kept_is_furthest,
+  latest_is_right, resumed_is_sound, slide_back, tighter_limits,
+}
+import ./proofs/furthest { after_arrival, arrival, furthest }
+import ./proofs/shortest {
+  before_departure, departure, is_end, is_live, is_span, least, live_before, opposite_span,
+}
 
 // Every shortest path comes to `start`, and then keeps `size` items.
 pub data Anchor { start: Point, size: Size }
@@ -30,7 +39,11 @@ type Trace {
   widest: Size,  // The trace gives up if it has more paths than this, as it would then be slow.
   tuning: Tuning,
   anchors: List<Anchor> = [],
+  end: ProofOnly<Point>,
+  first_edits: ProofOnly<Size>,  // The edits that it began with.
 }
+
+inline fn Trace.limits(self) -> Limits { Limits { deletes: @edits - @low, inserts: @high } }
 
 // Returns anchors in order, given two searches that have met. It may not find them all.
 pub fn find_anchors<T>(
@@ -38,23 +51,46 @@ pub fn find_anchors<T>(
   after: [T],
   equal: Equality<T>,
   searches: Searches,
-  end: Point,
+  crossing: Crossing,
   tuning: Tuning,
 ) -> List<Anchor> {
+  proved require searches.have_met(before, after, equal, crossing)
+  claim never panics except ["deep recursion"]
+  claim terminates
+  claim are_anchors(before, after, equal, crossing.end, result)
+
+  end = crossing.end
   if end.kept == 0 { return [] }
 
-  var anchors = trace_search(before, after, equal, searches.forward, searches.backward, end, tuning)
+  edits = searches.forward.edits()
+  ahead = crossing.ahead(edits)
+  behind = crossing.behind(edits)
+  proof opposite_span(before, after, equal, :forward, end, edits, crossing.low, crossing.high)
+  var anchors =
+    trace_search(before, after, equal, searches.forward, searches.backward, end, ahead, tuning)
   anchors.reverse()
-  for anchor in trace_search(
-    before, after, equal, searches.backward, searches.forward, end, tuning,
-  ) {
+  later =
+    trace_search(before, after, equal, searches.backward, searches.forward, end, behind, tuning)
+  for index, anchor in later {
+    invariant are_anchors(before, after, equal, end, anchors)
+    invariant every each in anchors {
+      edits_to(each)
+        < if index < later.size {
+          end.deletes + end.inserts - edits_to(later[index])
+        } else {
+          1 << 60
+        }
+    }
+
+    proof opposite_anchor(before, after, equal, end, anchor)
     anchors.push(Anchor { start: end.minus(anchor.end()), size: anchor.size })
   }
 
   anchors
 }
 
-// Returns the anchors that a search has passed, latest first.
+// Returns the anchors that a search has passed, latest first. The limits allow just those of its
+// latest paths that have crossed the other's.
 fn trace_search<T>(
   before: [T],
   after: [T],
@@ -62,19 +98,75 @@ fn trace_search<T>(
   search: Search,
   other: Search,
   end: Point,
+  limits: Limits,
   tuning: Tuning,
 ) -> List<Anchor> {
+  spec edits = search.current().edits
+  spec others = Limits {
+    deletes: end.deletes - edits + limits.inserts,
+    inserts: end.inserts - edits + limits.deletes,
+  }
+
+  proved require is_end(before, after, equal, end)
+    and other.direction == search.direction.opposite()
+  proved require is_span(
+    before,
+    after,
+    equal,
+    search.direction,
+    end,
+    edits,
+    edits - limits.deletes,
+    limits.inserts,
+  )
+  proved require edits + other.current().edits == end.deletes + end.inserts
+  proved require search.is_sound(before, after, equal, limits)
+    and other.is_sound(before, after, equal, others)
+  claim never panics except ["deep recursion"]
+  claim terminates
+  claim are_traced(before, after, equal, search.direction, end, result, -1, edits)
+
+  proof latest_is_right(search, before, after, equal, limits)
+  proof latest_is_right(other, before, after, equal, others)
   own = search.frontier()
   opposite = other.frontier()
-  low = max(own.first, end.inserts + 1 - opposite.end())
-  high = min(own.end() - 1, end.inserts - opposite.first)
+  low = own.edits - limits.deletes
+  high = limits.inserts
   var needs = List<Size>.filled(high + 1, too_many)
-  for inserts in low..=high {
+  for inserts in low..high + 1 {
+    invariant needs.size == high + 1
+    invariant every i in low..inserts {
+      needs[i] == need_to_stay(before, after, equal, search.direction, end, edits - i, i)
+    }
+
+    proof {
+      kept_is_furthest(before, after, equal, search.direction, own, limits, inserts)
+      kept_is_furthest(
+        before,
+        after,
+        equal,
+        other.direction,
+        opposite,
+        others,
+        end.inserts - inserts,
+      )
+      before_departure(before, after, equal, search.direction, end, edits - inserts, inserts, 0)
+    }
+
     needs[inserts] = need_within(end.kept - opposite.kept(end.inserts - inserts), own.kept(inserts))
   }
 
-  var paths = Trace { edits: own.edits, low, high, needs, widest: 128 + end.edits() / 32, tuning }
-  paths.narrow()
+  var paths = Trace {
+    edits: own.edits,
+    low,
+    high,
+    needs,
+    widest: 128 + end.edits() / 32,
+    tuning,
+    end: proof_only(end),
+    first_edits: proof_only(own.edits),
+  }
+
   paths.follow(before, after, equal, search)
   take paths.anchors
 }
@@ -84,27 +176,63 @@ inline fn need_within(need: Size, kept: Size) -> Size {
 }
 
 inline fn Trace.narrow(edit self) {
+  proved require @high < @needs.size and any i in @low..=@high { @needs[i] != too_many }
+  claim never panics
+  claim terminates
+  claim self == Trace { ..old self, low: @low, high: @high }
+    and old @low <= @low <= @high <= old @high
+  claim @needs[@low] != too_many and @needs[@high] != too_many
+  claim every i in old @low..=old @high { @needs[i] == too_many or @low <= i <= @high }
+
   while @needs[@low] == too_many { @low += 1 }
   while @needs[@high] == too_many { @high -= 1 }
 }
 
 // Goes back from a search's latest frontier to its first.
 fn Trace.follow<T>(edit self, before: [T], after: [T], equal: Equality<T>, search: Search) {
+  spec whole = (old self).spec_limits()
+
+  decreases @edits
+  proved require @is_right(before, after, equal, search.direction)
+    and @edits == search.current().edits
+  proved require search.is_sound(before, after, equal, whole)
+  claim never panics except ["deep recursion"]
+  claim terminates
+  claim @is_right(before, after, equal, search.direction) and @continues(old self)
+  claim @edits == search.origin() or @high - @low > @widest
+
+  proof latest_is_right(search, before, after, equal, whole)
   var replay = Search.new(search.direction, @tuning)
   for index in reverse 0..search.remembered() {
+    invariant @is_right(before, after, equal, search.direction) and @continues(old self)
+    invariant @edits == search.edits_at(index) or @high - @low > @widest
+    invariant replay.direction == search.direction
+
     if @high - @low > @widest { return }
     frontier = search.recall(index)
+    proof earlier_is_right(search, before, after, equal, whole, index)
     if frontier.edits + 1 == @edits {
       @step_back(before, after, equal, search.direction, frontier)
     } else {
       // The frontiers since this one were forgotten. Only the paths that could lead to the trace's
       // are worked out again.
-      limits = Limits { deletes: @edits - @low, inserts: @high }
+      limits = @limits()
       replay.resume(frontier, limits)
-      while replay.edits() < @edits - 1 { replay.step(before, after, equal, limits) }
-      @step_back(before, after, equal, search.direction, replay.frontier())
+      proof resumed_is_sound(replay, before, after, equal, frontier, limits)
+      while replay.edits() < @edits - 1 {
+        invariant replay.is_sound(before, after, equal, limits)
+          and replay.direction == search.direction
+        invariant replay.edits() < @edits and replay.origin() == frontier.edits
+        decreases @edits - replay.edits()
 
-      // allow(may-not-terminate): a replay covers a small fraction of its search's edits.
+        replay.step(before, after, equal, limits)
+      }
+
+      proof latest_is_right(replay, before, after, equal, limits)
+      @step_back(before, after, equal, search.direction, replay.frontier())
+      proof tighter_limits(replay, before, after, equal, limits, @spec_limits())
+
+      // allow(deep-input): a replay covers a small fraction of its search's edits.
       @follow(before, after, equal, replay)
     }
   }
@@ -119,32 +247,85 @@ fn Trace.step_back<T>(
   direction: Direction,
   previous: Frontier,
 ) {
+  spec limits = (old self).spec_limits()
+
+  proved require @is_right(before, after, equal, direction) and previous.edits + 1 == @edits
+  proved require is_frontier(before, after, equal, direction, previous, limits)
+  claim never panics
+  claim terminates
+  claim @is_right(before, after, equal, direction)
+    and @continues(old self)
+    and @edits == previous.edits
+
+  proof unfold @is_right(before, after, equal, direction) 1
+  proof kept_is_furthest(before, after, equal, direction, previous, limits, @low - 1)
   var by_inserting = previous.kept(@low - 1), neighbor: Size = too_many
-  for inserts in @low..=@high {
-    by_deleting = previous.kept(inserts)
-    arrival = max(by_deleting, by_inserting)  // No path keeps more before it gets to this diagonal.
-    var need = @needs[inserts]
-    if @low == @high and arrival < need {
-      start = Point { deletes: @edits - inserts, inserts, kept: arrival }
-      @anchors.push(Anchor { start, size: need - arrival })
+  for inserts in @low..@high + 1 {
+    invariant self == Trace { ..old self, needs: @needs, anchors: @anchors }
+    invariant by_inserting
+      == furthest(before, after, equal, direction, @edits - inserts, inserts - 1)
+    invariant neighbor
+      == need_to_stay(before, after, equal, direction, @end, @edits - inserts + 1, inserts - 1)
+    invariant @needs.size == old @needs.size
+      and every i in inserts..=@high { @needs[i] == (old @needs)[i] }
+    invariant every i in max(0, @low - 1)..inserts - 1 {
+      @needs[i] == need_to_leave(before, after, equal, direction, @end, @edits - 1 - i, i)
     }
 
-    // The search has already found that the items from `arrival` on match.
+    invariant are_traced(
+      before,
+      after,
+      equal,
+      direction,
+      @end,
+      @anchors,
+      if inserts == @low { @edits } else { @edits - 1 },
+      @first_edits,
+    )
+
+    proof kept_is_furthest(before, after, equal, direction, previous, limits, inserts)
+    by_deleting = previous.kept(inserts)
+    most = max(by_deleting, by_inserting)  // No path keeps more before it gets to this diagonal.
+    var need = @needs[inserts]
+    prove need == (old self).need(before, after, equal, direction, inserts)
+    proof before_departure(before, after, equal, direction, @end, @edits - inserts, inserts, 0)
+    proof if need != too_many {
+      live_before(before, after, equal, direction, @end, @edits - inserts, inserts)
+    }
+
+    if @low == @high and most < need {
+      start = Point { deletes: @edits - inserts, inserts, kept: most }
+      prove is_anchor(before, after, equal, direction, @end, Anchor { start, size: need - most })
+      @anchors.push(Anchor { start, size: need - most })
+    }
+
+    // The search has already found that the items from `most` on match.
     if need != too_many {
-      need =
-        slide_back(before, after, equal, direction, @edits - inserts, inserts, min(need, arrival))
+      spec from = min(need, most)
+      need = slide_back(before, after, equal, direction, @edits - inserts, inserts, min(need, most))
+      proof slid_back(before, after, equal, direction, @end, @edits - inserts, inserts, from, need)
     }
 
     if inserts > 0 {
+      proof earlier_need(before, after, equal, direction, @end, @edits - inserts, inserts - 1)
       @needs[inserts - 1] = need_within(min(need, neighbor), by_inserting)
     }
 
     (by_inserting, neighbor) = (by_deleting, need)
   }
 
+  proof if @high < @edits {
+    earlier_need(before, after, equal, direction, @end, @edits - 1 - @high, @high)
+  }
+
   @needs[@high] = need_within(neighbor, by_inserting)
+  proof earlier_span(before, after, equal, direction, @end, @edits, @low, @high)
   @edits -= 1
   @low = max(@low - 1, previous.first)
   @high = min(@high, previous.end() - 1)
+  spec wide = self
+  prove @has_needs(before, after, equal, direction)
+  proof some_need(wide, before, after, equal, direction, old @low)
   @narrow()
+  proof narrowed(wide, self, before, after, equal, direction)
 }

@@ -71,7 +71,13 @@ pub inline fn Search.frontier(self) -> Frontier { @frontier_at(@latest) }
 // How many earlier frontiers it remembers. The first is always one of them.
 pub inline fn Search.remembered(self) -> Size { @earlier.size }
 
-pub inline fn Search.recall(self, index: Size) -> Frontier { @frontier_at(@earlier[index]) }
+pub inline fn Search.recall(self, index: Size) -> Frontier {
+  proved require @is_laid_out() and index < @remembered()
+  claim never panics
+  claim result == @past()[index]
+
+  @frontier_at(@earlier[index])
+}
 
 inline fn Search.frontier_at(self, entry: Entry) -> Frontier {
   Frontier { edits: entry.edits, first: entry.first, counts: @cells[entry.at..][..entry.size] }

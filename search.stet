@@ -40,7 +40,7 @@ pub fn matches<T>(
     crossing = diff.searches.meet(old_items, new_items, equal)
     middle = first.plus(diff.searches.middle(crossing))
     last = first.plus(crossing.end)
-    var anchors = find_anchors(old_items, new_items, equal, diff.searches, crossing.end, tuning)
+    var anchors = find_anchors(old_items, new_items, equal, diff.searches, crossing, tuning)
     for edit anchor in anchors { anchor.start.kept += prefix }
     diff.add_matches(before, after, equal, first, middle, anchors)
     diff.add_matches(before, after, equal, middle, last, anchors)

@@ -159,6 +159,28 @@ pub proof fn latest_is_right<T: Exact>(
   unfold search.is_sound(a, b, equal, limits) 1
 }
 
+// The edits of an earlier frontier, or after those, of the latest.
+pub spec fn Search.edits_at(self, index: Int) -> Int {
+  if 0 <= index < @earlier.size { @earlier[index].edits } else { @latest.edits }
+}
+
+pub proof fn earlier_is_right<T: Exact>(
+  search: Search,
+  a: [T],
+  b: [T],
+  equal: Equality<T>,
+  limits: Limits,
+  index: Int,
+) {
+  require search.is_sound(a, b, equal, limits), 0 <= index < search.past().size
+  claim is_frontier(a, b, equal, search.direction, search.past()[index], limits)
+  claim search.past()[index].edits == search.edits_at(index) < search.edits_at(index + 1)
+
+  unfold search.is_sound(a, b, equal, limits) 1
+  unfold search.is_laid_out() 1
+  unfold search.past() 1
+}
+
 pub proof fn tighter_limits<T: Exact>(
   search: Search,
   a: [T],
