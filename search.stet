@@ -10,6 +10,7 @@ import ./lcs { Equality }
 import ./meeting { Point, Searches }
 import ./paths { Count, Tuning, slide }
 import ./plain { Match }
+import ./proofs/legs { is_leg }
 
 type Diff { searches: Searches, found: List<Match> = [] }
 
