@@ -98,7 +98,7 @@ fn add_matches<T>(
 
   spec at_start = found
   add_match(edit found, start, prefix)
-  proof still_matches(before, after, equal, at_start, found, start, prefix)
+  proof still_matches(before, after, equal, at_start, found, start.x, start.y, prefix)
   if first.x < last.x and first.y < last.y {
     offset = midpoint(before[first.x..last.x], after[first.y..last.y], equal, edit frontiers)
     middle = Point { x: first.x + offset.x, y: first.y + offset.y }
@@ -122,7 +122,7 @@ fn add_matches<T>(
 }
 
 fn add_match(edit found: List<Match>, start: Point, size: Size) {
-  claim is_with_match(old found, found, start, size)
+  claim is_with_match(old found, found, start.x, start.y, size)
   claim total(found) == total(old found) + size
 
   if size == 0 { return }

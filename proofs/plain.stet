@@ -246,28 +246,29 @@ proof fn searches_meet<T: Exact>(
 }
 
 // Whether `next` is `found` with one more match, which is joined to the last if it continues that.
-spec fn is_with_match(found: [Match], next: [Match], start: Point, size: Size) -> Bool {
+pub spec fn is_with_match(found: [Match], next: [Match], x: Size, y: Size, size: Size) -> Bool {
   if size == 0 { return next == found }
   if found.last() is some(last)
-      and last.before_at + last.size == start.x
-      and last.after_at + last.size == start.y {
+      and last.before_at + last.size == x
+      and last.after_at + last.size == y {
     last.size + size <= 1 << 56
       and next == found.with_item_at(found.size - 1, Match { ..last, size: last.size + size })
   } else {
-    next == found + [Match { before_at: start.x, after_at: start.y, size }]
+    next == found + [Match { before_at: x, after_at: y, size }]
   }
 }
 
-proof fn still_matches<T: Exact>(
+pub proof fn still_matches<T: Exact>(
   a: [T],
   b: [T],
   equal: Equality<T>,
   found: [Match],
   next: [Match],
-  start: Point,
+  x: Size,
+  y: Size,
   size: Size,
 ) {
-  require are_matches(a, b, equal, found, start.x, start.y), is_with_match(found, next, start, size)
-  require is_diagonal(a, b, equal, start.x, start.y, size)
-  claim are_matches(a, b, equal, next, start.x + size, start.y + size)
+  require are_matches(a, b, equal, found, x, y), is_with_match(found, next, x, y, size)
+  require is_diagonal(a, b, equal, x, y, size)
+  claim are_matches(a, b, equal, next, x + size, y + size)
 }
