@@ -49,14 +49,20 @@ WrongSize is Shown {
 // `equal` is given an item of `before` and then one of `after`. It can be any test at all, and
 // needn't be symmetric or transitive.
 pub fn diff<T>(before: [T], after: [T], equal: pure fn(T, T) -> Bool) -> Script<T> {
-  tested claim same as plain_diff
+  spec longest = lcs(before, after, equal, 0, 0, before.size, after.size)
+
+  claim terminates
+  claim never panics except ["deep recursion"]
   claim identical(result.before, before)
+  claim is_script(result.runs, before, after, equal, before.size, after.size)
+  claim edits_in(result.runs) == before.size + after.size - 2 * longest
+  tested claim same as plain_diff
 
   script_from(before, after, equal, search.matches(before, after, equal))
 }
 
-// What diff has to agree with.
-internal fn plain_diff<T>(before: [T], after: [T], equal: Equality<T>) -> Script<T> {
+// This decides which of the equally short scripts diff has to give.
+fn plain_diff<T>(before: [T], after: [T], equal: Equality<T>) -> Script<T> {
   spec longest = lcs(before, after, equal, 0, 0, before.size, after.size)
 
   claim terminates
@@ -68,31 +74,17 @@ internal fn plain_diff<T>(before: [T], after: [T], equal: Equality<T>) -> Script
   script_from(before, after, equal, plain.matches(before, after, equal))
 }
 
-// The script that keeps these matches. The `require` is checked on each call from diff, since the
-// fast search isn't proved to meet it.
+// The script that keeps these matches.
 fn script_from<T>(
   before: [T],
   after: [T],
   equal: Equality<T>,
   matches: [plain.Match],
 ) -> Script<T> {
-  spec is_true = every found in matches {
-    is_diagonal(before, after, equal, found.before_at, found.after_at, found.size)
-  }
-
-  require every at, found in matches {
-    found.size > 0
-      and found.before_at + found.size <= before.size
-      and found.after_at + found.size <= after.size
-      and (at == 0 or has_gap(matches[at - 1], found))
-  }
-
+  proved require plain.are_matches(before, after, equal, matches, before.size, after.size)
   from before, after
   claim identical(result.before, before)
-  claim if is_true {
-    is_script(result.runs, before, after, equal, before.size, after.size)
-  }
-
+  claim is_script(result.runs, before, after, equal, before.size, after.size)
   claim edits_in(result.runs) == before.size + after.size - 2 * plain.total(matches)
 
   var runs = List<Run<T>>(), x: Size = 0, y: Size = 0
@@ -107,12 +99,7 @@ fn script_from<T>(
     }
 
     invariant runs.is_empty() or runs[runs.size - 1].action is :keep
-    invariant is_tidy(runs) and is_chain(runs) and end_of(runs) == (x, y)
-    invariant every run in runs {
-      run_end(run).0 <= before.size and run_end(run).1 <= after.size
-    }
-
-    invariant if is_true { is_script(runs, before, after, equal, x, y) }
+    invariant is_tidy(runs) and is_script(runs, before, after, equal, x, y)
     invariant edits_in(runs) == x + y - 2 * plain.total(matches[..at])
 
     add_run(edit runs, :delete, x, y, before[x..found.before_at])
@@ -125,13 +112,6 @@ fn script_from<T>(
   add_run(edit runs, :delete, x, y, before[x..])
   add_run(edit runs, :insert, before.size, y, after[y..])
   Script { runs, before }
-}
-
-// Whether `next` comes after `previous`, with at least one edit between them.
-fn has_gap(previous: plain.Match, next: plain.Match) -> Bool {
-  x = previous.before_at + previous.size
-  y = previous.after_at + previous.size
-  x <= next.before_at and y <= next.after_at and (x < next.before_at or y < next.after_at)
 }
 
 fn add_run<T>(

@@ -1,15 +1,13 @@
 // The package's promises, as claims on functions that make the calls that a user would. This file
 // has no "pub module" line, so the package's users can't import it.
-//
-// Two of them call plain_diff, since diff is only tested to be the same as that.
 import ./lcs { Equality, lcs }
-import ./myers { Run, diff, edits_in, is_as_good, is_script, plain_diff }
+import ./myers { Run, diff, edits_in, is_as_good, is_script }
 
 // Applying the script to the first sequence gives the second.
 fn apply_script(before: [Int], after: [Int], equal: Equality<Int>) -> List<Int> {
   claim succeeds and is_as_good(result, after, equal)
 
-  script = plain_diff(before, after, equal)
+  script = diff(before, after, equal)
   proof myers.gives_after(script.runs, before, after, equal, before.size, after.size)
   script.apply(before)
 }
@@ -34,7 +32,7 @@ fn count_edits(before: [Int], after: [Int], equal: Equality<Int>, other: [Run<In
     myers.has_enough_edits(other, before, after, equal, before.size, after.size)
   }
 
-  plain_diff(before, after, equal).edit_count()
+  diff(before, after, equal).edit_count()
 }
 
 // A claim about a function that takes a closure is proved for the closures that it's given. The
