@@ -31,6 +31,11 @@ pub fn Script.hunks(self, context: Context) -> List<Hunk<T>> {
   claim never panics
   claim can_apply(result, @before.size)
   claim identical(patched(@before, result, @before.size), output(@before, @runs))
+  claim every hunk in result { is_hunk_of(@runs, hunk, context) }
+  claim shows_changes(result, @runs)
+
+  // No item of either sequence is in two hunks.
+  claim are_apart(result)
 
   var hunks = List<Hunk<T>>(), first: Size = 0  // The first run that isn't in a hunk yet.
   for at, run in @runs {
@@ -40,6 +45,11 @@ pub fn Script.hunks(self, context: Context) -> List<Hunk<T>> {
     invariant can_apply(hunks, @before.size) and hunks_end(hunks) <= x
     invariant hunks.is_empty() or first == @runs.size or hunks_end(hunks) < x - context
     invariant identical(patched(@before, hunks, x), output(@before, @runs[..first]))
+    invariant first == 0 or is_break(@runs, first - 1, context)
+    invariant every i in first..at { not is_break(@runs, i, context) }
+    invariant every hunk in hunks { is_hunk_of(@runs, hunk, context) }
+    invariant shows_changes(hunks, @runs[..first]) and are_apart(hunks)
+    invariant first == @runs.size or end_before(hunks, @runs[first], context)
 
     // This subtracts, since twice the context might overflow.
     is_long = run.items.size - context > context
@@ -48,6 +58,7 @@ pub fn Script.hunks(self, context: Context) -> List<Hunk<T>> {
       if first < at {
         hunks.push(@hunk(first, at, context))
         proof one_more_hunk(self, earlier, hunks[hunks.size - 1], first, at, context)
+        proof one_more_group(self, earlier, hunks[hunks.size - 1], first, at, context)
       }
 
       first = at + 1
@@ -58,6 +69,7 @@ pub fn Script.hunks(self, context: Context) -> List<Hunk<T>> {
   if first < @runs.size {
     hunks.push(@hunk(first, @runs.size, context))
     proof one_more_hunk(self, earlier, hunks[hunks.size - 1], first, @runs.size, context)
+    proof one_more_group(self, earlier, hunks[hunks.size - 1], first, @runs.size, context)
   }
 
   hunks
@@ -69,6 +81,7 @@ fn Script.hunk(self, first: Size, end: Size, context: Context) -> Hunk<T> {
   proved require first == 0 or @runs[first - 1].action is :keep
   proved require end == @runs.size or @runs[end].action is :keep
   claim is_hunk(self, result, first, end, context)
+  claim shows_runs(@runs, result, first, end, context)
 
   prove every at in first..end { @runs[first].after_at <= @runs[at].after_at }
 
@@ -108,8 +121,6 @@ pub fn apply_hunks<T: Copy>(before: [T], hunks: [Hunk<T>]) -> List<T> fails Wron
 
   var out = List<T>(), done: Size = 0
   for index, hunk in hunks {
-    invariant can_apply(hunks[..index], before.size) and done == hunks_end(hunks[..index])
-
     if before.size != hunk.source_size {
       fail WrongSize { expected: hunk.source_size, actual: before.size }
     }

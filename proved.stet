@@ -1,7 +1,7 @@
 // The package's promises, as claims on functions that make the calls that a user would. This file
 // has no "pub module" line, so the package's users can't import it.
 import ./lcs { Equality, lcs }
-import ./myers { Run, diff, edits_in, is_as_good, is_script }
+import ./myers { Run, diff, edits_in, is_as_good, is_script, is_true_hunk }
 
 // Applying the script to the first sequence gives the second.
 fn apply_script(before: [Int], after: [Int], equal: Equality<Int>) -> List<Int> {
@@ -20,6 +20,19 @@ fn apply_both(before: [Int], after: [Int], equal: Equality<Int>, context: myers.
   myers.apply_hunks(before, script.hunks(context)) == script.apply(before)
 }
 
+// Each hunk says where it is in both sequences, and its runs hold the items that are there.
+fn make_hunks(before: [Int], after: [Int], equal: Equality<Int>, context: myers.Context) {
+  claim every hunk in diff(before, after, equal).hunks(context) {
+    is_true_hunk(hunk, before, after, equal)
+  }
+
+  script = diff(before, after, equal)
+  hunks = script.hunks(context)
+  prove every hunk in hunks { is_true_hunk(hunk, before, after, equal) } by {
+    myers.hunk_is_true(script.runs, hunk, context, before, after, equal)
+  }
+}
+
 // The count agrees with the table, and no other script has fewer edits.
 fn count_edits(before: [Int], after: [Int], equal: Equality<Int>, other: [Run<Int>]) -> Int {
   claim result
@@ -35,8 +48,8 @@ fn count_edits(before: [Int], after: [Int], equal: Equality<Int>, other: [Run<In
   diff(before, after, equal).edit_count()
 }
 
-// A claim about a function that takes a closure is proved for the closures that it's given. The
-// ones here stand for every equality, since `pairs` can be any relation at all.
+// A claim about a function that takes a closure is proved for the closures that it's given. This
+// one stands for every equality, since `pairs` can be any relation at all.
 pub fn with_any_relation(
   before: [Int],
   after: [Int],
@@ -44,7 +57,19 @@ pub fn with_any_relation(
   other: [Run<Int>],
   context: myers.Context,
 ) {
-  _ = apply_script(before, after, (a, b) => pairs.has((a, b)))
-  _ = apply_both(before, after, (a, b) => pairs.has((a, b)), context)
-  _ = count_edits(before, after, (a, b) => pairs.has((a, b)), other)
+  make_all_calls(before, after, (a, b) => pairs.has((a, b)), other, context)
+}
+
+// They share one closure, so that the search is only proved once.
+fn make_all_calls(
+  before: [Int],
+  after: [Int],
+  equal: Equality<Int>,
+  other: [Run<Int>],
+  context: myers.Context,
+) {
+  _ = apply_script(before, after, equal)
+  _ = apply_both(before, after, equal, context)
+  make_hunks(before, after, equal, context)
+  _ = count_edits(before, after, equal, other)
 }

@@ -107,3 +107,90 @@ pub spec fn patched<T>(before: [T], hunks: [Hunk<T>], end: Int) -> [T] {
     + output(before, last.runs)
     + part_of(before, hunks_end(hunks), end)
 }
+
+// Whether a run is kept, and has no change on one side or has more items than two contexts take.
+spec fn is_break<T>(runs: [Run<T>], at: Int, context: Int) -> Bool {
+  runs.get(at) is some(run)
+    and run.action is :keep
+    and (at == 0 or at == runs.size - 1 or run.items.size > 2 * context)
+}
+
+// Whether a hunk has all the runs from one break to the next, and the context around them.
+pub spec fn is_hunk_of<T>(runs: [Run<T>], hunk: Hunk<T>, context: Int) -> Bool {
+  opaque
+
+  any first in 0..runs.size {
+    any end in first + 1..=runs.size {
+      is_group(runs, first, end, context) and shows_runs(runs, hunk, first, end, context)
+    }
+  }
+}
+
+spec fn is_group<T>(runs: [Run<T>], first: Int, end: Int, context: Int) -> Bool {
+  (first == 0 or is_break(runs, first - 1, context))
+    and (end == runs.size or is_break(runs, end, context))
+    and every at in first..end { not is_break(runs, at, context) }
+}
+
+// Whether a hunk is the runs in first..end, with `context` items of the run on each side, or all
+// that it has.
+spec fn shows_runs<T>(runs: [Run<T>], hunk: Hunk<T>, first: Int, end: Int, context: Int) -> Bool {
+  require 0 <= first < end <= runs.size
+
+  lead = if first == 0 { 0 } else { min(context, runs[first - 1].items.size) }
+  trail = if end == runs.size { 0 } else { min(context, runs[end].items.size) }
+  own = hunk.runs
+  (start, stop) = (min(lead, 1), own.size - min(trail, 1))
+  context >= 0
+    and stop - start == end - first
+    and identical(own[start..stop], runs[first..end])
+    and (lead == 0 or is_piece(own[0], runs[first - 1], runs[first - 1].items.size - lead, lead))
+    and (trail == 0 or is_piece(own[stop], runs[end], 0, trail))
+    and (hunk.before_at, hunk.after_at)
+      == (runs[first].before_at - lead, runs[first].after_at - lead)
+    and hunk_end(hunk) == (run_end(runs[end - 1]).0 + trail, run_end(runs[end - 1]).1 + trail)
+}
+
+// Whether it's `size` items of a kept run, from `offset` on.
+spec fn is_piece<T>(piece: Run<T>, run: Run<T>, offset: Int, size: Int) -> Bool {
+  piece.action is :keep
+    and (piece.before_at, piece.after_at) == (run.before_at + offset, run.after_at + offset)
+    and identical(piece.items, part_of(run.items, offset, offset + size))
+}
+
+// Where a hunk ends in each sequence.
+spec fn hunk_end<T>(hunk: Hunk<T>) -> (Int, Int) {
+  (hunk.before_at + hunk.before_size, hunk.after_at + hunk.after_size)
+}
+
+// Whether each deletion and insertion is in some hunk.
+spec fn shows_changes<T>(hunks: [Hunk<T>], runs: [Run<T>]) -> Bool {
+  every run in runs { run.action is :keep or is_shown(hunks, run) }
+}
+
+spec fn is_shown<T>(hunks: [Hunk<T>], run: Run<T>) -> Bool {
+  any hunk in hunks {
+    any own in hunk.runs { identical(own, run) }
+  }
+}
+
+// Whether each hunk starts past the end of every earlier one, in both sequences.
+spec fn are_apart<T>(hunks: [Hunk<T>]) -> Bool {
+  every j, later in hunks {
+    every i in 0..j {
+      hunk_end(hunks[i]).0 < later.before_at and hunk_end(hunks[i]).1 < later.after_at
+    }
+  }
+}
+
+// Whether a hunk's runs follow on from each other, turn its part of the first sequence into its
+// part of the second, and hold the items that are at their positions.
+pub spec fn is_true_hunk<T>(hunk: Hunk<T>, before: [T], after: [T], equal: Equality<T>) -> Bool {
+  runs = hunk.runs
+  not runs.is_empty() and run_end(runs[runs.size - 1]) == hunk_end(hunk) and every at, run in runs {
+    is_true_run(run, before, after, equal)
+      and not run.items.is_empty()
+      and (run.before_at, run.after_at)
+        == if at == 0 { (hunk.before_at, hunk.after_at) } else { run_end(runs[at - 1]) }
+  }
+}

@@ -53,3 +53,94 @@ proof fn one_more_hunk<T>(
   past_the_hunks(before, hunks, hunk.before_at, runs[first].before_at)
   unfold patched(before, hunks + [hunk], run_end(runs[through - 1]).0) 1
 }
+
+// Whether the hunks all end before the context of a change that starts with this run.
+spec fn end_before<T>(hunks: [Hunk<T>], run: Run<T>, context: Int) -> Bool {
+  every hunk in hunks {
+    hunk_end(hunk).0 < run.before_at - context and hunk_end(hunk).1 < run.after_at - context
+  }
+}
+
+// The hunk for the next group of runs shows all of its changes, and is apart from the others.
+proof fn one_more_group<T>(
+  script: Script<T>,
+  hunks: [Hunk<T>],
+  hunk: Hunk<T>,
+  first: Int,
+  end: Int,
+  context: Int,
+) {
+  spec runs = script.runs
+
+  require 0 <= first < end <= runs.size,
+    is_group(runs, first, end, context),
+    shows_runs(runs, hunk, first, end, context)
+  require shows_changes(hunks, runs[..first]),
+    are_apart(hunks),
+    end_before(hunks, runs[first], context)
+
+  claim is_hunk_of(runs, hunk, context) and are_apart(hunks + [hunk])
+  claim shows_changes(hunks + [hunk], runs[..min(end + 1, runs.size)])
+  claim end + 1 >= runs.size or end_before(hunks + [hunk], runs[end + 1], context)
+
+  start = if first > 0 and context > 0 { 1 } else { 0 }
+  prove every at in first..end { is_shown(hunks + [hunk], runs[at]) } by {
+    prove identical(hunk.runs[start + at - first], runs[at])
+    prove identical((hunks + [hunk])[hunks.size], hunk)
+  }
+
+  prove every run in runs[..first] {
+    if is_shown(hunks, run) { is_shown(hunks + [hunk], run) }
+  }
+}
+
+// A hunk of a script is true of the two sequences.
+pub proof fn hunk_is_true<T>(
+  runs: [Run<T>],
+  hunk: Hunk<T>,
+  context: Int,
+  before: [T],
+  after: [T],
+  equal: Equality<T>,
+) {
+  require is_tidy(runs),
+    is_script(runs, before, after, equal, before.size, after.size),
+    is_hunk_of(runs, hunk, context)
+  claim is_true_hunk(hunk, before, after, equal)
+
+  prove every first in 0..runs.size {
+    every end in first + 1..=runs.size {
+      if is_group(runs, first, end, context) and shows_runs(runs, hunk, first, end, context) {
+        is_true_hunk(hunk, before, after, equal)
+      }
+    }
+  } by {
+    if is_group(runs, first, end, context) and shows_runs(runs, hunk, first, end, context) {
+      group_is_true(runs, hunk, first, end, context, before, after, equal)
+    }
+  }
+}
+
+proof fn group_is_true<T>(
+  runs: [Run<T>],
+  hunk: Hunk<T>,
+  first: Int,
+  end: Int,
+  context: Int,
+  before: [T],
+  after: [T],
+  equal: Equality<T>,
+) {
+  require is_tidy(runs),
+    is_script(runs, before, after, equal, before.size, after.size),
+    0 <= first < end <= runs.size
+  require is_group(runs, first, end, context), shows_runs(runs, hunk, first, end, context)
+  claim is_true_hunk(hunk, before, after, equal)
+
+  own = hunk.runs
+  start = if first > 0 and context > 0 { 1 } else { 0 }
+  stop = start + end - first
+  prove every at in start..stop { identical(own[at], runs[at - start + first]) }
+  prove start == 0 or is_true_run(own[0], before, after, equal)
+  prove stop == own.size or is_true_run(own[stop], before, after, equal)
+}
