@@ -1,12 +1,19 @@
 import random
 import ./model { Digit, all_words, edited_pair, related }
 
+// Each of these takes a short sequence down paths that usually only a long one goes.
+const tunings: List<Tuning> = [
+  Tuning {},
+  Tuning { short: 0 },
+  Tuning { short: 0, budget: 0 },  // It forgets frontiers, and has to replay them.
+  Tuning { short: 0, budget: 0, wide: 2, flat: 0 },  // It leaps all the way.
+  Tuning { short: 0, budget: 0, wide: 2, flat: 255 },  // It goes back to steps after each leap.
+  Tuning { short: 0, budget: 200, wide: 8, flat: 3 },  // It does that wherever many items match.
+]
+
 fn expect_plain<T>(before: [T], after: [T], equal: fn(T, T) -> Bool) {
   expected = plain.matches(before, after, equal)
-  expect matches(before, after, equal) == expected
-  expect matches(before, after, equal, Tuning { short: 0 }) == expected
-  expect matches(before, after, equal, Tuning { short: 0, budget: 0 }) == expected
-  expect matches(before, after, equal, Tuning { short: 0, budget: 0, wide: 2, flat: 0 }) == expected
+  for tuning in tunings { expect matches(before, after, equal, tuning) == expected }
 }
 
 test "every pair of short words gets the plain version's matches" {
@@ -46,4 +53,12 @@ test "a large block with nothing in common gets the plain version's matches" (se
   before = start + List.filled(200, -1) + end
   after = new_start + List.filled(200, -2) + new_end
   expect_plain(before, after, (a, b) => a == b)
+}
+
+// A leap makes more than two edits once a frontier has 48 paths.
+test "any tuning gets the plain version's matches" (seed: u32, budget: u16, wide: u8, flat: u8) {
+  (before, after) = edited_pair(seed, 600)
+  tuning = Tuning { short: 0, budget: budget % 4096, wide: wide % 64, flat: flat % 16 }
+  expect matches(before, after, (a, b) => a == b, tuning)
+    == plain.matches(before, after, (a, b) => a == b)
 }
