@@ -68,5 +68,32 @@ fn any_items(edit rng: random.Rng, size: Size, recurring: Int) -> List<Int> {
   List.filled_by(size, _ => rng.below(if rng.below(5) < recurring { 3 } else { 1 << 30 }))
 }
 
+// The equality has to be pure, so it can't count its own calls, but a test records a port's.
+pub port Judge {
+  same(a: Int, b: Int) pure -> Bool
+}
+
+pub data PlainJudge {}
+
+pub PlainJudge is Judge {
+  fn same(self, a: Int, b: Int) -> Bool { a == b }
+}
+
+// A sequence whose items repeat with some period, and what it becomes with `changes` insertions and
+// as many deletions. Many diagonals then have long stretches that match, which is the hard case.
+pub fn repeating_pair(
+  seed: u32,
+  size: Size,
+  period: Size,
+  changes: Size,
+) -> (List<Int>, List<Int>) {
+  var rng = random.new(seed)
+  before = List.filled_by(size, i => i % period)
+  var after = copy before
+  for _ in 0..changes { after.insert(rng.below(after.size), rng.below(period + 1)) }
+  for _ in 0..changes { _ = after.remove(rng.below(after.size)) }
+  (before, after)
+}
+
 expect table_lcs("abcabba".bytes, "cbabac".bytes, (a, b) => a == b) == 4
 expect all_words("ab", 3).size == 15

@@ -1,5 +1,5 @@
 import random
-import ./model { Digit, all_words, related, table_lcs }
+import ./model { Digit, Judge, PlainJudge, all_words, related, repeating_pair, table_lcs }
 
 fn diff_bytes(before: Str, after: Str) -> Script<u8> {
   diff(before.bytes, after.bytes, (a, b) => a == b)
@@ -228,17 +228,6 @@ test "hunks are refused if they're swapped, repeated or for another size" {
   expect "{OutOfOrder { index: 1 }}" == "hunk 1 doesn't come after the hunk before it"
 }
 
-// The equality has to be pure, so it can't count its own calls, but a test records a port's.
-port Judge {
-  same(a: Int, b: Int) pure -> Bool
-}
-
-type PlainJudge {}
-
-PlainJudge is Judge {
-  fn same(self, a: Int, b: Int) -> Bool { a == b }
-}
-
 with Judge = PlainJudge {}
 
 fn comparisons(before: [Int], after: [Int]) -> Int {
@@ -260,6 +249,16 @@ test "comparisons grow with the combined length times the edits" (seed: u32) {
 
   edits = diff(before, after, (a, b) => a == b).edit_count()
   expect comparisons(before, after) <= (before.size + after.size) * (edits + 1)
+}
+
+// A test can't record much over a million calls, so these are only just large enough.
+test "so do those of a diff that has enough edits to leap and replay" {
+  set_time_limit(120s)
+  (period, size, changes) = each((40, 3000, 700), (7, 2200, 850))
+  (before, after) = repeating_pair(1, size, period, changes)
+  edits = diff(before, after, (a, b) => a == b).edit_count()
+  expect edits > 1100  // Each search leaps once it has made 512.
+  expect comparisons(before, after) <= (before.size + after.size) * edits / 4
 }
 
 test "equal sequences take one comparison for each item" {

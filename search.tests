@@ -1,5 +1,5 @@
 import random
-import ./model { Digit, all_words, edited_pair, related }
+import ./model { Digit, Judge, PlainJudge, all_words, edited_pair, related, repeating_pair }
 
 // Each of these takes a short sequence down paths that usually only a long one goes.
 const tunings: List<Tuning> = [
@@ -61,4 +61,23 @@ test "any tuning gets the plain version's matches" (seed: u32, budget: u16, wide
   tuning = Tuning { short: 0, budget: budget % 4096, wide: wide % 64, flat: flat % 16 }
   expect matches(before, after, (a, b) => a == b, tuning)
     == plain.matches(before, after, (a, b) => a == b)
+}
+
+with Judge = PlainJudge {}
+
+// A replay works out part of a search again, and so does a leap that goes too far.
+test "leaps and replays keep to the combined length times the edits, and near the plain cost" (
+  seed: u32,
+) {
+  period = [1, 2, 3, 5, 40][seed % 5]
+  (before, after) = repeating_pair(seed, 400, period, 60)
+  kept = plain.matches(before, after, (a, b) => Judge.same(a, b)).sum(each => each.size)
+  plain_cost = Judge.same.calls.size
+  length = before.size + after.size
+  for tuning in tunings {
+    earlier = Judge.same.calls.size
+    _ = matches(before, after, (a, b) => Judge.same(a, b), tuning)
+    cost = Judge.same.calls.size - earlier
+    expect cost <= length * (length - 2 * kept + 1) and cost <= 2 * plain_cost
+  }
 }
