@@ -1,0 +1,52 @@
+// Measures how much memory one whole diff takes, and fails if that isn't linear in its edits. The
+// argument chooses the input, since a process's peak only counts the largest.
+import myers
+import random
+import unix
+
+// The searches' budgets, and room for a system that hands out memory in huge pages.
+const fixed_bytes = 8 << 20
+const bytes_per_edit = 300
+
+data UnknownShape {}
+data TooMuchMemory { used: Int, allowed: Int }
+
+fn input(shape: Str) -> (List<Int>, List<Int>) {
+  var rng = random.new(1)
+  match shape {
+    // These leap, and have too many shortest paths to trace.
+    "unrelated" => (List.filled(30_000, 0), List.filled(30_000, 1))
+    // These only step, and have many short matches.
+    "random" =>
+      (List.filled_by(30_000, _ => rng.below(4)), List.filled_by(30_000, _ => rng.below(4)))
+    // These leap, and are traced by replays from end to end.
+    "edited" => (
+      List.filled_by(300_000, i => i),
+      List.filled_by(300_000, i => if i % 15 == 7 { -1 } else { i }),
+    )
+    "lopsided" => (List.filled_by(300_000, i => i), List.filled_by(100, i => 3000 * i + 1))
+    // Long sequences with few edits take next to nothing.
+    "similar" => (
+      List.filled_by(4_000_000, i => i),
+      List.filled_by(4_000_000, i => if i % 40_000 == 7 { -1 } else { i }),
+    )
+    else => fail UnknownShape {}
+  }
+}
+
+fn peak_bytes() -> Int {
+  :ok(_, _, bytes) = Process.resource_usage() else panic("a process can read its own usage")
+  bytes
+}
+
+fn main() {
+  shape = Env.args().first()?.utf8() else fail UnknownShape {}
+  (before, after) = input(shape)
+  start = peak_bytes()
+  edits = myers.diff(before, after, (a, b) => a == b).edit_count()
+  used = peak_bytes() - start
+  Console.print("{shape}: {edits} edits in {used >> 10} KB")
+
+  allowed = fixed_bytes + bytes_per_edit * edits
+  if used > allowed { fail TooMuchMemory { used, allowed } }
+}
