@@ -219,6 +219,72 @@ test "a hunk that's left out leaves its items as they were" {
   expect apply_hunks(before.bytes, [hunks[0], hunks[2]]) == "12345b12345CCC".bytes
 }
 
+test "hunks from different scripts can be applied together, unless they touch" {
+  before = "abcdefgh"
+  (ours, theirs) = (diff_bytes(before, "XYabDefgh"), diff_bytes(before, "abcdeFghZ"))
+  mixed = ours.hunks(0) + theirs.hunks(0)
+  expect apply_hunks(before.bytes, mixed) == "XYabDeFghZ".bytes
+  expect apply_hunks(before.bytes, theirs.hunks(0) + ours.hunks(0)) fails OutOfOrder { index: 2 }
+
+  // Both contexts have the e.
+  expect apply_hunks(before.bytes, ours.hunks(1) + theirs.hunks(1)) fails OutOfOrder { index: 1 }
+
+  // One ends where the other starts.
+  next = diff_bytes(before, "abcdEfgh")
+  expect apply_hunks(before.bytes, ours.hunks(0) + next.hunks(0)) fails OutOfOrder { index: 2 }
+
+  // It's for another sequence.
+  longer = diff_bytes("abcdefghi", "abcdefgh")
+  expect apply_hunks(before.bytes, ours.hunks(0) + longer.hunks(0)) fails WrongSize {
+    expected: 9,
+    actual: 8,
+  }
+}
+
+// A script's hunk, with the part of its second sequence that it stands for.
+data Patch { hunk: Hunk<u8>, items: [u8] }
+
+test "any choice of two scripts' hunks replaces just their items, or is refused" (seed: u32) {
+  var rng = random.new(seed)
+  before = List.filled_by(30, i => u8(i))
+  ours = before.flat_map(item => with_any_edit(edit rng, item))
+  theirs = before.flat_map(item => with_any_edit(edit rng, item))
+  our_script = diff(before, ours, (a, b) => a == b)
+  their_script = diff(before, theirs, (a, b) => a == b)
+  patches = our_script.hunks(rng.below(2))
+      .map(hunk => Patch { hunk, items: ours[hunk.after_at..][..hunk.after_size] })
+    + their_script.hunks(rng.below(2))
+      .map(hunk => Patch { hunk, items: theirs[hunk.after_at..][..hunk.after_size] })
+  chosen = patches.filter(_ => rng.below(3) > 0).sorted_by(patch => patch.hunk.before_at)
+  hunks = chosen.map(patch => patch.hunk)
+
+  for index in 1..hunks.size {
+    if hunks[index].before_at <= hunks[index - 1].before_at + hunks[index - 1].before_size {
+      expect apply_hunks(before, hunks) fails refusal
+        and refusal is OutOfOrder(found)
+        and found.index == index
+      return
+    }
+  }
+
+  var expected = copy before
+  for patch in reverse chosen {
+    start = patch.hunk.before_at
+    expected.replace_range(start, start + patch.hunk.before_size, patch.items)
+  }
+
+  expect apply_hunks(before, hunks) == expected
+}
+
+fn with_any_edit(edit rng: random.Rng, item: u8) -> List<u8> {
+  match rng.below(30) {
+    0 => []
+    1 => [item + 100]
+    2 => [item + 200, item]
+    else => [item]
+  }
+}
+
 test "hunks are refused if they're swapped, repeated or for another size" {
   hunks = diff_bytes("ab", "XabY").hunks(0)
   expect apply_hunks("ab".bytes, hunks.reversed()) fails OutOfOrder { index: 1 }
