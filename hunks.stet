@@ -2,7 +2,7 @@
 
 part of myers
 
-// A number of kept items to show on each side of a change.
+// A number of kept items to show on each side of a change. Passing a negative one panics.
 pub type Context = Int where it >= 0
 
 // Changes that are close together, with the kept items between and around them. The positions and

@@ -1,4 +1,6 @@
 import random
+import sim
+import tasks
 import ./model { Digit, Judge, PlainJudge, all_words, related, repeating_pair, table_lcs }
 
 fn diff_bytes(before: Str, after: Str) -> Script<u8> {
@@ -132,6 +134,15 @@ test hunks_of {
   "XabcdY", "abcd", 2             => "-X =abcd -Y"  // They touch.
   "XabcdeY", "abcde", 2           => "-X =ab | =de -Y"
   "aXbYc", "abc", Int.max_value() => "=a -X =b -Y =c"
+}
+
+test "a negative context panics" {
+  sim.allow_panics(1)
+  context = each(-1, Int.min_value())
+  expect tasks.isolated(() => diff_bytes("ab", "b").hunks(context).size) fails tasks.StopReport {
+    reason: :panic,
+    ..,
+  }
 }
 
 // One item of a script.
