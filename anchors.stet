@@ -13,9 +13,9 @@ import ./paths {
   Frontier, Limits, Search, Tuning, can_count, earlier_is_right, is_frontier, kept_is_furthest,
   latest_is_right, resumed_is_sound, slide_back, tighter_limits,
 }
-import ./proofs/furthest { after_arrival, arrival, furthest }
+import ./proofs/furthest { arrival, furthest }
 import ./proofs/shortest {
-  before_departure, departure, is_end, is_live, is_span, least, live_before, opposite_span,
+  before_departure, departure, is_end, is_live, is_span, least, live_before,
 }
 
 // Every shortest path comes to `start`, and then keeps `size` items.
@@ -65,14 +65,12 @@ pub fn find_anchors<T>(
   edits = searches.forward.edits()
   ahead = crossing.ahead(edits)
   behind = crossing.behind(edits)
-  proof opposite_span(before, after, equal, :forward, end, edits, crossing.low, crossing.high)
   var anchors =
     trace_search(before, after, equal, searches.forward, searches.backward, end, ahead, tuning)
   anchors.reverse()
   later =
     trace_search(before, after, equal, searches.backward, searches.forward, end, behind, tuning)
   for index, anchor in later {
-    invariant are_anchors(before, after, equal, end, anchors)
     invariant every each in anchors {
       edits_to(each)
         < if index < later.size {
@@ -126,7 +124,6 @@ fn trace_search<T>(
   claim terminates
   claim are_traced(before, after, equal, search.direction, end, result, -1, edits)
 
-  proof latest_is_right(search, before, after, equal, limits)
   proof latest_is_right(other, before, after, equal, others)
   own = search.frontier()
   opposite = other.frontier()
@@ -134,25 +131,7 @@ fn trace_search<T>(
   high = limits.inserts
   var needs = List<Size>.filled(high + 1, too_many)
   for inserts in low..high + 1 {
-    invariant needs.size == high + 1
-    invariant every i in low..inserts {
-      needs[i] == need_to_stay(before, after, equal, search.direction, end, edits - i, i)
-    }
-
-    proof {
-      kept_is_furthest(before, after, equal, search.direction, own, limits, inserts)
-      kept_is_furthest(
-        before,
-        after,
-        equal,
-        other.direction,
-        opposite,
-        others,
-        end.inserts - inserts,
-      )
-      before_departure(before, after, equal, search.direction, end, edits - inserts, inserts, 0)
-    }
-
+    proof before_departure(before, after, equal, search.direction, end, edits - inserts, inserts, 0)
     needs[inserts] = need_within(end.kept - opposite.kept(end.inserts - inserts), own.kept(inserts))
   }
 
@@ -201,12 +180,10 @@ fn Trace.follow<T>(edit self, before: [T], after: [T], equal: Equality<T>, searc
   claim @is_right(before, after, equal, search.direction) and @continues(old self)
   claim @edits == search.origin() or @high - @low > @widest
 
-  proof latest_is_right(search, before, after, equal, whole)
   var replay = Search.new(search.direction, @tuning)
   for index in reverse 0..search.remembered() {
     invariant @is_right(before, after, equal, search.direction) and @continues(old self)
     invariant @edits == search.edits_at(index) or @high - @low > @widest
-    invariant replay.direction == search.direction
 
     if @high - @low > @widest { return }
     frontier = search.recall(index)
@@ -220,15 +197,11 @@ fn Trace.follow<T>(edit self, before: [T], after: [T], equal: Equality<T>, searc
       replay.resume(frontier, limits)
       proof resumed_is_sound(replay, before, after, equal, frontier, limits)
       while replay.edits() < @edits - 1 {
-        invariant replay.is_sound(before, after, equal, limits)
-          and replay.direction == search.direction
-        invariant replay.edits() < @edits and replay.origin() == frontier.edits
         decreases @edits - replay.edits()
 
         replay.step(before, after, equal, limits)
       }
 
-      proof latest_is_right(replay, before, after, equal, limits)
       @step_back(before, after, equal, search.direction, replay.frontier())
       proof tighter_limits(replay, before, after, equal, limits, @spec_limits())
 
@@ -257,31 +230,15 @@ fn Trace.step_back<T>(
     and @continues(old self)
     and @edits == previous.edits
 
-  proof unfold @is_right(before, after, equal, direction) 1
-  proof kept_is_furthest(before, after, equal, direction, previous, limits, @low - 1)
   var by_inserting = previous.kept(@low - 1), neighbor: Size = too_many
   for inserts in @low..@high + 1 {
-    invariant self == Trace { ..old self, needs: @needs, anchors: @anchors }
     invariant by_inserting
       == furthest(before, after, equal, direction, @edits - inserts, inserts - 1)
     invariant neighbor
       == need_to_stay(before, after, equal, direction, @end, @edits - inserts + 1, inserts - 1)
-    invariant @needs.size == old @needs.size
-      and every i in inserts..=@high { @needs[i] == (old @needs)[i] }
     invariant every i in max(0, @low - 1)..inserts - 1 {
       @needs[i] == need_to_leave(before, after, equal, direction, @end, @edits - 1 - i, i)
     }
-
-    invariant are_traced(
-      before,
-      after,
-      equal,
-      direction,
-      @end,
-      @anchors,
-      if inserts == @low { @edits } else { @edits - 1 },
-      @first_edits,
-    )
 
     proof kept_is_furthest(before, after, equal, direction, previous, limits, inserts)
     by_deleting = previous.kept(inserts)
@@ -295,6 +252,8 @@ fn Trace.step_back<T>(
 
     if @low == @high and most < need {
       start = Point { deletes: @edits - inserts, inserts, kept: most }
+
+      // Every shortest path is here by `most`, and none can leave before `need`.
       prove is_anchor(before, after, equal, direction, @end, Anchor { start, size: need - most })
       @anchors.push(Anchor { start, size: need - most })
     }

@@ -43,14 +43,12 @@ pub fn Search.leap<T>(
   claim @is_sound(before, after, equal, limits) and @follows(old self)
   claim @edits() == (old self).edits() + steps
 
-  proof latest_is_right(self, before, after, equal, limits)
   previous = @add_frontier(limits, steps)
   spec prepared = self
   Entry { edits, first, size, at } = @latest
   counts = copy @cells[previous.at..][..previous.size]
   source = Frontier { edits: previous.edits, first: previous.first, counts }
   leap = Leap { source, edits, limits }
-  prove source == (old self).current()
 
   // Any split gives the same counts. It's quickest at the path that's ahead.
   leader = source.first + (counts.find_max_by(count => count) else 0)
@@ -67,12 +65,6 @@ pub fn Search.leap<T>(
     }
   }
 
-  prove every i in 0..size {
-    @cells[at + i] == furthest(before, after, equal, @direction, edits - first - i, first + i)
-  } by {
-    cases i < split
-  }
-
   @most_kept = max(@most_kept, @frontier().counts.max() else 0)
   if i128(rises) * @tuning.flat > size * steps { @next_leap = 2 * edits }
   proof filled_is_sound(old self, prepared, self, before, after, equal, limits)
@@ -86,7 +78,6 @@ pub fn Search.undo(edit self) {
 
   @latest = @earlier.pop() else panic("there's a step to undo")
   @cells.truncate(@latest.at + @latest.size + 1)
-  proof one_fewer_entry(old self, self)
 }
 
 // Works out part of the new frontier, whose paths have `first` insertions and up, by filling in the
@@ -120,8 +111,9 @@ inline fn Leap.fill<T>(
 
   var above = List<Rise>(), rises = List<Rise>(), all_rises = 0
   for line in first_line..last_line + 1 {
-    invariant 0 <= all_rises <= 2 * longest_leap * line
+    // The prover can find this one, but it says what each line passes to the next.
     invariant is_above(before, after, equal, direction, axis, self, line, above)
+    invariant 0 <= all_rises <= 2 * longest_leap * line
     invariant every i, count in ends {
       if line > (if axis is :rows { @edits - first - i } else { first + i }) {
         count == furthest(before, after, equal, direction, @edits - first - i, first + i)
@@ -169,8 +161,6 @@ inline fn Leap.fill_line<T>(
 
   spec start = at
   spec from = max(0, start - 1)
-  proof kept_is_furthest(before, after, equal, direction, @source, @limits, inserts)
-  proof along_line(before, after, equal, direction, axis, line, start - 1, from)
   while at < end {
     invariant start <= at <= max(start, end) and 0 < rises.size <= 2 * (at - start) + 1
     invariant kept == cell(before, after, equal, direction, axis, line, at - 1)

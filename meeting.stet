@@ -4,8 +4,7 @@ part proofs/meeting
 
 import ./lcs { Equality, cut, lcs }
 import ./paths {
-  Frontier, Limits, Search, Tuning, can_count, kept_is_furthest, latest_is_right, tighter_limits,
-  undone_is_sound,
+  Frontier, Limits, Search, Tuning, can_count, latest_is_right, tighter_limits, undone_is_sound,
 }
 import ./proofs/furthest { more_edits, reaches }
 import ./proofs/shortest {
@@ -74,22 +73,20 @@ pub fn Searches.meet<T>(edit self, before: [T], after: [T], equal: Equality<T>) 
   @backward.start(before, after, equal)
   var ahead = Limits { deletes: before.size, inserts: after.size }, behind = ahead, may_leap = true
   loop {
-    invariant @forward.is_sound(before, after, equal, ahead) and @forward.direction is :forward
-    invariant @backward.is_sound(before, after, equal, behind) and @backward.direction is :backward
+    // The prover can find these two, but they say why the loop works.
+    invariant @forward.is_sound(before, after, equal, ahead)
+    invariant @backward.is_sound(before, after, equal, behind)
     invariant @backward.edits() <= @forward.edits() <= @backward.edits() + 1
     invariant @forward.edits() + @backward.edits() <= fewest
     invariant allows_all(before, after, equal, end, half, ahead, behind)
     invariant if may_leap { ahead == all and behind == all }
     decreases (if may_leap { 1 } else { 0 }, fewest - @forward.edits() - @backward.edits())
 
-    proof latest_is_right(@forward, before, after, equal, ahead)
-    proof latest_is_right(@backward, before, after, equal, behind)
     found = @crossing(before.size, after.size)
     proof first_crossing(before, after, equal, end, self, ahead, behind, found)
     if found is some(crossing) { return crossing }
 
     proof one_is_live(before, after, equal, end, half)
-    prove half <= ahead.deletes + ahead.inserts and fewest - half <= behind.deletes + behind.inserts
 
     // Paths can only cross after every other edit, so a leap has to start at one of those.
     unedited = before.size + after.size - @forward.edits() - @backward.edits()
@@ -156,13 +153,8 @@ pub fn Searches.meet_after<T>(
   limits = Limits { deletes: end.deletes, inserts: end.inserts }
   @forward.start(before, after, equal)
   @backward.start(before, after, equal)
-  spec all = Limits { deletes: before.size, inserts: after.size }
-  proof tighter_limits(@forward, before, after, equal, all, limits)
-  proof tighter_limits(@backward, before, after, equal, all, limits)
   @forward.advance_to(before, after, equal, limits, ahead)
   @backward.advance_to(before, after, equal, limits, end.edits() - ahead)
-  proof latest_is_right(@forward, before, after, equal, limits)
-  proof latest_is_right(@backward, before, after, equal, limits)
   found = @crossing(before.size, after.size)
   proof first_crossing(before, after, equal, end, self, limits, limits, found)
   crossing = found else panic("a shortest path has that many edits")

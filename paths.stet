@@ -7,7 +7,7 @@ part leaps, proofs/paths, proofs/cells, proofs/leaps
 
 import ./corners { Direction, is_next_pair }
 import ./lcs { Equality }
-import ./proofs/furthest { after_arrival, arrival, furthest, more_edits, slid, within_slide }
+import ./proofs/furthest { arrival, furthest, slid, within_slide }
 
 // How many items a path keeps. It's narrow so that a vector holds many.
 pub type Count = u32
@@ -93,8 +93,6 @@ pub fn Search.start<T>(edit self, before: [T], after: [T], equal: Equality<T>) {
 
   @most_kept = slide(before, after, equal, @direction, 0, 0, 0)
   @restart(Frontier { edits: 0, first: 0, counts: [Count(@most_kept)] })
-  proof after_arrival(before, after, equal, @direction, 0, 0, 0)
-  proof fresh_is_sound(self, before, after, equal, all)
 }
 
 // Begins again, from those of a frontier's paths that are within the limits.
@@ -148,8 +146,6 @@ pub fn Search.advance_to<T>(
   claim @edits() == edits
 
   while @edits() < edits {
-    invariant @is_sound(before, after, equal, limits) and @direction == old @direction
-    invariant @edits() <= edits
     decreases edits - @edits()
 
     steps = min(@leap_size(), edits - @edits())
@@ -170,20 +166,15 @@ pub fn Search.step<T>(edit self, before: [T], after: [T], equal: Equality<T>, li
   claim @is_sound(before, after, equal, limits) and @direction == old @direction
   claim @edits() == (old self).edits() + 1 and @origin() == (old self).origin()
 
-  proof latest_is_right(self, before, after, equal, limits)
   previous = @add_frontier(limits, 1)
   spec prepared = self
   Entry { edits, first, size, at } = @latest
   from_at = previous.at + first - previous.first - 1
   take_better(@cells[..at][from_at..from_at + size + 1], edit @cells[at..][..size])
+
+  // Each path now keeps what it did when it made its last edit, and has only to slide from there.
   prove every i in 0..size {
     @cells[at + i] == arrival(before, after, equal, @direction, edits - first - i, first + i)
-      and @cells[at + i] <= @most_kept
-  } by {
-    padded_count(prepared.cells, previous, first + i - 1)
-    padded_count(prepared.cells, previous, first + i)
-    kept_is_furthest(before, after, equal, @direction, (old self).current(), limits, first + i - 1)
-    kept_is_furthest(before, after, equal, @direction, (old self).current(), limits, first + i)
   }
 
   edit counts = @cells[at..at + size]
@@ -195,11 +186,6 @@ pub fn Search.step<T>(edit self, before: [T], after: [T], equal: Equality<T>, li
   }
 
   @most_kept = max(@most_kept, most_kept)
-  prove every i in 0..size {
-    @cells[at + i] == furthest(before, after, equal, @direction, edits - first - i, first + i)
-  } by {
-    after_arrival(before, after, equal, @direction, edits - first - i, first + i, 0)
-  }
 
   proof filled_is_sound(old self, prepared, self, before, after, equal, limits)
 }
@@ -443,8 +429,6 @@ pub inline fn slide<T>(
 
   room = min(before.size - deletes, after.size - inserts)
   for count in kept..room {
-    invariant slid(before, after, equal, direction, deletes, inserts, count) == end
-
     x = direction.index(deletes + count, before.size)
     y = direction.index(inserts + count, after.size)
     if not equal(before[x], after[y]) { return count }

@@ -16,7 +16,7 @@ import ./paths { Count, Tuning, can_count, slide }
 import ./plain { Match, are_matches, is_with_match, still_matches, total }
 import ./proofs/legs {
   about_anchor, about_leg, all_match, anchors_fit, are_inside, edits_at, is_leg, keep_first,
-  keep_last, leg_alone, split_leg, through_anchor,
+  keep_last, leg_alone, through_anchor,
 }
 import ./proofs/shortest { leads, leads_on }
 
@@ -53,26 +53,14 @@ pub fn matches<T>(
   var found = List<Match>()
   found.reserve_exact(inner.size + 2)
   add_match(edit found, 0, 0, prefix)
-  proof still_matches(before, after, equal, [], found, 0, 0, prefix)
   for at, each in inner {
     spec reached = end_of_matches(inner[..at])
 
     invariant are_matches(before, after, equal, found, prefix + reached.0, prefix + reached.1)
     invariant total(found) == prefix + total(inner[..at])
 
-    spec earlier = found
     proof shifted(before, after, equal, prefix, x, y, each)
     add_match(edit found, prefix + each.before_at, prefix + each.after_at, each.size)
-    proof still_matches(
-      before,
-      after,
-      equal,
-      earlier,
-      found,
-      prefix + each.before_at,
-      prefix + each.after_at,
-      each.size,
-    )
   }
 
   spec earlier = found
@@ -99,8 +87,6 @@ fn trimmed_matches<T>(before: [T], after: [T], equal: Equality<T>, tuning: Tunin
   anchors = find_anchors(before, after, equal, searches, crossing, tuning)
   proof middle_is_on_the_way(before, after, equal, searches, crossing, middle)
   proof two_edits(before, after, equal, 0, 0, before.size, after.size)
-  prove is_leg(before, after, equal, crossing.end, Point {}, middle)
-    and is_leg(before, after, equal, crossing.end, middle, crossing.end)
 
   var diff = Diff { searches, whole: proof_only(crossing.end) }
   diff.add_matches(before, after, equal, Point {}, middle, anchors)

@@ -43,8 +43,13 @@ fn main() {
   shape = Env.args().first()?.utf8() else fail UnknownShape {}
   (before, after) = input(shape)
   start = peak_bytes()
-  edits = myers.diff(before, after, (a, b) => a == b).edit_count()
+  script = myers.diff(before, after, (a, b) => a == b)
   used = peak_bytes() - start
+  if script.apply(before) != after or myers.apply_hunks(before, script.hunks(3)) != after {
+    panic("the diff doesn't give the second sequence")
+  }
+
+  edits = script.edit_count()
   Console.print("{shape}: {edits} edits in {used >> 10} KB")
 
   allowed = fixed_bytes + bytes_per_edit * edits

@@ -181,16 +181,6 @@ proof fn slid_back<T: Exact>(
   claim kept == least(a, b, equal, direction, end, deletes, inserts)
 
   before_departure(a, b, equal, direction, end, deletes, inserts, kept - 1)
-  before_departure(
-    a,
-    b,
-    equal,
-    direction,
-    end,
-    deletes,
-    inserts,
-    least(a, b, equal, direction, end, deletes, inserts) - 1,
-  )
 }
 
 // A diagonal is live if its path keeps enough for one of the two that its next edit can lead to.
@@ -215,13 +205,6 @@ proof fn earlier_need<T: Exact>(
     == (need <= furthest(a, b, equal, direction, deletes, inserts))
   claim need_to_leave(a, b, equal, direction, end, deletes, inserts)
     == if is_live(a, b, equal, direction, end, deletes, inserts) { need } else { too_many }
-
-  unfold need_to_leave(a, b, equal, direction, end, deletes, inserts) 1
-  after_arrival(a, b, equal, direction, deletes + 1, inserts, 0)
-  after_arrival(a, b, equal, direction, deletes, inserts + 1, 0)
-  if deletes <= end.deletes and inserts <= end.inserts {
-    before_departure(a, b, equal, direction, end, deletes, inserts, 0)
-  }
 
   if is_live(a, b, equal, direction, end, deletes, inserts) {
     live_before(a, b, equal, direction, end, deletes, inserts)
@@ -249,8 +232,6 @@ proof fn earlier_span<T: Exact>(
     if is_live(a, b, equal, direction, end, edits - 1 - i, i) { low - 1 <= i <= high }
   } by {
     earlier_need(a, b, equal, direction, end, edits - 1 - i, i)
-    prove is_live(a, b, equal, direction, end, edits - i, i)
-      or is_live(a, b, equal, direction, end, edits - (i + 1), i + 1)
   }
 
   live_before(a, b, equal, direction, end, edits - low, low)
@@ -275,8 +256,6 @@ proof fn some_need<T: Exact>(
     trace.low <= inserts <= trace.high
 
   claim any i in trace.low..=trace.high { trace.needs[i] != too_many }
-
-  prove trace.needs[inserts] != too_many
 }
 
 proof fn narrowed<T: Exact>(
@@ -304,14 +283,6 @@ proof fn narrowed<T: Exact>(
   }
 
   claim trace.is_right(a, b, equal, direction)
-
-  prove every i in wide.low..=wide.high {
-    (wide.needs[i] != too_many) == is_live(a, b, equal, direction, wide.end, wide.edits - i, i)
-  } by {
-    unfold need_to_leave(a, b, equal, direction, wide.end, wide.edits - i, i) 1
-  }
-
-  prove is_span(a, b, equal, direction, wide.end, wide.edits, trace.low, trace.high)
 }
 
 // An anchor of the backward search is one of the forward search's too.
@@ -331,7 +302,4 @@ proof fn opposite_anchor<T: Exact>(a: [T], b: [T], equal: Equality<T>, end: Poin
     },
     size: anchor.size,
   })
-
-  unfold is_anchor(a, b, equal, :backward, end, anchor) 1
-  opposite_span(a, b, equal, :backward, end, edits_to(anchor), start.inserts, start.inserts)
 }

@@ -76,19 +76,6 @@ pub spec fn Search.follows(self, previous: Search) -> Bool {
     }
 }
 
-// The 0 on each side of a frontier stands for a path that it lacks.
-proof fn padded_count(cells: [Count], entry: Entry, inserts: Int) {
-  require is_stored(cells, entry), entry.first - 1 <= inserts <= entry.first + entry.size
-  claim cells[entry.at + inserts - entry.first] == frontier_in(cells, entry).count(inserts)
-}
-
-// An entry isn't affected by the cells that come after it.
-proof fn same_start(cells: [Count], changed: [Count], entry: Entry, end: Int) {
-  require is_stored(cells, entry), entry.at + entry.size < end <= min(cells.size, changed.size)
-  require cells[..end] == changed[..end]
-  claim is_stored(changed, entry) and frontier_in(changed, entry) == frontier_in(cells, entry)
-}
-
 proof fn one_more_entry(previous: Search, thinned: Search, search: Search) {
   spec end = thinned.cells.size
 
@@ -101,19 +88,6 @@ proof fn one_more_entry(previous: Search, thinned: Search, search: Search) {
   claim search.follows(previous)
   claim is_stored(search.cells, thinned.latest)
   claim frontier_in(search.cells, thinned.latest) == previous.current()
-
-  unfold thinned.is_laid_out() 1
-  prove every entry in search.earlier {
-    is_stored(search.cells, entry)
-      and precedes(entry, search.latest)
-      and frontier_in(search.cells, entry) == frontier_in(thinned.cells, entry)
-  } by {
-    same_start(thinned.cells, search.cells, entry, end)
-  }
-
-  same_start(thinned.cells, search.cells, thinned.latest, end)
-  prove search.is_laid_out()
-  prove search.past() == thinned.past() + [thinned.current()]
 }
 
 // Filling in the latest frontier leaves the others alone.
@@ -127,17 +101,6 @@ proof fn still_follows(previous: Search, prepared: Search, search: Search) {
   require search.cells[entry.at + entry.size] == prepared.cells[entry.at + entry.size]
 
   claim search.follows(previous)
-
-  unfold prepared.is_laid_out() 1
-  prove every each in search.earlier {
-    is_stored(search.cells, each)
-      and frontier_in(search.cells, each) == frontier_in(prepared.cells, each)
-  } by {
-    same_start(prepared.cells, search.cells, each, entry.at)
-  }
-
-  prove search.is_laid_out()
-  prove search.past() == prepared.past()
 }
 
 // Thinning keeps the first entry, and keeps the order.
@@ -152,11 +115,7 @@ proof fn fewer_entries(entries: [Entry], start: Size, stride: Int) {
 
   if entries.last() is some(last) {
     others = entries[..entries.size - 1]
-    kept = others.deduped_by(entry => (entry.edits - start) / stride)
     fewer_entries(others, start, stride)
-    prove chosen == kept or chosen == kept + [last]
-    prove every entry in kept { precedes(entry, last) }
-    prove are_in_order(kept + [last])
   }
 }
 
@@ -215,17 +174,6 @@ proof fn one_more_moved(
   require is_stored(source, entry), every each in chosen { each.edits < entry.edits }
   require is_move(cells, entry, changed, next), next.at == free
   claim are_moved(source, chosen + [entry], changed, moved + [next], free + entry.size + 1)
-
-  unfold are_moved(source, chosen, cells, moved, free) 1
-  prove every each in moved {
-    is_stored(changed, each) and frontier_in(changed, each) == frontier_in(cells, each)
-  } by {
-    same_start(cells, changed, each, free)
-  }
-
-  prove is_stored(changed, next) and frontier_in(changed, next) == frontier_in(source, entry)
-  prove every i, each in moved { each.edits == chosen[i].edits and precedes(each, next) }
-  prove are_in_order(moved + [next])
 }
 
 proof fn all_moved(whole: Search, chosen: [Entry], packed: [Count], search: Search) {
@@ -239,18 +187,4 @@ proof fn all_moved(whole: Search, chosen: [Entry], packed: [Count], search: Sear
   require search.direction == whole.direction, search.most_kept == whole.most_kept
 
   claim search.is_thinned(whole)
-
-  unfold are_moved(whole.cells, chosen + [whole.latest], packed, moved, end) 1
-  prove every i, entry in moved {
-    is_stored(search.cells, entry)
-      and frontier_in(search.cells, entry) == frontier_in(whole.cells, (chosen + [whole.latest])[i])
-  } by {
-    same_start(packed, search.cells, entry, end)
-  }
-
-  prove moved[chosen.size] == search.latest
-  prove every i, entry in search.earlier { moved[i] == entry and precedes(entry, search.latest) }
-  prove search.is_laid_out()
-  prove every i, frontier in search.past() { frontier == frontier_in(whole.cells, chosen[i]) }
-  prove every entry in whole.earlier { whole.past().has(frontier_in(whole.cells, entry)) }
 }

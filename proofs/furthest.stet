@@ -82,7 +82,6 @@ pub proof fn within_slide<T: Exact>(
   claim slid(a, b, equal, direction, deletes, inserts, count) == end
   claim is_next_pair(a, b, equal, direction, deletes + count, inserts + count) == (count < end)
 
-  unfold slid(a, b, equal, direction, deletes, inserts, kept) 1
   if kept < count {
     within_slide(a, b, equal, direction, deletes, inserts, kept + 1, count)
   }
@@ -107,11 +106,6 @@ pub proof fn after_arrival<T: Exact>(
   claim if start <= count <= end {
     is_next_pair(a, b, equal, direction, deletes + count, inserts + count) == (count < end)
   }
-
-  unfold furthest(a, b, equal, direction, deletes, inserts) 1
-  if start <= count <= end {
-    within_slide(a, b, equal, direction, deletes, inserts, start, count)
-  }
 }
 
 // More edits never keep fewer items.
@@ -131,7 +125,6 @@ pub proof fn more_edits<T: Exact>(
     <= furthest(a, b, equal, direction, more_deletes, more_inserts)
 
   if deletes >= 0 and inserts >= 0 {
-    after_arrival(a, b, equal, direction, more_deletes, more_inserts, 0)
     if deletes < more_deletes {
       more_edits(a, b, equal, direction, deletes, inserts, more_deletes - 1, more_inserts)
     } else if inserts < more_inserts {

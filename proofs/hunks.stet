@@ -82,16 +82,6 @@ proof fn one_more_group<T>(
   claim is_hunk_of(runs, hunk, context) and are_apart(hunks + [hunk])
   claim shows_changes(hunks + [hunk], runs[..min(end + 1, runs.size)])
   claim end + 1 >= runs.size or end_before(hunks + [hunk], runs[end + 1], context)
-
-  start = if first > 0 and context > 0 { 1 } else { 0 }
-  prove every at in first..end { is_shown(hunks + [hunk], runs[at]) } by {
-    prove identical(hunk.runs[start + at - first], runs[at])
-    prove identical((hunks + [hunk])[hunks.size], hunk)
-  }
-
-  prove every run in runs[..first] {
-    if is_shown(hunks, run) { is_shown(hunks + [hunk], run) }
-  }
 }
 
 // A hunk of a script is true of the two sequences.
@@ -139,8 +129,5 @@ proof fn group_is_true<T>(
 
   own = hunk.runs
   start = if first > 0 and context > 0 { 1 } else { 0 }
-  stop = start + end - first
-  prove every at in start..stop { identical(own[at], runs[at - start + first]) }
   prove start == 0 or is_true_run(own[0], before, after, equal)
-  prove stop == own.size or is_true_run(own[stop], before, after, equal)
 }

@@ -119,12 +119,6 @@ proof fn along_line<T: Exact>(
   require near <= far
   claim cell(a, b, equal, direction, axis, line, near)
     <= cell(a, b, equal, direction, axis, line, far)
-
-  if axis is :rows {
-    more_edits(a, b, equal, direction, line, near, line, far)
-  } else {
-    more_edits(a, b, equal, direction, near, line, far, line)
-  }
 }
 
 // A path slides from the better of its two neighbors.
@@ -153,12 +147,6 @@ proof fn next_cell<T: Exact>(
     } else {
       slid(a, b, equal, direction, at, line, kept)
     }
-
-  if axis is :rows {
-    after_arrival(a, b, equal, direction, line, at, kept)
-  } else {
-    after_arrival(a, b, equal, direction, at, line, kept)
-  }
 }
 
 proof fn past_rise<T: Exact>(
@@ -178,11 +166,6 @@ proof fn past_rise<T: Exact>(
     from <= at
   claim if rises[index].at <= at {
     rises[index].kept <= cell(a, b, equal, direction, axis, line, at)
-  }
-
-  unfold are_rises(a, b, equal, direction, axis, line, from, rises) 1
-  if rises[index].at <= at {
-    along_line(a, b, equal, direction, axis, line, max(rises[index].at, from), at)
   }
 }
 
@@ -209,7 +192,6 @@ proof fn until_rise<T: Exact>(
     <= if next == 0 { 0 } else { rises[next - 1].kept }
 
   if next < rises.size {
-    unfold are_rises(a, b, equal, direction, axis, line - 1, leap.line_start(line), rises) 1
     along_line(a, b, equal, direction, axis, line - 1, stop - 1, rises[next].at - 1)
   } else {
     along_line(a, b, equal, direction, axis, line - 1, stop - 1, end - 1)
@@ -275,8 +257,6 @@ proof fn flat_stretch<T: Exact>(
 
   if found > at {
     flat_stretch(a, b, equal, direction, axis, line, at, found - 1, stop, kept)
-    prove not is_line_pair(a, b, equal, direction, axis, line + kept, found - 1 + kept)
-    next_cell(a, b, equal, direction, axis, line, found - 1)
   }
 }
 
@@ -288,32 +268,6 @@ pub spec fn Search.is_undone(self, later: Search) -> Bool {
     and @direction == later.direction
     and @most_kept == later.most_kept
     and @past() + [@current()] == later.past()
-}
-
-proof fn one_fewer_entry(later: Search, search: Search) {
-  spec end = search.latest.at + search.latest.size + 1
-
-  require later.is_laid_out(), later.earlier == search.earlier + [search.latest]
-  require search.cells == later.cells[..min(end, later.cells.size)]
-  require search.direction == later.direction, search.most_kept == later.most_kept
-
-  claim search.is_undone(later)
-
-  unfold later.is_laid_out() 1
-  prove later.earlier[search.earlier.size] == search.latest
-  prove every i, entry in search.earlier {
-    later.earlier[i] == entry and precedes(entry, search.latest)
-  }
-
-  prove every entry in later.earlier {
-    is_stored(search.cells, entry)
-      and frontier_in(search.cells, entry) == frontier_in(later.cells, entry)
-  } by {
-    same_start(later.cells, search.cells, entry, end)
-  }
-
-  prove search.is_laid_out()
-  prove search.past() + [search.current()] == later.past()
 }
 
 // A search that has leaped and then undone that is as good as it was.
@@ -329,9 +283,4 @@ pub proof fn undone_is_sound<T: Exact>(
   require later.is_sound(a, b, equal, limits), later.follows(previous), search.is_undone(later)
   claim search.is_sound(a, b, equal, limits)
   claim search.direction == previous.direction and search.edits() == previous.edits()
-
-  unfold search.is_undone(later) 1
-  unfold later.is_sound(a, b, equal, limits) 1
-  prove later.past()[search.past().size] == search.current()
-  prove every i, frontier in search.past() { later.past()[i] == frontier }
 }

@@ -1,10 +1,7 @@
 // Parts of a shortest path, and how an anchor divides one. None of this is compiled.
 
 import /anchors { Anchor, are_anchors, edits_to, is_anchor }
-import /corners { is_next_pair }
-import /lcs {
-  Equality, common_prefix, common_suffix, cut, is_diagonal, is_pair, lcs, sliced, two_edits,
-}
+import /lcs { Equality, common_prefix, common_suffix, cut, is_diagonal, lcs, sliced }
 import /meeting { Point }
 import ./furthest { after_arrival, arrival, furthest }
 import ./shortest {
@@ -69,9 +66,7 @@ pub proof fn about_leg<T: Exact>(
   claim is_on_the_way(a, b, equal, whole, start) and is_on_the_way(a, b, equal, whole, end)
   claim longest_between(a, b, equal, start, end) == end.kept - start.kept
 
-  unfold is_leg(a, b, equal, whole, start, end) 1
   leads_on(a, b, equal, Point {}, start, end)
-  leads_on(a, b, equal, start, end, whole)
   (x, y) = (end.deletes + end.kept, end.inserts + end.kept)
   cut(a, b, equal, 0, 0, start.deletes + start.kept, start.inserts + start.kept, x, y)
   cut(a, b, equal, 0, 0, x, y, a.size, b.size)
@@ -91,9 +86,7 @@ pub proof fn split_leg<T: Exact>(
     leads(a, b, equal, middle, end)
   claim is_leg(a, b, equal, whole, start, middle) and is_leg(a, b, equal, whole, middle, end)
 
-  unfold is_leg(a, b, equal, whole, start, end) 1
   leads_on(a, b, equal, Point {}, start, middle)
-  leads_on(a, b, equal, middle, end, whole)
 }
 
 // A leg that has no edits only passes items that match.
@@ -102,10 +95,7 @@ pub proof fn all_match<T: Exact>(a: [T], b: [T], equal: Equality<T>, x: Int, y: 
   decreases size
   claim is_diagonal(a, b, equal, x, y, size)
 
-  if size > 0 {
-    unfold lcs(a, b, equal, x, y, x + size, y + size) 1
-    all_match(a, b, equal, x, y, size - 1)
-  }
+  if size > 0 { all_match(a, b, equal, x, y, size - 1) }
 }
 
 // From a point that's before an anchor, every shortest path goes on to it, and so to `target`.
@@ -128,7 +118,6 @@ proof fn to_anchor<T: Exact>(
   claim leads(a, b, equal, point, target)
 
   Point { deletes, inserts, kept } = point
-  unfold is_anchor(a, b, equal, :forward, whole, anchor) 1
   on_diagonal(a, b, equal, whole, point)
   prove is_live(a, b, equal, :forward, whole, edits_at(point) - inserts, inserts)
   live_before(a, b, equal, :forward, whole, deletes, inserts)
@@ -144,9 +133,6 @@ proof fn to_anchor<T: Exact>(
     }
 
     after_arrival(a, b, equal, :forward, next.deletes, next.inserts, 0)
-    before_departure(a, b, equal, :forward, whole, next.deletes, next.inserts, 0)
-    on_diagonal(a, b, equal, whole, next)
-    prove is_live(a, b, equal, :forward, whole, edits_at(next) - next.inserts, next.inserts)
     to_anchor(a, b, equal, whole, anchor, next, target)
     leads_on(a, b, equal, point, next, target)
   }
@@ -172,10 +158,7 @@ proof fn from_anchor<T: Exact>(
   claim leads(a, b, equal, target, point)
 
   Point { deletes, inserts, kept } = point
-  unfold is_anchor(a, b, equal, :forward, whole, anchor) 1
   on_diagonal(a, b, equal, whole, point)
-  prove is_live(a, b, equal, :forward, whole, edits_at(point) - inserts, inserts)
-  live_before(a, b, equal, :forward, whole, deletes, inserts)
   after_arrival(a, b, equal, :forward, deletes, inserts, kept - 1)
   if point != target {
     previous = if kept > arrival(a, b, equal, :forward, deletes, inserts) {
@@ -187,16 +170,6 @@ proof fn from_anchor<T: Exact>(
     }
 
     before_departure(a, b, equal, :forward, whole, previous.deletes, previous.inserts, 0)
-    on_diagonal(a, b, equal, whole, previous)
-    prove is_live(
-      a,
-      b,
-      equal,
-      :forward,
-      whole,
-      edits_at(previous) - previous.inserts,
-      previous.inserts,
-    )
     from_anchor(a, b, equal, whole, anchor, previous, target)
     leads_on(a, b, equal, target, previous, point)
   }
@@ -223,10 +196,8 @@ pub proof fn about_anchor<T: Exact>(
   claim anchor.size > 0 and start.kept + anchor.size <= whole.kept
   claim is_leg(a, b, equal, whole, start, Point { ..start, kept: start.kept + anchor.size })
 
-  unfold is_anchor(a, b, equal, :forward, whole, anchor) 1
   live_before(a, b, equal, :forward, whole, start.deletes, start.inserts)
   end = Point { ..start, kept: start.kept + anchor.size }
-  on_diagonal(a, b, equal, whole, start)
   on_diagonal(a, b, equal, whole, end)
   to_anchor(a, b, equal, whole, anchor, start, end)
 }
@@ -252,10 +223,8 @@ pub proof fn through_anchor<T: Exact>(
 
   claim is_leg(a, b, equal, whole, start, point) and is_leg(a, b, equal, whole, point, end)
 
-  about_leg(a, b, equal, whole, start, end)
   to_anchor(a, b, equal, whole, anchor, start, point)
   from_anchor(a, b, equal, whole, anchor, end, point)
-  split_leg(a, b, equal, whole, start, point, end)
 }
 
 // So the anchors that are inside a leg have no more items than it keeps.
@@ -274,7 +243,6 @@ pub proof fn anchors_fit<T: Exact>(
   claim anchors.sum(anchor => anchor.size) <= end.kept - start.kept
 
   if anchors.last() is some(last) {
-    about_anchor(a, b, equal, whole, last)
     through_anchor(a, b, equal, whole, start, end, last, last.start)
     through_anchor(a, b, equal, whole, start, end, last, Point {
       ..last.start,
@@ -321,8 +289,6 @@ pub proof fn keep_first<T: Exact>(
   about_leg(a, b, equal, whole, start, end)
   common_prefix(a, b, equal, x, y, end.deletes + end.kept, end.inserts + end.kept, size)
   common_prefix(a, b, equal, x, y, x + size, y + size, size)
-  prove start.kept + size <= end.kept
-  split_leg(a, b, equal, whole, start, Point { ..start, kept: start.kept + size }, end)
 }
 
 // So can those at its end.
@@ -347,8 +313,6 @@ pub proof fn keep_last<T: Exact>(
   about_leg(a, b, equal, whole, start, end)
   common_suffix(a, b, equal, start.deletes + start.kept, start.inserts + start.kept, x, y, size)
   common_suffix(a, b, equal, x - size, y - size, x, y, size)
-  prove start.kept + size <= end.kept
-  split_leg(a, b, equal, whole, start, Point { ..end, kept: end.kept - size }, end)
 }
 
 // A leg can be searched as a grid of its own.

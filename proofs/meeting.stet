@@ -102,10 +102,6 @@ proof fn crossing_is_a_path<T: Exact>(
   kept = (a.size + b.size - front.edits - back.edits) / 2
   other = b.size - kept - inserts
   count = min(kept, front.count(inserts))
-  latest_is_right(searches.forward, a, b, equal, ahead)
-  latest_is_right(searches.backward, a, b, equal, behind)
-  kept_is_furthest(a, b, equal, :forward, front, ahead, inserts)
-  kept_is_furthest(a, b, equal, :backward, back, behind, other)
   reaches(a, b, equal, :forward, front.edits - inserts, inserts, count)
   reaches(a, b, equal, :backward, back.edits - other, other, kept - count)
   cut(a, b, equal, 0, 0, front.edits - inserts + count, inserts + count, a.size, b.size)
@@ -141,10 +137,6 @@ proof fn live_crosses<T: Exact>(
 
   claim crosses(front, back, a.size, b.size, own)
 
-  latest_is_right(searches.forward, a, b, equal, ahead)
-  latest_is_right(searches.backward, a, b, equal, behind)
-  kept_is_furthest(a, b, equal, :forward, front, ahead, own)
-  kept_is_furthest(a, b, equal, :backward, back, behind, other)
   more_edits(a, b, equal, :forward, deletes, inserts, front.edits - own, own)
   more_edits(
     a,
@@ -188,8 +180,6 @@ proof fn first_crossing<T: Exact>(
       if is_live(a, b, equal, :forward, end, front.edits - i, i) {
         crosses(front, back, a.size, b.size, i)
       }
-    } by {
-      live_crosses(a, b, equal, end, searches, ahead, behind, front.edits - i, i, 0, 0)
     }
 
     one_is_live(a, b, equal, end, front.edits)
@@ -198,10 +188,6 @@ proof fn first_crossing<T: Exact>(
 
   if found is some(crossing) {
     crossing_is_a_path(a, b, equal, end, searches, ahead, behind, crossing.low)
-    crossing_is_a_path(a, b, equal, end, searches, ahead, behind, crossing.high)
-    prove is_span(a, b, equal, :forward, end, front.edits, crossing.low, crossing.high)
-    tighter_limits(searches.forward, a, b, equal, ahead, crossing.ahead(front.edits))
-    tighter_limits(searches.backward, a, b, equal, behind, crossing.behind(front.edits))
   }
 }
 
@@ -237,8 +223,6 @@ proof fn late_crossing<T: Exact>(
       crossing.behind(front.edits),
     )
 
-  latest_is_right(searches.forward, a, b, equal, all)
-  latest_is_right(searches.backward, a, b, equal, all)
   prove every i in 0..=edits {
     if is_live(a, b, equal, :forward, end, edits - i, i) {
       crosses(front, back, a.size, b.size, i) and crosses(front, back, a.size, b.size, i + extra)
@@ -249,7 +233,6 @@ proof fn late_crossing<T: Exact>(
   }
 
   one_is_live(a, b, equal, end, edits)
-  prove crosses(front, back, a.size, b.size, some_live(a, b, equal, end, edits))
 }
 
 pub proof fn middle_is_on_the_way<T: Exact>(
@@ -268,7 +251,5 @@ pub proof fn middle_is_on_the_way<T: Exact>(
 
   claim is_on_the_way(a, b, equal, crossing.end, middle)
 
-  latest_is_right(searches.forward, a, b, equal, crossing.ahead(front.edits))
-  kept_is_furthest(a, b, equal, :forward, front, crossing.ahead(front.edits), crossing.low)
   on_diagonal(a, b, equal, crossing.end, middle)
 }

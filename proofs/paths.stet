@@ -91,8 +91,6 @@ pub proof fn kept_is_furthest<T: Exact>(
     or frontier.first <= inserts < frontier.first + frontier.counts.size
   claim frontier.count(inserts)
     == furthest(a, b, equal, direction, frontier.edits - inserts, inserts)
-
-  unfold has_right_counts(a, b, equal, direction, frontier) 1
 }
 
 pub spec fn Search.current(self) -> Frontier { frontier_in(@cells, @latest) }
@@ -155,8 +153,6 @@ pub proof fn latest_is_right<T: Exact>(
   claim search.is_laid_out() and is_stored(search.cells, search.latest)
   claim is_frontier(a, b, equal, search.direction, search.current(), limits)
   claim search.current().is_at_most(search.most_kept)
-
-  unfold search.is_sound(a, b, equal, limits) 1
 }
 
 // The edits of an earlier frontier, or after those, of the latest.
@@ -175,10 +171,6 @@ pub proof fn earlier_is_right<T: Exact>(
   require search.is_sound(a, b, equal, limits), 0 <= index < search.past().size
   claim is_frontier(a, b, equal, search.direction, search.past()[index], limits)
   claim search.past()[index].edits == search.edits_at(index) < search.edits_at(index + 1)
-
-  unfold search.is_sound(a, b, equal, limits) 1
-  unfold search.is_laid_out() 1
-  unfold search.past() 1
 }
 
 pub proof fn tighter_limits<T: Exact>(
@@ -191,23 +183,6 @@ pub proof fn tighter_limits<T: Exact>(
 ) {
   require search.is_sound(a, b, equal, limits), tighter.is_within(limits)
   claim search.is_sound(a, b, equal, tighter)
-
-  unfold search.is_sound(a, b, equal, limits) 1
-  unfold search.is_sound(a, b, equal, tighter) 1
-}
-
-proof fn fresh_is_sound<T: Exact>(
-  search: Search,
-  a: [T],
-  b: [T],
-  equal: Equality<T>,
-  limits: Limits,
-) {
-  require can_count(a, b), limits.deletes <= a.size, limits.inserts <= b.size
-  require search.is_laid_out(), search.earlier.is_empty()
-  require is_frontier(a, b, equal, search.direction, search.current(), limits)
-  require search.current().is_at_most(search.most_kept)
-  claim search.is_sound(a, b, equal, limits)
 }
 
 // Whether it only has those of a frontier's paths that are within the limits.
@@ -237,16 +212,6 @@ pub proof fn resumed_is_sound<T: Exact>(
   require search.is_resumed(frontier, limits)
   require is_frontier(a, b, equal, search.direction, frontier, limits)
   claim search.is_sound(a, b, equal, limits)
-
-  own = search.current()
-  unfold search.is_resumed(frontier, limits) 1
-  prove every i, count in own.counts {
-    count == furthest(a, b, equal, search.direction, own.edits - own.first - i, own.first + i)
-  } by {
-    kept_is_furthest(a, b, equal, search.direction, frontier, limits, own.first + i)
-  }
-
-  fresh_is_sound(search, a, b, equal, limits)
 }
 
 // A search is sound again once the right counts are in the frontier that it made room for.
@@ -278,13 +243,4 @@ proof fn filled_is_sound<T: Exact>(
   claim search.is_sound(a, b, equal, limits) and search.follows(previous)
 
   still_follows(previous, prepared, search)
-  unfold previous.is_sound(a, b, equal, limits) 1
-  prove has_right_counts(a, b, equal, search.direction, search.current())
-  prove search.current().is_at_most(search.most_kept)
-  prove every frontier in search.past() {
-    is_frontier(a, b, equal, search.direction, frontier, limits)
-      and frontier.is_at_most(search.most_kept)
-  } by {
-    unfold search.follows(previous) 1
-  }
 }

@@ -70,10 +70,8 @@ proof fn past_anchor<T: Exact>(
     kept - start.kept,
   )
 
-  about_anchor(a, b, equal, whole, anchor)
   if kept > start.kept {
     through_anchor(a, b, equal, whole, start, end, anchor, end_of(anchor))
-    about_leg(a, b, equal, whole, start, end_of(anchor))
     all_match(
       a,
       b,
@@ -105,7 +103,6 @@ proof fn short_of_anchor<T: Exact>(
 
   if kept < end.kept {
     through_anchor(a, b, equal, whole, start, end, anchor, anchor.start)
-    about_leg(a, b, equal, whole, anchor.start, end)
     all_match(a, b, equal, end.deletes + kept, end.inserts + kept, end.kept - kept)
   }
 }
@@ -137,7 +134,6 @@ proof fn next_anchor<T: Exact>(
   about_anchor(a, b, equal, whole, anchor)
   through_anchor(a, b, equal, whole, start, end, anchor, anchor.start)
   through_anchor(a, b, equal, whole, start, end, anchor, end_of(anchor))
-  about_leg(a, b, equal, whole, anchor.start, end_of(anchor))
   all_match(a, b, equal, deletes + kept, inserts + kept, anchor.size)
 }
 
@@ -161,6 +157,4 @@ proof fn within_gap<T: Exact>(
   claim is_leg(a, b, equal, whole, first, middle) and is_leg(a, b, equal, whole, middle, last)
 
   if start != first { leads_on(a, b, equal, first, start, middle) }
-  if end != last { leads_on(a, b, equal, middle, end, last) }
-  split_leg(a, b, equal, whole, first, middle, last)
 }

@@ -178,15 +178,6 @@ pub proof fn before_departure<T: Exact>(
 
   other = direction.opposite()
   at_most_longest(a, b, equal, other, end.deletes - deletes, end.inserts - inserts)
-  after_arrival(
-    a,
-    b,
-    equal,
-    other,
-    end.deletes - deletes,
-    end.inserts - inserts,
-    end.kept - 1 - count,
-  )
 }
 
 // A shortest path got to its diagonal by an edit, from another that's live.
@@ -214,9 +205,6 @@ pub proof fn live_before<T: Exact>(
   before_departure(a, b, equal, direction, end, deletes, inserts, first - 1)
   before_departure(a, b, equal, direction, end, deletes, inserts, last)
   after_arrival(a, b, equal, direction, deletes, inserts, first - 1)
-  after_arrival(a, b, equal, direction, deletes, inserts, last)
-  before_departure(a, b, equal, direction, end, deletes - 1, inserts, 0)
-  before_departure(a, b, equal, direction, end, deletes, inserts - 1, 0)
 }
 
 // The insertions of one live diagonal that has this many edits.
@@ -238,35 +226,11 @@ pub proof fn one_is_live<T: Exact>(a: [T], b: [T], equal: Equality<T>, end: Poin
 
   claim is_live(a, b, equal, :forward, end, edits - inserts, inserts)
 
-  unfold some_live(a, b, equal, end, edits) 1
   if edits == end.deletes + end.inserts {
     reaches(a, b, equal, :forward, end.deletes, end.inserts, end.kept)
   } else {
     later = some_live(a, b, equal, end, edits + 1)
     one_is_live(a, b, equal, end, edits + 1)
     live_before(a, b, equal, :forward, end, edits + 1 - later, later)
-  }
-}
-
-// The same diagonals are live from the other corner.
-pub proof fn opposite_span<T: Exact>(
-  a: [T],
-  b: [T],
-  equal: Equality<T>,
-  direction: Direction,
-  end: Point,
-  edits: Int,
-  low: Int,
-  high: Int,
-) {
-  spec rest = end.deletes + end.inserts - edits
-
-  require is_span(a, b, equal, direction, end, edits, low, high)
-
-  claim is_span(a, b, equal, direction.opposite(), end, rest, end.inserts - high, end.inserts - low)
-
-  prove every i in 0..=rest {
-    is_live(a, b, equal, direction.opposite(), end, rest - i, i)
-      == is_live(a, b, equal, direction, end, edits - (end.inserts - i), end.inserts - i)
   }
 }
