@@ -4,8 +4,8 @@
 // The grid is taken to go on past its edges, with items that match nothing. So a path that's at an
 // edge keeps its count, as it does in paths.stet.
 
-import /corners { Direction, best, best_step, is_next_pair }
-import /lcs { Equality, cut, lcs }
+import ../corners { Direction, best, best_step, is_next_pair }
+import ../lcs { Equality, cut, lcs }
 
 // How many items a path has kept once it has followed its diagonal as far as it can.
 pub spec fn slid<T: Exact>(

@@ -1,8 +1,8 @@
 // Parts of a shortest path, and how an anchor divides one. None of this is compiled.
 
-import /anchors { Anchor, are_anchors, edits_to, is_anchor }
-import /lcs { Equality, common_prefix, common_suffix, cut, is_diagonal, lcs, sliced }
-import /meeting { Point }
+import ../anchors { Anchor, are_anchors, edits_to, is_anchor }
+import ../lcs { Equality, common_prefix, common_suffix, cut, is_diagonal, lcs, sliced }
+import ../meeting { Point }
 import ./furthest { after_arrival, arrival, furthest }
 import ./shortest {
   before_departure, departure, is_end, is_live, is_on_the_way, leads, leads_on, least, live_before,

@@ -1,9 +1,9 @@
 // Which points are on a shortest path, in terms of the counts from the two corners. None of this
 // is compiled.
 
-import /corners { Direction, is_next_pair }
-import /lcs { Equality, cut, lcs }
-import /meeting { Point }
+import ../corners { Direction, is_next_pair }
+import ../lcs { Equality, cut, lcs }
+import ../meeting { Point }
 import ./furthest { after_arrival, arrival, at_most_longest, furthest, reaches }
 
 // Whether a shortest path through the whole grid does what `end` says.

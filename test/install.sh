@@ -1,0 +1,24 @@
+#!/bin/sh
+# Adds the package to a new program and runs that. A package can pass its own tests and still not
+# compile for its users, as when a file is imported by its path from the project's root.
+set -eu
+package=$PWD
+folder=$(mktemp -d)
+trap 'rm -rf "$folder"' EXIT
+stet new "$folder/user" tool empty
+cd "$folder/user"
+stet add "$package" libs/myers
+
+rm -f src/*.tests
+cat > src/main.stet <<END
+import libs/myers
+
+fn main() {
+  before = List.filled_by(100, i => F64(i))
+  after = List.filled_by(100, i => F64(i + 3))
+  Console.print("{myers.diff(before, after, (a, b) => a == b).edit_count()}")
+}
+END
+
+stet build -o user
+test "$(./user)" = 6
