@@ -46,7 +46,7 @@ type Trace {
 inline fn Trace.limits(self) -> Limits { Limits { deletes: @edits - @low, inserts: @high } }
 
 // Returns anchors in order, given two searches that have met. It may not find them all.
-pub fn find_anchors<T>(
+internal fn find_anchors<T>(
   before: [T],
   after: [T],
   equal: Equality<T>,

@@ -28,7 +28,7 @@ pub inline fn Search.leap_size(self) -> Size {
   max(2, min(@latest.size / 16, longest_leap))
 }
 
-pub fn Search.leap<T>(
+internal fn Search.leap<T>(
   edit self,
   before: [T],
   after: [T],
@@ -71,7 +71,7 @@ pub fn Search.leap<T>(
 }
 
 // Takes back the last step or leap.
-pub fn Search.undo(edit self) {
+internal fn Search.undo(edit self) {
   proved require @is_laid_out() and @remembered() > 0
   claim never panics
   claim @is_undone(old self)

@@ -57,7 +57,7 @@ pub fn Searches.new(tuning: Tuning) -> Searches {
 }
 
 // Meets after half of a shortest path's edits, rounded up, without knowing how many it has.
-pub fn Searches.meet<T>(edit self, before: [T], after: [T], equal: Equality<T>) -> Crossing {
+internal fn Searches.meet<T>(edit self, before: [T], after: [T], equal: Equality<T>) -> Crossing {
   spec longest = lcs(before, after, equal, 0, 0, before.size, after.size)
   spec fewest = before.size + after.size - 2 * longest
   spec half = (fewest + 1) / 2
@@ -130,7 +130,7 @@ pub fn Searches.meet<T>(edit self, before: [T], after: [T], equal: Equality<T>) 
 }
 
 // Meets after `ahead` edits. Knowing the far corner rules out many paths, and says when to look.
-pub fn Searches.meet_after<T>(
+internal fn Searches.meet_after<T>(
   edit self,
   before: [T],
   after: [T],

@@ -71,7 +71,7 @@ pub inline fn Search.frontier(self) -> Frontier { @frontier_at(@latest) }
 // How many earlier frontiers it remembers. The first is always one of them.
 pub inline fn Search.remembered(self) -> Size { @earlier.size }
 
-pub inline fn Search.recall(self, index: Size) -> Frontier {
+internal inline fn Search.recall(self, index: Size) -> Frontier {
   proved require @is_laid_out() and index < @remembered()
   claim never panics
   claim result == @past()[index]
@@ -84,7 +84,7 @@ inline fn Search.frontier_at(self, entry: Entry) -> Frontier {
 }
 
 // Begins again, with the path that makes no edits.
-pub fn Search.start<T>(edit self, before: [T], after: [T], equal: Equality<T>) {
+internal fn Search.start<T>(edit self, before: [T], after: [T], equal: Equality<T>) {
   spec all = Limits { deletes: before.size, inserts: after.size }
 
   proved require can_count(before, after)
@@ -96,7 +96,7 @@ pub fn Search.start<T>(edit self, before: [T], after: [T], equal: Equality<T>) {
 }
 
 // Begins again, from those of a frontier's paths that are within the limits.
-pub fn Search.resume(edit self, frontier: Frontier, limits: Limits) {
+internal fn Search.resume(edit self, frontier: Frontier, limits: Limits) {
   proved require frontier.covers(limits) and frontier.edits <= limits.deletes + limits.inserts
   proved require limits.deletes <= 1 << 48 and limits.inserts <= 1 << 48
   claim never panics
@@ -130,7 +130,7 @@ inline fn Search.restart(edit self, frontier: Frontier) {
 }
 
 // Goes on until the paths have made this many edits.
-pub fn Search.advance_to<T>(
+internal fn Search.advance_to<T>(
   edit self,
   before: [T],
   after: [T],
@@ -158,7 +158,7 @@ pub fn Search.advance_to<T>(
 }
 
 // Gives each path one more edit.
-pub fn Search.step<T>(edit self, before: [T], after: [T], equal: Equality<T>, limits: Limits) {
+internal fn Search.step<T>(edit self, before: [T], after: [T], equal: Equality<T>, limits: Limits) {
   proved require @is_sound(before, after, equal, limits)
   proved require @edits() < limits.deletes + limits.inserts
   claim never panics
@@ -409,7 +409,7 @@ inline fn skip_stuck<T>(
 
 // Follows a path along its diagonal for as long as the items match, and returns how many items it
 // has then kept in all.
-pub inline fn slide<T>(
+internal inline fn slide<T>(
   before: [T],
   after: [T],
   equal: Equality<T>,
@@ -439,7 +439,7 @@ pub inline fn slide<T>(
 
 // Follows a path back toward its corner for as long as the items match, and returns how many items
 // it had then kept.
-pub inline fn slide_back<T>(
+internal inline fn slide_back<T>(
   before: [T],
   after: [T],
   equal: Equality<T>,
