@@ -172,7 +172,7 @@ proof fn one_more_moved(
 ) {
   require are_moved(source, chosen, cells, moved, free), is_waiting(source, cells, free, entry)
   require is_stored(source, entry), every each in chosen { each.edits < entry.edits }
-  require is_move(cells, entry, changed, next), next.at == free
+  require is_move(cells, entry, changed, next), next.at == free, source.size <= Size.max_items()
   claim are_moved(source, chosen + [entry], changed, moved + [next], free + entry.size + 1)
 }
 
