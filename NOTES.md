@@ -8,7 +8,7 @@
 1. Applying the script to the first sequence gives the second, as judged by my equality.
 2. Applying all the hunks does the same, whatever context I chose.
 3. No script has fewer insertions and deletions than the one I get.
-4. Each hunk shows as much context as I asked for, where there is that much, and no item is in two hunks.
+4. Each hunk shows as much context as I asked for, where there is that much, and no item of either sequence is in two hunks.
 5. Similar sequences are compared quickly, however long they are: time grows with the combined length times the number of edits.
 6. Working memory grows no faster than the combined length.
 7. The same inputs always give me the same script.

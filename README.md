@@ -29,7 +29,7 @@ demo/main.stet has a review tool that prints changed lines, and a list view that
 | `script.runs` | The runs, in order. Each has an `action` (`:keep`, `:delete` or `:insert`), its `items`, and its position in each sequence, from 0: `before_at` to `before_end()`, and `after_at` to `after_end()`. |
 | `script.edit_count()` | The number of items that are inserted or deleted. |
 | `script.apply(before)` | The second sequence, as a new list. |
-| `script.hunks(context)` | The changes, with up to `context` kept items on each side. Changes share a hunk if their contexts would overlap or touch. Each hunk has `runs`, `before_at`, `before_size`, `after_at` and `after_size`. |
+| `script.hunks(context)` | The changes, with up to `context` kept items on each side. Changes share a hunk if their contexts would overlap or touch. A negative context panics. Each hunk has `runs`, `before_at`, `before_size`, `after_at` and `after_size`. |
 | `apply_hunks(before, hunks)` | The first sequence with those hunks applied. Pass them all, or just the ones that a reviewer accepted. It fails with `OutOfOrder` if they're swapped or repeated. |
 
 - **A script borrows both sequences,** so no item is copied until you apply it, and it can't outlive them.
@@ -59,21 +59,33 @@ These are from bench/main.stet, on integers:
 | 20,000 items each, nothing in common | 40,000 | 230 ms |
 
 ## What's proved
-`diff` uses a fast search, which is only tested to give the same answers as the plain one in plain.stet. These hold for any script that `diff` returns:
-- Applying it to the first sequence succeeds, and applying all the hunks gives exactly the same, for any context. No two hunks cover the same item of the first sequence.
-- The runs follow on from each other, and cover the first sequence. None is empty, neighbors have different actions, and no deletion directly follows an insertion. For this, the order of the search's matches is checked on every call.
-- `edit_count`, `apply`, `hunks` and `apply_hunks` never panic.
+All of this is proved of `diff` itself, with its fast search.
 
-These are proved only with the plain search:
-- Applying the script to the first sequence gives the second: each item is the second's own, or one that the equality accepts in its place.
+Of a script:
+- Applying it to the first sequence gives the second: each item is the second's own, or one that the equality accepts in its place.
 - The number of edits agrees with the table-based method, and no script has fewer.
-- The runs cover both sequences, and hold the items at their positions.
-- The diff ends. It doesn't panic unless the equality does or the stack runs out, and its recursion halves the edits at each level.
+- The runs follow on from each other, cover both sequences, and hold the items at their positions. None is empty, neighbors have different actions, and no deletion directly follows an insertion.
+- `diff` ends. It doesn't panic unless the equality does, or the stack or memory runs out.
 
-The proofs are checked for sequences of Int, of any length, with any relation as the equality. Other types run the same generic code. proved.stet states the main promises, in the terms of terms.stet and lcs.stet.
+Of its hunks, for any context from 0 up:
+- Applying them all gives exactly what the script does.
+- Each change is in a hunk. Two changes share one just if no stretch of more than twice the context is kept between them.
+- A hunk shows as many kept items on each side as the context, or all that there are.
+- Its positions and sizes are right for both sequences, and its runs hold the items that are there. No item of either sequence is in two hunks.
+
+Of the other calls:
+- `apply_hunks` takes any hunks, even from different scripts. It succeeds just if they're for a sequence of that size, are in order and don't touch, and then it replaces each one's items and leaves the rest.
+- `edit_count`, `apply` and `apply_hunks` never panic. Nor does `hunks`, unless the context is negative. That's the caller's mistake, and panics at the call.
+
+Where the proofs stop:
+- They're checked for sequences of Int, of any length, with any relation as the equality. Other types run the same generic code. To have them checked for yours, put a claim on your own function that calls `diff`. That takes a minute or so, and needs an equality that can't panic.
+- They don't say which of the equally short scripts you get, or how much time, memory or stack a diff takes.
+
+proved.stet and the claims on the calls state these promises, in the terms of terms.stet and lcs.stet. proofs/ has the reasons.
 
 ## What's only tested
-- That `diff` ends without a panic, and gives exactly the plain search's script, ties included. That's compared on every pair of short words, on generated edits and relations, and on the benchmark's load.
-- Which context a hunk shows, when hunks merge, and their positions in the second sequence are compared with a plain version.
-- The choice among equally short scripts is checked on examples.
-- Time is checked by counting comparisons, and memory by the size of the searches' lists and a run on a million items.
+- The choice among equally short scripts. It's checked on examples, and `diff` is compared with the plain search in plain.stet on every pair of short words, on generated edits and relations, and on the benchmark's load. Small limits make short sequences leap, go back to steps and replay, as long ones do.
+- Time, by counting comparisons. That includes repeating items with over a thousand edits, which is enough to leap and replay.
+- Memory, by measuring whole diffs of up to four million items or 300,000 edits (test/memory.sh).
+- Which failure `apply_hunks` reports, and the numbers in a failure.
+- That the package compiles once it's added to a program (test/install.sh).
