@@ -1,7 +1,9 @@
 import random
 import sim
 import tasks
-import ./model { Digit, Judge, PlainJudge, all_words, related, repeating_pair, table_lcs }
+import ./model {
+  Digit, Judge, PlainJudge, all_words, edited_pair, related, repeating_pair, table_lcs,
+}
 
 fn diff_bytes(before: Str, after: Str) -> Script<u8> {
   diff(before.bytes, after.bytes, (a, b) => a == b)
@@ -28,6 +30,13 @@ test "ties are always broken the same way" {
   expect script_of("xaa", "ya") == "-xa +y =a"
   expect script_of("ab", "ba") == "-a =b +a"
   expect script_of("abcabba", "cbabac") == "-ab =c -a =b +a =ba +c"
+}
+
+// The tested claim on diff says this too, but a test gives up on diff's claims for a long input.
+test "long sequences get the plain version's script" (seed: u32) {
+  (before, after) = edited_pair(seed, 400)
+  expect diff(before, after, (a, b) => a == b).runs
+    == plain_diff(before, after, (a, b) => a == b).runs
 }
 
 fn expect_shortest_script(before: [u8], after: [u8], equal: fn(u8, u8) -> Bool) {

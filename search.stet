@@ -30,16 +30,24 @@ pub fn matches<T>(
   equal: Equality<T>,
   tuning: Tuning = Tuning {},
 ) -> List<Match> {
-  claim terminates
-  claim never panics except ["deep recursion"]
-  claim are_matches(before, after, equal, result, before.size, after.size)
-  claim total(result) == lcs(before, after, equal, 0, 0, before.size, after.size)
+  // The proved claims are on the two functions that it calls. If they were here, tests would try
+  // them too, and would run out of steps on the table's rule before they came to this one.
   tested claim same as plain.matches
 
   most_kept = min(before.size, after.size)
   if most_kept < tuning.short or most_kept > Count.max_value() {
     return plain.matches(before, after, equal)
   }
+
+  fast_matches(before, after, equal, tuning)
+}
+
+fn fast_matches<T>(before: [T], after: [T], equal: Equality<T>, tuning: Tuning) -> List<Match> {
+  proved require can_count(before, after)
+  claim terminates
+  claim never panics except ["deep recursion"]
+  claim are_matches(before, after, equal, result, before.size, after.size)
+  claim total(result) == lcs(before, after, equal, 0, 0, before.size, after.size)
 
   prefix = common(before, after, equal, :forward, 0, 0, before.size, after.size)
   suffix = common(before, after, equal, :backward, prefix, prefix, before.size, after.size)
