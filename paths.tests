@@ -4,7 +4,8 @@ test "a leap gives the frontier that as many steps do" (seed: u32, early: u8, st
   (before, after) = edited_pair(seed, 200)
   limits = Limits { deletes: before.size, inserts: after.size }
   start = min(Int(early % 64), before.size + after.size)
-  end = min(start + Int(steps % 64), before.size + after.size)
+  end = min(start + 1 + Int(steps % 64), before.size + after.size)
+  if start == end { return }  // A leap has to make an edit, and these paths have none left.
 
   var stepping = Search.new(each(:forward, :backward), Tuning {})
   stepping.start(before, after, (a, b) => a - b is 0..=1)
