@@ -32,6 +32,21 @@ test "ties are always broken the same way" {
   expect script_of("abcabba", "cbabac") == "-ab =c -a =b +a =ba +c"
 }
 
+// The two searches are only compared with each other, so this holds them both to README.md's words.
+test "a common start is kept first, and then a common end" (seed: u32) {
+  (before, after) = edited_pair(seed, each(20, 400))
+  room = min(before.size, after.size)
+  var start = 0, end = 0
+  while start < room and before[start] == after[start] { start += 1 }
+  while start + end < room and before[before.size - 1 - end] == after[after.size - 1 - end] {
+    end += 1
+  }
+
+  rows = diff(before, after, (a, b) => a == b).runs.flat_map(run => run.items.map(_ => run.action))
+  expect rows.first_items(start) == List.filled(start, Action.keep)
+  expect rows.last_items(end) == List.filled(end, Action.keep)
+}
+
 // The tested claim on diff says this too, but a test gives up on diff's claims for a long input.
 test "long sequences get the plain version's script" (seed: u32) {
   (before, after) = edited_pair(seed, 400)
