@@ -17,6 +17,7 @@ fn expect_plain<T>(before: [T], after: [T], equal: fn(T, T) -> Bool) {
 }
 
 test "every pair of short words gets the plain version's matches" {
+  set_time_limit(120s)
   for words in [all_words("ab", 6), all_words("abc", 4)] {
     for before in words {
       for after in words { expect_plain(before, after, (a, b) => a == b) }
