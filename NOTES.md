@@ -3,6 +3,9 @@
 ## Open questions
 - SPEC.md merges hunks "where they overlap". Should two hunks that only touch be merged too? Here they are, as in `diff -u`: changes share a hunk if at most twice the context lies between them.
 - An item that isn't equal to itself, such as a NaN, can't be given back "as judged by the supplied equality". Here it's deleted and inserted like any other unmatched item, so the result holds the second sequence's own item.
+- Should applying refuse a sequence that has changed but has the same size? Here only the size is checked, so the script from "abc" to "abd" turns "xyz" into "xyd" with no failure. To refuse it, `apply` and `apply_hunks` would have to take an equality and compare every item.
+- Should hunks be able to outlive their script? Here they borrow it, so a review tool that gathers many files' hunks has to keep each script too. Otherwise `hunks` would have to be rewritten to take the script, which would be copied if it's used again.
+- Does a program under `must not panic` need to call `diff`? Here it can't, since the search recurses, and the depth is only argued to be small: it grows with the logarithm of the edits. That would have to be proved, or the recursion made into loops.
 
 ## Rules that must always hold
 1. Applying the script to the first sequence gives the second, as judged by my equality.

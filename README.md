@@ -30,9 +30,9 @@ demo/main.stet has a review tool that prints changed lines, and a list view that
 | `script.edit_count()` | The number of items that are inserted or deleted. |
 | `script.apply(before)` | The second sequence, as a new list. |
 | `script.hunks(context)` | The changes, with up to `context` kept items on each side. Changes share a hunk if their contexts would overlap or touch. A negative context panics. Each hunk has `runs`, `before_at`, `before_size`, `after_at` and `after_size`. |
-| `apply_hunks(before, hunks)` | The first sequence with those hunks applied. Pass them all, or just the ones that a reviewer accepted. It fails with `OutOfOrder` if they're swapped or repeated. |
+| `apply_hunks(before, hunks)` | The first sequence with those hunks applied. Pass them all, or just the ones that a reviewer accepted. It fails with `OutOfOrder` if they're swapped or repeated, or if two from different scripts overlap or touch, context included. |
 
-- **A script borrows both sequences,** so no item is copied until you apply it, and it can't outlive them.
+- **A script borrows both sequences,** so no item is copied until you apply it, and it can't outlive them. Hunks borrow their script too, so a function has to return the script, and leave `hunks` to its caller.
 - **Kept items come from the first sequence,** so they keep whatever the equality ignored. The item that matched `run.items[i]` is `after[run.after_at + i]`.
 - **Applying goes by position.** A sequence of another size fails with `WrongSize`, but the items aren't compared again, so this is no tool for patching a sequence that has changed since.
 - **Ties are always broken the same way.** A common start is kept first, and then a common end. Where items are replaced, the deletion comes before the insertion.
@@ -78,14 +78,14 @@ Of the other calls:
 - `edit_count`, `apply` and `apply_hunks` never panic. Nor does `hunks`, unless the context is negative. That's the caller's mistake, and panics at the call.
 
 Where the proofs stop:
-- They're checked for sequences of Int, of any length, with any relation as the equality. Other types run the same generic code. To have them checked for yours, put a claim on your own function that calls `diff`. That takes a minute or so, and needs an equality that can't panic.
-- They don't say which of the equally short scripts you get, or how much time, memory or stack a diff takes.
+- They're checked for sequences of Int, of any length, with any relation as the equality. Other types run the same generic code. A claim on your own function that calls `diff` has them checked for your type, but only those that it rests on. That takes a minute or so, and needs an equality that can't panic. test/claims.sh has an example.
+- They don't say which of the equally short scripts you get, or how much time, memory or stack a diff takes. Since the stack's depth isn't proved, a program under `must not panic` can't call `diff`. One under `must only panic explicitly` can.
 
 proved.stet and the claims on the calls state these promises, in the terms of terms.stet and lcs.stet. proofs/ has the reasons.
 
 ## What's only tested
-- The choice among equally short scripts. It's checked on examples, and `diff` is compared with the plain search in plain.stet on every pair of short words, on generated edits and relations, and on the benchmark's load. Small limits make short sequences leap, go back to steps and replay, as long ones do.
+- The choice among equally short scripts. It's checked on examples, and keeping a common start and end on generated edits. `diff` is also compared with the plain search in plain.stet on every pair of short words, on generated edits and relations, and on the benchmark's load. Small limits make short sequences leap, go back to steps and replay, as long ones do.
 - Time, by counting comparisons. That includes repeating items with over a thousand edits, which is enough to leap and replay.
-- Memory, by measuring whole diffs of up to four million items or 300,000 edits (test/memory.sh).
+- Memory, by measuring whole diffs of up to four million items or 300,000 edits (test/memory.sh). Each is allowed 8 MB, and 300 bytes for each edit.
 - Which failure `apply_hunks` reports, and the numbers in a failure.
-- That the package compiles once it's added to a program (test/install.sh).
+- That the package compiles once it's added to a program (test/install.sh), and that a claim there can rest on `diff` (test/claims.sh).

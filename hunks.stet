@@ -26,7 +26,8 @@ OutOfOrder is Shown {
 }
 
 // Returns the changes in order, with up to `context` kept items on each side. Changes share a hunk
-// if their contexts would overlap or touch. Equal sequences have no hunks.
+// if their contexts would overlap or touch. Equal sequences have no hunks. The hunks borrow the
+// script, and can't outlive it.
 pub fn Script.hunks(self, context: Context) -> List<Hunk<T>> {
   claim never panics
   claim can_apply(result, @before.size)
