@@ -1,11 +1,7 @@
 # Notes
 
 ## Open questions
-- SPEC.md merges hunks "where they overlap". Should two hunks that only touch be merged too? Here they are, as in `diff -u`: changes share a hunk if at most twice the context lies between them.
-- An item that isn't equal to itself, such as a NaN, can't be given back "as judged by the supplied equality". Here it's deleted and inserted like any other unmatched item, so the result holds the second sequence's own item.
-- Should applying refuse a sequence that has changed but has the same size? Here only the size is checked, so the script from "abc" to "abd" turns "xyz" into "xyd" with no failure. To refuse it, `apply` and `apply_hunks` would have to take an equality and compare every item.
-- Should hunks be able to outlive their script? Here they borrow it, so a review tool that gathers many files' hunks has to keep each script too. Otherwise `hunks` would have to be rewritten to take the script, which would be copied if it's used again.
-- Does a program under `must not panic` need to call `diff`? Here it can't, since the search recurses, and the depth is only argued to be small: it grows with the logarithm of the edits. That would have to be proved, or the recursion made into loops.
+None.
 
 ## Rules that must always hold
 1. Applying the script to the first sequence gives the second, as judged by my equality.
@@ -15,9 +11,29 @@
 5. Similar sequences are compared quickly, however long they are: time grows with the combined length times the number of edits.
 6. Working memory grows no faster than the combined length.
 7. The same inputs always give me the same script.
-8. I can compare items of any type, even one that has to stay on one thread, such as an open file.
+8. I can compare items of any type, even one that has to stay on one thread, such as an open file. I can find a merge's regions for any of them too, and that copies no item.
+9. In a merge, nothing is lost, doubled or invented. The regions cover each of the three sequences once, in order. Wherever a side has a change, the merged sequence has that side's items, or ours that equal them, or I'm told of a conflict.
+10. I get a conflict only where both sides made changes, and their items there differ.
+11. If their script has no edits, a merge gives me exactly ours. If ours is the base itself and has no edits, it gives exactly what applying their script does.
+12. No conflict is ever settled without my say.
+13. Finding a merge's regions takes the time of its two diffs, plus time linear in the three lengths, and its memory is linear.
 
 ## Other rules
 - Applying an empty list of hunks gives the sequence back, whatever its size.
 - A negative context is the caller's mistake, and panics. There's no largest one.
 - Hunks from different scripts for one sequence can be applied together, if they're in order and don't touch.
+
+The owner has decided these:
+- Hunks that only touch are merged, as in `diff -u`: changes share a hunk if at most twice the context lies between them.
+- An item that's unequal to itself, such as a NaN, is deleted and inserted, so the result holds the second sequence's own item.
+- Applying goes by position and checks only the size, so the script from "abc" to "abd" turns "xyz" into "xyd". Merging serves a sequence that has changed.
+- Hunks needn't outlive their script, nor a merge its sequences.
+- The stack's depth needn't be proved, so a program under `must not panic` can't call `diff` or `merge`.
+
+Of a merge:
+- Each side's changes are exactly those of its usual script from the base. Where the sides are compared with each other, the equality gets our item first.
+- An unchanged region is a longest stretch of base items that both sides keep, with no insertion among them by either. No region is empty in all three sequences.
+- All that lies between two unchanged regions, or before the first or after the last, is judged as one stretch. It's ours or theirs if only that side changed it. It's shared if both did and their items are equal pair by pair, even if there are none. Otherwise it's a conflict.
+- A conflict's common start, and then what's left of its common end, are split off as shared regions with no base items. The conflict keeps all the base items, and stays even if one side now has none.
+- The merged sequence has their items for a region of theirs, and ours for an unchanged region, a shared one or one of ours.
+- Asking for it while there are conflicts fails, with their number and the first one's position in the base. Each conflict can be settled separately: by ours, by theirs, or by any items.
