@@ -6,7 +6,7 @@
 
 pub module
 
-part hunks, terms, proofs/scripts, proofs/hunks
+part hunks, merge, terms, proofs/scripts, proofs/hunks
 
 import ./lcs { Equality, common_suffix, cut, is_diagonal, lcs }
 import ./plain

@@ -218,7 +218,7 @@ fn Diff.add_matches<T>(
 }
 
 // How many items match at the start or the end of the part of the grid from (x0, y0) to (x, y).
-inline fn common<T>(
+internal inline fn common<T>(
   before: [T],
   after: [T],
   equal: Equality<T>,

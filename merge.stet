@@ -1,0 +1,145 @@
+// Merges two edited versions of one sequence.
+
+part of myers
+
+pub type RegionKind =
+  | unchanged  // Both sides keep these items.
+  | ours       // Only we changed them.
+  | theirs     // Only they did.
+  | shared     // Both did, and the two sides' items are equal.
+  | conflict   // Both did, and they differ.
+
+// A part of the base, and what each side has in its place. The items are borrowed from the three
+// sequences, and each position counts the items of one that come before the region.
+pub data Region<T> {
+  kind: RegionKind,
+  base_at: Size,
+  ours_at: Size,
+  theirs_at: Size,
+  base: [T],
+  ours: [T],
+  theirs: [T],
+}
+
+// The regions cover all three sequences, in order. None is empty in all three.
+pub type Merge<T> { pub readonly regions: List<Region<T>> }
+
+data Versions<T> { base: [T], ours: [T], theirs: [T] }
+
+// A place in all three sequences.
+data Place { base: Size, ours: Size, theirs: Size }
+
+// Divides three sequences into regions, by what each side's script does to the base. Changes that
+// overlap or touch are judged together. `equal` is given an item of the base and then one of a
+// side, or else our item and then theirs. It needn't be symmetric or transitive.
+pub fn merge<T>(base: [T], ours: [T], theirs: [T], equal: pure fn(T, T) -> Bool) -> Merge<T> {
+  our_script = diff(base, ours, equal)
+  their_script = diff(base, theirs, equal)
+  Versions { base, ours, theirs }.merge(our_script.runs, their_script.runs, equal)
+}
+
+// Walks along both scripts. No two kept runs of a script are neighbors, so wherever one of ours
+// overlaps one of theirs, that's a whole unchanged region.
+fn Versions.merge(self, our_runs: [Run<T>], their_runs: [Run<T>], equal: Equality<T>) -> Merge<T> {
+  from self
+
+  var regions = List<Region<T>>(), done = Place { base: 0, ours: 0, theirs: 0 }
+  var our_at: Size = 0, their_at: Size = 0
+  var our_first: Size = 0, their_first: Size = 0  // The runs of the last unchanged region.
+  while our_at < our_runs.size and their_at < their_runs.size {
+    our_run = our_runs[our_at]
+    their_run = their_runs[their_at]
+    low = max(our_run.before_at, their_run.before_at)
+    high = min(our_run.before_end(), their_run.before_end())
+    if our_run.action is :keep and their_run.action is :keep and low < high {
+      start = kept_place(our_run, their_run, low)
+      we_changed = has_edits(our_runs[our_first..our_at])
+      they_changed = has_edits(their_runs[their_first..their_at])
+      @add_stretch(edit regions, done, start, we_changed, they_changed, equal)
+      done = kept_place(our_run, their_run, high)
+      regions.push(@region(:unchanged, start, done))
+      our_first = our_at
+      their_first = their_at
+    }
+
+    if our_run.before_end() <= their_run.before_end() { our_at += 1 } else { their_at += 1 }
+  }
+
+  end = Place { base: @base.size, ours: @ours.size, theirs: @theirs.size }
+  we_changed = has_edits(our_runs[our_first..])
+  they_changed = has_edits(their_runs[their_first..])
+  @add_stretch(edit regions, done, end, we_changed, they_changed, equal)
+  Merge { regions }
+}
+
+// The place that two kept runs have come to at this position in the base.
+fn kept_place<T>(our_run: Run<T>, their_run: Run<T>, base_at: Size) -> Place {
+  Place {
+    base: base_at,
+    ours: our_run.after_at + (base_at - our_run.before_at),
+    theirs: their_run.after_at + (base_at - their_run.before_at),
+  }
+}
+
+fn has_edits<T>(runs: [Run<T>]) -> Bool { runs.any(run => run.action is not :keep) }
+
+// Adds the regions for all that lies before or after an unchanged one, which may be nothing.
+fn Versions.add_stretch(
+  self,
+  edit regions: List<Region<T>>,
+  start: Place,
+  end: Place,
+  we_changed: Bool,
+  they_changed: Bool,
+  equal: Equality<T>,
+) {
+  from self
+
+  if we_changed and they_changed {
+    @add_contested(edit regions, start, end, equal)
+  } else if we_changed {
+    regions.push(@region(:ours, start, end))
+  } else if they_changed {
+    regions.push(@region(:theirs, start, end))
+  }
+}
+
+// Adds the regions for a stretch that both sides changed.
+fn Versions.add_contested(
+  self,
+  edit regions: List<Region<T>>,
+  start: Place,
+  end: Place,
+  equal: Equality<T>,
+) {
+  from self
+
+  lead =
+    search.common(@ours, @theirs, equal, :forward, start.ours, start.theirs, end.ours, end.theirs)
+  first = Place { base: start.base, ours: start.ours + lead, theirs: start.theirs + lead }
+  if first.ours == end.ours and first.theirs == end.theirs {
+    regions.push(@region(:shared, start, end))
+    return
+  }
+
+  trail =
+    search.common(@ours, @theirs, equal, :backward, first.ours, first.theirs, end.ours, end.theirs)
+  last = Place { base: end.base, ours: end.ours - trail, theirs: end.theirs - trail }
+  if lead > 0 { regions.push(@region(:shared, start, first)) }
+  regions.push(@region(:conflict, first, last))
+  if trail > 0 { regions.push(@region(:shared, last, end)) }
+}
+
+fn Versions.region(self, kind: RegionKind, start: Place, end: Place) -> Region<T> {
+  Region {
+    kind,
+    base_at: start.base,
+    ours_at: start.ours,
+    theirs_at: start.theirs,
+    base: @base[start.base..end.base],
+    ours: @ours[start.ours..end.ours],
+    theirs: @theirs[start.theirs..end.theirs],
+  }
+}
+
+pub fn Merge.conflict_count(self) -> Size { @regions.count(region => region.kind is :conflict) }
