@@ -24,6 +24,27 @@ pub data Region<T> {
 // The regions cover all three sequences, in order. None is empty in all three.
 pub type Merge<T> { pub readonly regions: List<Region<T>> }
 
+// How to settle one conflict: with our items, with theirs, or with any others.
+pub type Choice<T> = ours | theirs | items(List<T>)
+
+// The merged sequence was asked for while there were conflicts.
+pub data Conflicts { count: Size, first_base_at: Size }
+
+Conflicts is Shown {
+  fn text(self) -> Text {
+    "the merge has {@count.with_noun("conflict", "conflicts")}, starting at {@first_base_at} in the base"
+  }
+}
+
+// There wasn't exactly one choice for each conflict.
+pub data WrongChoiceCount { expected: Size, actual: Size }
+
+WrongChoiceCount is Shown {
+  fn text(self) -> Text {
+    "the merge needs {@expected.with_noun("choice", "choices")}, and not {@actual}"
+  }
+}
+
 data Versions<T> { base: [T], ours: [T], theirs: [T] }
 
 // A place in all three sequences.
@@ -143,3 +164,42 @@ fn Versions.region(self, kind: RegionKind, start: Place, end: Place) -> Region<T
 }
 
 pub fn Merge.conflict_count(self) -> Size { @regions.count(region => region.kind is :conflict) }
+
+// Returns the merged sequence, if there are no conflicts. It has their items for a region of
+// theirs, and ours for all the others, so it keeps whatever of ours the equality ignored.
+pub fn Merge.merged<T: Copy>(self) -> List<T> fails Conflicts {
+  if @regions.first_where(region => region.kind is :conflict) is some(first) {
+    fail Conflicts { count: @conflict_count(), first_base_at: first.base_at }
+  }
+
+  @join([])
+}
+
+// Returns the merged sequence, given one choice for each conflict, in order.
+pub fn Merge.settled<T: Copy>(self, choices: [Choice<T>]) -> List<T> fails WrongChoiceCount {
+  expected = @conflict_count()
+  if choices.size != expected { fail WrongChoiceCount { expected, actual: choices.size } }
+
+  @join(choices)
+}
+
+fn Merge.join<T: Copy>(self, choices: [Choice<T>]) -> List<T> {
+  var out = List<T>(), used: Size = 0
+  for region in @regions {
+    match region.kind {
+      :unchanged | :ours | :shared => out.extend(region.ours)
+      :theirs => out.extend(region.theirs)
+      :conflict => {
+        match choices[used] {
+          :ours => out.extend(region.ours)
+          :theirs => out.extend(region.theirs)
+          :items(items) => out.extend(items)
+        }
+
+        used += 1
+      }
+    }
+  }
+
+  out
+}

@@ -72,3 +72,72 @@ test "an item that isn't equal to itself is a conflict" {
   numbers = [0.0 / 0.0]
   expect merge(numbers, numbers, numbers, (a, b) => a == b).conflict_count() == 1
 }
+
+fn merged_text(base: Str, ours: Str, theirs: Str) -> Text {
+  merge_bytes(base, ours, theirs).merged().utf8_lossy()
+}
+
+test merged_text {
+  "abcde", "aXXcde", "abcdY" => "aXXcdY"
+  "abcde", "aXcd", "aXcde"   => "aXcd"
+  "abc", "ac", "ac"          => "ac"
+  "", "", ""                 => ""
+}
+
+test "there's no merged sequence while there are conflicts" {
+  expect merged_text("abcd", "aXcd", "abYd") fails Conflicts { count: 1, first_base_at: 1 }
+  expect merged_text("abcdefghi", "agXi", "aYcdeZgWi") fails Conflicts {
+    count: 2,
+    first_base_at: 1,
+  }
+
+  expect merged_text("abc", "XXabP", "XXabQ") fails Conflicts { count: 1, first_base_at: 2 }
+  expect "{Conflicts { count: 2, first_base_at: 1 }}"
+    == "the merge has 2 conflicts, starting at 1 in the base"
+}
+
+test "a conflict is settled by ours, by theirs or by any items" {
+  found = merge_bytes("abcd", "aXcd", "abYd")
+  expect found.settled([:ours]) == "aXcd".bytes
+  expect found.settled([:theirs]) == "abYd".bytes
+  expect found.settled([:items(['X', 'Y'])]) == "aXYd".bytes
+  expect found.settled([:items([])]) == "ad".bytes
+}
+
+test "each conflict takes exactly one choice" {
+  found = merge_bytes("abcdefghi", "agXi", "aYcdeZgWi")
+  expect found.settled([:ours, :theirs]) == "agWi".bytes
+  expect found.settled([:ours]) fails WrongChoiceCount { expected: 2, actual: 1 }
+  expect found.settled([:ours, :ours, :ours]) fails WrongChoiceCount { expected: 2, actual: 3 }
+  expect merge_bytes("ab", "Xab", "abY").settled([]) == "XabY".bytes
+  expect "{WrongChoiceCount { expected: 2, actual: 1 }}" == "the merge needs 2 choices, and not 1"
+}
+
+test "our items are used wherever the equality can't tell them from theirs" {
+  found =
+    merge("abcd".bytes, "AbXd".bytes, "aBxdE".bytes, (a, b) => a.lower_ascii() == b.lower_ascii())
+  expect found.merged() == "AbXdE".bytes
+  expect merge([10], [20], [21], is_same_or_next).merged() == [20]
+}
+
+test "accepted hunks are carried onto a sequence that has changed since" {
+  base = "abcdefghij"
+  proposal = diff(base.bytes, "aXcdefghYj".bytes, (a, b) => a == b)
+  hunks = proposal.hunks(1)
+  expect hunks.size == 2
+
+  theirs = apply_hunks(base.bytes, hunks[1..]).utf8_lossy()
+  expect theirs == "abcdefghYj"
+  expect merged_text(base, "Zabcdefghij", theirs) == "ZabcdefghYj"
+}
+
+test "a million items with a hundred changes on each side" {
+  base = List.filled_by(1_000_000, i => i)
+  ours = base.map(i => if i % 10_000 == 0 { -1 } else { i })
+  theirs = base.map(i => if i % 10_000 == 5000 { -2 } else { i })
+
+  found = merge(base, ours, theirs, (a, b) => a == b)
+  expect found.regions.map(region => region.kind)
+    == List.filled_by(400, i => [RegionKind.ours, :unchanged, :theirs, :unchanged][i % 4])
+  expect found.merged() == base.map(i => min(ours[i], theirs[i]))
+}
