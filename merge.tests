@@ -1,3 +1,6 @@
+import random
+import ./model { Digit, PlainRegion, Side, all_words, plain_regions, related }
+
 fn merge_bytes(base: Str, ours: Str, theirs: Str) -> Merge<u8> {
   merge(base.bytes, ours.bytes, theirs.bytes, (a, b) => a == b)
 }
@@ -141,3 +144,108 @@ test "a million items with a hundred changes on each side" {
     == List.filled_by(400, i => [RegionKind.ours, :unchanged, :theirs, :unchanged][i % 4])
   expect found.merged() == base.map(i => min(ours[i], theirs[i]))
 }
+
+fn side_of(base: [u8], items: [u8], equal: fn(u8, u8) -> Bool) -> Side {
+  var kept_at: List<Int?> = base.map(_ => none)
+  for run in diff(base, items, equal).runs {
+    if run.action is not :keep { continue }
+    for i in 0..run.items.size { kept_at[run.before_at + i] = run.after_at + i }
+  }
+
+  Side { items, kept_at }
+}
+
+fn expect_plain_merge(base: [u8], ours: [u8], theirs: [u8], equal: fn(u8, u8) -> Bool) {
+  found = merge(base, ours, theirs, equal)
+  wanted = plain_regions(side_of(base, ours, equal), side_of(base, theirs, equal), equal)
+  expect found.regions.size == wanted.size
+
+  // The conflicts take each kind of choice in turn.
+  var choices = List<Choice<u8>>(), items = List<u8>()
+  for at, region in found.regions {
+    PlainRegion { kind, start, end } = wanted[at]
+    expect region.kind.name == kind and (region.base_at, region.ours_at, region.theirs_at) == start
+    expect region.base == base[start.0..end.0]
+    expect region.ours == ours[start.1..end.1] and region.theirs == theirs[start.2..end.2]
+
+    if kind == "conflict" {
+      turn = (choices.size + base.size) % 3
+      choices.push([Choice<u8>.ours, :theirs, :items([255])][turn])
+      items.extend([region.ours, region.theirs, [255]][turn])
+    } else {
+      items.extend(if kind == "theirs" { region.theirs } else { region.ours })
+    }
+  }
+
+  expect found.conflict_count() == choices.size and found.settled(choices) == items
+  if wanted.first_where(region => region.kind == "conflict") is some(first) {
+    expect found.merged() fails refusal
+      and refusal == Conflicts { count: choices.size, first_base_at: first.start.0 }
+  } else {
+    expect found.merged() == items
+  }
+}
+
+test "every three short words have the regions of the plain version" {
+  set_time_limit(120s)
+  words = all_words("ab", 3) + all_words("abc", 2).filter(word => word.has('c'))
+  for base in words {
+    for ours in words {
+      for theirs in words { expect_plain_merge(base, ours, theirs, (a, b) => a == b) }
+    }
+  }
+}
+
+test "any relation gives the regions of the plain version" (
+  base: List<Digit>,
+  ours: List<Digit>,
+  theirs: List<Digit>,
+  relation: u16,
+) {
+  expect_plain_merge(base, ours, theirs, (a, b) => related(relation, a, b))
+}
+
+// Deletes, replaces or inserts before about one item in four. New items start at `first_new`.
+fn edited(edit rng: random.Rng, items: [u8], first_new: u8, kinds: Int) -> List<u8> {
+  items.flat_map(item => match rng.below(12) {
+    0 => []
+    1 => [first_new + u8(rng.below(kinds))]
+    2 => [first_new + u8(rng.below(kinds)), item]
+    else => [item]
+  })
+}
+
+// Unrelated sequences are mostly one conflict, but these have many regions of every kind.
+test "edited versions have the regions of the plain version" (seed: u32, relation: u16) {
+  var rng = random.new(seed)
+  base = List.filled_by(rng.below(40), _ => u8(rng.below(4)))
+  ours = edited(edit rng, base, 0, 4)
+  theirs = edited(edit rng, if rng.below(2) == 0 { base } else { ours }, 0, 4)
+  expect_plain_merge(base, ours, theirs, (a, b) => a == b)
+  expect_plain_merge(base, ours, theirs, (a, b) => a == b or related(relation, a, b))
+}
+
+// This says what a user would miss, and knows nothing of regions.
+test "a clean merge has both sides' insertions, and neither's deletions" (seed: u32) {
+  var rng = random.new(seed)
+  base = List.filled_by(12, i => u8(i))
+  (ours, theirs) = (edited(edit rng, base, 100, 3), edited(edit rng, base, 200, 3))
+  merged = merge(base, ours, theirs, (a, b) => a == b).merged() catch _ { return }
+
+  expect merged.filter(item => item < 100)
+    == base.filter(item => ours.has(item) and theirs.has(item))
+  expect merged.filter(item => item < 200) == ours.filter(item => item >= 100 or theirs.has(item))
+  expect merged.filter(item => item is not 100..=199)
+    == theirs.filter(item => item >= 200 or ours.has(item))
+}
+
+// Items in the same ten are equal, so a side can differ from the base and have no edits.
+test "if only one side has edits, the merge is that side's" (base: List<Digit>, other: List<u8>) {
+  tens = base.map(digit => digit * 10)
+  (alike, side) = (tens.map(item => item + 1), other.map(item => item % 40))
+  expect merge(tens, side, alike, have_same_ten).merged() == side
+  expect merge(tens, tens, side, have_same_ten).merged()
+    == diff(tens, side, have_same_ten).apply(tens)
+}
+
+fn have_same_ten(a: u8, b: u8) -> Bool { a / 10 == b / 10 }

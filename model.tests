@@ -95,5 +95,77 @@ pub fn repeating_pair(
   (before, after)
 }
 
+// One side of a merge, and where it has each item of the base that its script keeps.
+pub data Side { items: [u8], kept_at: List<Int?> }
+
+// A region, by where it starts and ends in the base, in ours and in theirs.
+pub data PlainRegion { kind: Text, start: (Int, Int, Int), end: (Int, Int, Int) }
+
+// Whether a side deletes any of the base's items in x..x_end, or inserted any of its own in
+// y..y_end.
+fn Side.changes(self, x: Int, x_end: Int, y: Int, y_end: Int) -> Bool {
+  @kept_at[x..x_end].has(none) or any at in y..y_end { not @kept_at.has(at) }
+}
+
+// A merge's regions, found one base item at a time.
+pub fn plain_regions(ours: Side, theirs: Side, equal: fn(u8, u8) -> Bool) -> List<PlainRegion> {
+  var regions = List<PlainRegion>(), done = (0, 0, 0)
+  for x in 0..ours.kept_at.size {
+    y = ours.kept_at[x] else continue
+    z = theirs.kept_at[x] else continue
+    regions.append(plain_stretch(ours, theirs, equal, done, (x, y, z)))
+    done = (x + 1, y + 1, z + 1)
+    if edit regions.last() is some(last) and last.kind == "unchanged" {
+      last.end = done
+    } else {
+      regions.push(PlainRegion { kind: "unchanged", start: (x, y, z), end: done })
+    }
+  }
+
+  end = (ours.kept_at.size, ours.items.size, theirs.items.size)
+  regions + plain_stretch(ours, theirs, equal, done, end)
+}
+
+fn plain_stretch(
+  ours: Side,
+  theirs: Side,
+  equal: fn(u8, u8) -> Bool,
+  start: (Int, Int, Int),
+  end: (Int, Int, Int),
+) -> List<PlainRegion> {
+  if start == end { return [] }
+  if not theirs.changes(start.0, end.0, start.2, end.2) {
+    return [PlainRegion { kind: "ours", start, end }]
+  }
+
+  if not ours.changes(start.0, end.0, start.1, end.1) {
+    return [PlainRegion { kind: "theirs", start, end }]
+  }
+
+  (a, b) = (ours.items[start.1..end.1], theirs.items[start.2..end.2])
+  if a.size == b.size and every i in 0..a.size { equal(a[i], b[i]) } {
+    return [PlainRegion { kind: "shared", start, end }]
+  }
+
+  var first = start, last = end
+  while first.1 < last.1
+      and first.2 < last.2
+      and equal(ours.items[first.1], theirs.items[first.2]) {
+    first = (first.0, first.1 + 1, first.2 + 1)
+  }
+
+  while first.1 < last.1
+      and first.2 < last.2
+      and equal(ours.items[last.1 - 1], theirs.items[last.2 - 1]) {
+    last = (last.0, last.1 - 1, last.2 - 1)
+  }
+
+  [
+    PlainRegion { kind: "shared", start, end: first },
+    PlainRegion { kind: "conflict", start: first, end: last },
+    PlainRegion { kind: "shared", start: last, end },
+  ].filter(region => region.start != region.end)
+}
+
 expect table_lcs("abcabba".bytes, "cbabac".bytes, (a, b) => a == b) == 4
 expect all_words("ab", 3).size == 15
