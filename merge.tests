@@ -1,5 +1,5 @@
 import random
-import ./model { Digit, PlainRegion, Side, all_words, plain_regions, related }
+import ./model { Digit, Judge, PlainJudge, PlainRegion, Side, all_words, plain_regions, related }
 
 fn merge_bytes(base: Str, ours: Str, theirs: Str) -> Merge<u8> {
   merge(base.bytes, ours.bytes, theirs.bytes, (a, b) => a == b)
@@ -249,3 +249,30 @@ test "if only one side has edits, the merge is that side's" (base: List<Digit>, 
 }
 
 fn have_same_ten(a: u8, b: u8) -> Bool { a / 10 == b / 10 }
+
+test "items that can't be copied, or have to stay on one thread, have regions" {
+  (none_left, tickets) = (List<Ticket>(), [Ticket { id: 1 }, Ticket { id: 2 }])
+  found = merge(tickets, tickets[1..], none_left, (a, b) => a.id == b.id)
+  expect found.conflict_count() == 1 and found.regions[0].ours[0].id == 2
+
+  gauges = [Gauge { id: 1, counter: Counter { count: 0 } }]
+  expect merge(gauges, gauges, gauges, (a, b) => a.id == b.id).regions[0].kind is :unchanged
+}
+
+with Judge = PlainJudge {}
+
+// Replaces every 50th item with a block that has `middle` among 20 others.
+fn with_blocks(items: [Int], middle: Int) -> List<Int> {
+  block = List.filled_by(21, i => if i == 10 { middle } else { -1 })
+  items.flat_map(item => if item % 50 == 7 { copy block } else { [item] })
+}
+
+test "beyond its two diffs, a merge only compares the items that both sides changed" {
+  base = count_from(0, 500)
+  (ours, theirs) = (with_blocks(base, -2), with_blocks(base, each(-2, -3)))
+  in_diffs = comparisons(base, ours) + comparisons(base, theirs)
+
+  earlier = Judge.same.calls.size
+  _ = merge(base, ours, theirs, (a, b) => Judge.same(a, b))
+  expect Judge.same.calls.size - earlier <= in_diffs + 10 * 22  // A middle may be compared twice.
+}

@@ -1,5 +1,5 @@
-// Measures how much memory one whole diff takes, and fails if that isn't linear in its edits. The
-// argument chooses the input, since a process's peak only counts the largest.
+// Measures how much memory one whole diff or merge takes, and fails if that isn't linear in its
+// edits. The argument chooses the input, since a process's peak only counts the largest.
 import myers
 import random
 import unix
@@ -39,8 +39,33 @@ fn peak_bytes() -> Int {
   bytes
 }
 
+fn check_memory(shape: Str, edits: Int, used: Int) {
+  Console.print("{shape}: {edits} edits in {used >> 10} KB")
+
+  allowed = fixed_bytes + bytes_per_edit * edits
+  if used > allowed { fail TooMuchMemory { used, allowed } }
+}
+
+// A copy of any of these sequences would take more than is allowed.
+fn measure_merge() {
+  base = List.filled_by(4_000_000, i => i)
+  ours = base.map(i => if i % 800 == 7 { -1 } else { i })
+  theirs = base.map(i => if i % 800 == 407 { -2 } else { i })
+  start = peak_bytes()
+  merge = myers.merge(base, ours, theirs, (a, b) => a == b)
+  used = peak_bytes() - start
+  if merge.merged() != base.map(i => min(ours[i], theirs[i])) {
+    panic("the merge doesn't have both sides' changes")
+  }
+
+  replaced = ours.count(item => item < 0) + theirs.count(item => item < 0)
+  check_memory("merge", 2 * replaced, used)
+}
+
 fn main() {
   shape = Env.args().first()?.utf8() else fail UnknownShape {}
+  if shape == "merge" { return measure_merge() }
+
   (before, after) = input(shape)
   start = peak_bytes()
   script = myers.diff(before, after, (a, b) => a == b)
@@ -49,9 +74,5 @@ fn main() {
     panic("the diff doesn't give the second sequence")
   }
 
-  edits = script.edit_count()
-  Console.print("{shape}: {edits} edits in {used >> 10} KB")
-
-  allowed = fixed_bytes + bytes_per_edit * edits
-  if used > allowed { fail TooMuchMemory { used, allowed } }
+  check_memory(shape, script.edit_count(), used)
 }

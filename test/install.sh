@@ -20,9 +20,13 @@ fn main() {
   before = List.filled_by(100, i => i * Env.args().size + i)
   after = List.filled_by(100, i => i + 3)
   Console.print("{myers.diff(before, after, (a, b) => a - b == 0).edit_count()}")
+
+  merge = myers.merge(before, after, before[..50] + before[51..], (a, b) => a - b == 0)
+  Console.print("{merge.merged().size} {merge.settled([]).size}")
 }
 END
 
 stet prove
 stet build -o user
-test "$(./user)" = 6
+test "$(./user)" = "6
+99 99"
