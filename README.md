@@ -1,5 +1,5 @@
 # myers
-Shortest diffs between sequences of any type, by the linear-space form of the Myers algorithm. You supply two sequences and an equality, and get a script of what to keep, delete and insert. Its changes can be grouped into hunks with context.
+Shortest diffs between sequences of any type, by the linear-space form of the Myers algorithm. You supply two sequences and an equality, and get a script of what to keep, delete and insert. Its changes can be grouped into hunks with context, and two edited versions of one sequence can be merged.
 
 Add the package to your program with `stet add PATH/TO/THIS/FOLDER libs/myers`, and then:
 
@@ -34,8 +34,58 @@ demo/main.stet has a review tool that prints changed lines, and a list view that
 
 - **A script borrows both sequences,** so no item is copied until you apply it, and it can't outlive them. Hunks borrow their script too, so a function has to return the script, and leave `hunks` to its caller.
 - **Kept items come from the first sequence,** so they keep whatever the equality ignored. The item that matched `run.items[i]` is `after[run.after_at + i]`.
-- **Applying goes by position.** A sequence of another size fails with `WrongSize`, but the items aren't compared again, so this is no tool for patching a sequence that has changed since.
+- **Applying goes by position.** A sequence of another size fails with `WrongSize`, but the items aren't compared again, so for a sequence that has changed since, merge instead.
 - **Ties are always broken the same way.** A common start is kept first, and then a common end. Where items are replaced, the deletion comes before the insertion.
+
+## Merging
+A merge takes a base and two versions of it, ours and theirs. To carry accepted hunks onto a file that has changed since, apply them to the base that they were made from, and merge that with the file:
+
+```stet
+import libs/myers
+
+fn same_line(a: Str, b: Str) -> Bool { a.equals_no_case_ascii(b) }
+
+fn main() {
+  base = ["2 eggs", "flour", "milk", "salt", "Whisk.", "Fry."]
+  proposal = ["3 eggs", "flour", "milk", "salt", "WHISK.", "Fry.", "Serve."]
+  current = ["Pancakes", "2 eggs", "Flour", "milk", "salt", "Whisk.", "Fry."]
+
+  // The reviewer accepts only the second hunk, which adds "Serve.".
+  script = myers.diff(base, proposal, same_line)
+  accepted = myers.apply_hunks(base, script.hunks(1)[1..])
+
+  merge = myers.merge(base, current, accepted, same_line)
+  lines = merge.merged() catch conflicts {
+    Log.line("{conflicts}")
+    return
+  }
+
+  // This prints Pancakes / 2 eggs / Flour / milk / salt / Whisk. / Fry. / Serve.
+  Console.print(lines.join(" / "))
+}
+```
+
+**Their differences that the equality ignores aren't carried over,** like "WHISK." here. Ours stay in any item that both sides keep, like "Flour".
+
+| Call | What it gives |
+|-|-|
+| `merge(base, ours, theirs, equal)` | A merge, in which each side's changes are those of `diff(base, side, equal)`. Where the sides are compared with each other, `equal` gets our item first. It borrows the three sequences, copies no item, and can't outlive them. |
+| `merge.regions` | The regions, in order. Each has a `kind`, its items in `base`, `ours` and `theirs`, and its positions from 0 in `base_at`, `ours_at` and `theirs_at`. None is empty in all three. |
+| `merge.conflict_count()` | The number of regions that are conflicts. |
+| `merge.merged()` | The merged sequence, as a new list. If there are conflicts, it fails with `Conflicts`, which has their `count` and `first_base_at`. |
+| `merge.settled(choices)` | The merged sequence, given a choice for each conflict, in order: `:ours`, `:theirs` or `:items(list)`. With too few or too many, it fails with `WrongChoiceCount`. |
+
+An `:unchanged` region is a longest stretch of base items that both sides keep, with no insertion among them. All that lies between two of those, or before the first or after the last, is judged as one stretch, so changes that overlap or touch are judged together:
+
+| Kind | Who changed the stretch | Whose items are merged |
+|-|-|-|
+| `:unchanged` | Neither side | Ours |
+| `:ours` | Only we did | Ours |
+| `:theirs` | Only they did | Theirs |
+| `:shared` | Both, and their items are equal pair by pair. There may be none | Ours |
+| `:conflict` | Both, and their items differ | You choose |
+
+The items that the sides have alike at a conflict's start, and then those left alike at its end, are split off as shared regions with no base items. The conflict keeps all the base items, and stays even if one side then has none.
 
 ## Speed
 Time grows with the combined length times the number of edits. Working memory is at most a few hundred bytes for each edit, on top of about 1 MB that's only touched as it's needed. It never settles for a longer script to save time, so limit the size of input that you don't trust. A diff runs on your own thread, so its items can be of any type. To use more cores, compare several pairs at once with `parallel.map`.
@@ -57,6 +107,8 @@ These are from bench/main.stet, on integers:
 | A million items, 10,000 replaced | 20,000 | 110 ms |
 | A million items against 10 others | 1,000,010 | 65 ms |
 | 20,000 items each, nothing in common | 40,000 | 230 ms |
+
+Finding a merge's regions takes the time of its two diffs, and then time linear in the three lengths. For a million items with 100 replaced on each side, it's 5 ms in all.
 
 ## What's proved
 All of this is proved of `diff` itself, with its fast search.
@@ -86,6 +138,6 @@ proved.stet and the claims on the calls state these promises, in the terms of te
 ## What's only tested
 - The choice among equally short scripts. It's checked on examples, and keeping a common start and end on generated edits. `diff` is also compared with the plain search in plain.stet on every pair of short words, on generated edits and relations, and on the benchmark's load. Small limits make short sequences leap, go back to steps and replay, as long ones do.
 - Time, by counting comparisons. That includes repeating items with over a thousand edits, which is enough to leap and replay.
-- Memory, by measuring whole diffs of up to four million items or 300,000 edits (test/memory.sh). Each is allowed 8 MB, and 300 bytes for each edit.
+- Memory, by measuring whole diffs of up to four million items or 300,000 edits, and a merge of four million (test/memory.sh). Each is allowed 8 MB, and 300 bytes for each edit.
 - Which failure `apply_hunks` reports, and the numbers in a failure.
 - That the package compiles once it's added to a program (test/install.sh), and that a claim there can rest on `diff` (test/claims.sh).

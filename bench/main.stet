@@ -27,6 +27,18 @@ fn measure(title: Str, before: [Int], after: [Int]) {
   Console.print("{title}: {script.edit_count()} edits in {elapsed.ms()} ms")
 }
 
+// Times finding the regions, and then settles every conflict by ours.
+fn measure_merge(title: Str, base: [Int], ours: [Int], theirs: [Int], expected: [Int]) {
+  start = Clock.monotonic()
+  merge = myers.merge(base, ours, theirs, (a, b) => a == b)
+  elapsed = Clock.monotonic() - start
+  if merge.settled(List.filled(merge.conflict_count(), :ours)) != expected {
+    panic("the merge doesn't give the expected sequence")
+  }
+
+  Console.print("{title}: {merge.regions.size} regions in {elapsed.ms()} ms")
+}
+
 fn main() {
   long = count_from(0, 1_000_000)
   measure("a million items, equal", long, long)
@@ -36,4 +48,10 @@ fn main() {
   measure("10 items against a million others", count_from(-10, 10), long)
   measure("20,000 items, nothing in common", long[..20_000], long[20_000..40_000])
   measure("20,000 random items of 4 kinds", numbers(20_000, 4, 1), numbers(20_000, 4, 2))
+
+  ours = long.map(i => if i % 10_000 == 0 { -1 } else { i })
+  theirs = long.map(i => if i % 10_000 == 5000 { -2 } else { i })
+  both = long.map(i => min(ours[i], theirs[i]))
+  measure_merge("merging a million items, 100 replaced on each side", long, ours, theirs, both)
+  measure_merge("merging a million new items, one unlike", [], long, with_changes(long, 1), long)
 }
