@@ -54,6 +54,10 @@ data Place { base: Size, ours: Size, theirs: Size }
 // overlap or touch are judged together. `equal` is given an item of the base and then one of a
 // side, or else our item and then theirs. It needn't be symmetric or transitive.
 pub fn merge<T>(base: [T], ours: [T], theirs: [T], equal: pure fn(T, T) -> Bool) -> Merge<T> {
+  claim terminates
+  claim never panics except ["deep recursion"]
+  claim covers(result.regions, base, ours, theirs, base.size, ours.size, theirs.size)
+
   our_script = diff(base, ours, equal)
   their_script = diff(base, theirs, equal)
   Versions { base, ours, theirs }.merge(our_script.runs, their_script.runs, equal)
@@ -62,12 +66,31 @@ pub fn merge<T>(base: [T], ours: [T], theirs: [T], equal: pure fn(T, T) -> Bool)
 // Walks along both scripts. No two kept runs of a script are neighbors, so wherever one of ours
 // overlaps one of theirs, that's a whole unchanged region.
 fn Versions.merge(self, our_runs: [Run<T>], their_runs: [Run<T>], equal: Equality<T>) -> Merge<T> {
+  proved require is_side(our_runs, @base.size, @ours.size)
+  proved require is_side(their_runs, @base.size, @theirs.size)
   from self
+  claim terminates
+  claim never panics
+  claim covers(result.regions, @base, @ours, @theirs, @base.size, @ours.size, @theirs.size)
 
   var regions = List<Region<T>>(), done = Place { base: 0, ours: 0, theirs: 0 }
   var our_at: Size = 0, their_at: Size = 0
   var our_first: Size = 0, their_first: Size = 0  // The runs of the last unchanged region.
   while our_at < our_runs.size and their_at < their_runs.size {
+    spec reached = max(start_at(our_runs, our_at), start_at(their_runs, their_at))
+
+    invariant our_first <= our_at <= our_runs.size and their_first <= their_at <= their_runs.size
+    invariant is_stretch_start(our_runs, our_first, done.base, done.ours)
+    invariant is_stretch_start(their_runs, their_first, done.base, done.theirs)
+    invariant done.base
+      <= reached
+      <= min(start_at(our_runs, our_at + 1), start_at(their_runs, their_at + 1))
+    invariant done.base == 0 or our_first < our_at or their_first < their_at
+    invariant done.base == 0
+      or done.base == min(run_end(our_runs[our_first]).0, run_end(their_runs[their_first]).0)
+    invariant @has_covered(regions, done)
+    decreases our_runs.size - our_at + their_runs.size - their_at
+
     our_run = our_runs[our_at]
     their_run = their_runs[their_at]
     low = max(our_run.before_at, their_run.before_at)
@@ -76,6 +99,10 @@ fn Versions.merge(self, our_runs: [Run<T>], their_runs: [Run<T>], equal: Equalit
       start = kept_place(our_run, their_run, low)
       we_changed = has_edits(our_runs[our_first..our_at])
       they_changed = has_edits(their_runs[their_first..their_at])
+      proof side_of_stretch(our_runs, our_first, our_at, done.base, done.ours, low, start.ours)
+      proof side_of_stretch(
+        their_runs, their_first, their_at, done.base, done.theirs, low, start.theirs,
+      )
       @add_stretch(edit regions, done, start, we_changed, they_changed, equal)
       done = kept_place(our_run, their_run, high)
       regions.push(@region(:unchanged, start, done))
@@ -89,6 +116,12 @@ fn Versions.merge(self, our_runs: [Run<T>], their_runs: [Run<T>], equal: Equalit
   end = Place { base: @base.size, ours: @ours.size, theirs: @theirs.size }
   we_changed = has_edits(our_runs[our_first..])
   they_changed = has_edits(their_runs[their_first..])
+  proof side_of_stretch(
+    our_runs, our_first, our_runs.size, done.base, done.ours, end.base, end.ours,
+  )
+  proof side_of_stretch(
+    their_runs, their_first, their_runs.size, done.base, done.theirs, end.base, end.theirs,
+  )
   @add_stretch(edit regions, done, end, we_changed, they_changed, equal)
   Merge { regions }
 }
@@ -114,7 +147,14 @@ fn Versions.add_stretch(
   they_changed: Bool,
   equal: Equality<T>,
 ) {
+  proved require @has_covered(regions, start) and @has_place(end)
+  proved require is_side_of_stretch(we_changed, start.base, start.ours, end.base, end.ours)
+  proved require is_side_of_stretch(they_changed, start.base, start.theirs, end.base, end.theirs)
+  proved require we_changed or they_changed or start.base == end.base
   from self
+  claim terminates
+  claim never panics
+  claim @has_covered(regions, end)
 
   if we_changed and they_changed {
     @add_contested(edit regions, start, end, equal)
@@ -133,7 +173,13 @@ fn Versions.add_contested(
   end: Place,
   equal: Equality<T>,
 ) {
+  proved require @has_covered(regions, start) and @has_place(end)
+  proved require is_side_of_stretch(true, start.base, start.ours, end.base, end.ours)
+  proved require start.theirs <= end.theirs
   from self
+  claim terminates
+  claim never panics
+  claim @has_covered(regions, end)
 
   lead =
     search.common(@ours, @theirs, equal, :forward, start.ours, start.theirs, end.ours, end.theirs)

@@ -6,7 +6,7 @@
 
 pub module
 
-part hunks, merge, terms, proofs/scripts, proofs/hunks
+part hunks, merge, terms, merge_terms, proofs/scripts, proofs/hunks, proofs/merge
 
 import ./lcs { Equality, common_suffix, cut, is_diagonal, lcs }
 import ./plain

@@ -1,7 +1,7 @@
 // The package's promises, as claims on functions that make the calls that a user would. This file
 // has no "pub module" line, so the package's users can't import it.
 import ./lcs { Equality, lcs }
-import ./myers { Run, diff, edits_in, is_as_good, is_script, is_true_hunk }
+import ./myers { Run, covers, diff, edits_in, is_as_good, is_script, is_true_hunk, merge }
 
 // Applying the script to the first sequence gives the second.
 fn apply_script(before: [Int], after: [Int], equal: Equality<Int>) -> List<Int> {
@@ -48,22 +48,31 @@ fn count_edits(before: [Int], after: [Int], equal: Equality<Int>, other: [Run<In
   diff(before, after, equal).edit_count()
 }
 
+// A merge's regions cover each of the three sequences once, in order.
+fn find_regions(base: [Int], ours: [Int], theirs: [Int], equal: Equality<Int>) -> myers.Merge<Int> {
+  claim covers(result.regions, base, ours, theirs, base.size, ours.size, theirs.size)
+
+  merge(base, ours, theirs, equal)
+}
+
 // A claim about a function that takes a closure is proved for the closures that it's given. This
 // one stands for every equality, since `pairs` can be any relation at all.
 pub fn with_any_relation(
   before: [Int],
   after: [Int],
+  theirs: [Int],
   pairs: Set<(Int, Int)>,
   other: [Run<Int>],
   context: myers.Context,
 ) {
-  make_all_calls(before, after, (a, b) => pairs.has((a, b)), other, context)
+  make_all_calls(before, after, theirs, (a, b) => pairs.has((a, b)), other, context)
 }
 
 // They share one closure, so that the search is only proved once.
 fn make_all_calls(
   before: [Int],
   after: [Int],
+  theirs: [Int],
   equal: Equality<Int>,
   other: [Run<Int>],
   context: myers.Context,
@@ -72,4 +81,5 @@ fn make_all_calls(
   _ = apply_both(before, after, equal, context)
   make_hunks(before, after, equal, context)
   _ = count_edits(before, after, equal, other)
+  _ = find_regions(before, after, theirs, equal)
 }
