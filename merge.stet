@@ -57,6 +57,13 @@ pub fn merge<T>(base: [T], ours: [T], theirs: [T], equal: pure fn(T, T) -> Bool)
   claim terminates
   claim never panics except ["deep recursion"]
   claim covers(result.regions, base, ours, theirs, base.size, ours.size, theirs.size)
+  claim are_judged(
+    result.regions,
+    diff(base, ours, equal).runs,
+    diff(base, theirs, equal).runs,
+    equal,
+  )
+  claim take_turns(result.regions)
 
   our_script = diff(base, ours, equal)
   their_script = diff(base, theirs, equal)
@@ -72,6 +79,7 @@ fn Versions.merge(self, our_runs: [Run<T>], their_runs: [Run<T>], equal: Equalit
   claim terminates
   claim never panics
   claim covers(result.regions, @base, @ours, @theirs, @base.size, @ours.size, @theirs.size)
+  claim are_judged(result.regions, our_runs, their_runs, equal) and take_turns(result.regions)
 
   var regions = List<Region<T>>(), done = Place { base: 0, ours: 0, theirs: 0 }
   var our_at: Size = 0, their_at: Size = 0
@@ -88,7 +96,9 @@ fn Versions.merge(self, our_runs: [Run<T>], their_runs: [Run<T>], equal: Equalit
     invariant done.base == 0 or our_first < our_at or their_first < their_at
     invariant done.base == 0
       or done.base == min(run_end(our_runs[our_first]).0, run_end(their_runs[their_first]).0)
-    invariant @has_covered(regions, done)
+    invariant @has_covered(regions, done) and (done.base == 0) == regions.is_empty()
+    invariant are_judged(regions, our_runs, their_runs, equal) and can_take_stretch(regions)
+    invariant none_kept_by_both(our_runs, their_runs, done.base, reached)
     decreases our_runs.size - our_at + their_runs.size - their_at
 
     our_run = our_runs[our_at]
@@ -103,13 +113,19 @@ fn Versions.merge(self, our_runs: [Run<T>], their_runs: [Run<T>], equal: Equalit
       proof side_of_stretch(
         their_runs, their_first, their_at, done.base, done.theirs, low, start.theirs,
       )
+      spec earlier = regions
       @add_stretch(edit regions, done, start, we_changed, they_changed, equal)
+      proof one_more_stretch(
+        our_runs, their_runs, earlier, regions, done, start, we_changed, they_changed, equal,
+      )
       done = kept_place(our_run, their_run, high)
       regions.push(@region(:unchanged, start, done))
       our_first = our_at
       their_first = their_at
     }
 
+    proof only_kept_runs_keep(our_runs, our_at)
+    proof only_kept_runs_keep(their_runs, their_at)
     if our_run.before_end() <= their_run.before_end() { our_at += 1 } else { their_at += 1 }
   }
 
@@ -122,7 +138,11 @@ fn Versions.merge(self, our_runs: [Run<T>], their_runs: [Run<T>], equal: Equalit
   proof side_of_stretch(
     their_runs, their_first, their_runs.size, done.base, done.theirs, end.base, end.theirs,
   )
+  spec earlier = regions
   @add_stretch(edit regions, done, end, we_changed, they_changed, equal)
+  proof one_more_stretch(
+    our_runs, their_runs, earlier, regions, done, end, we_changed, they_changed, equal,
+  )
   Merge { regions }
 }
 
@@ -147,7 +167,7 @@ fn Versions.add_stretch(
   they_changed: Bool,
   equal: Equality<T>,
 ) {
-  proved require @has_covered(regions, start) and @has_place(end)
+  proved require @has_covered(regions, start) and @has_place(end) and can_take_stretch(regions)
   proved require is_side_of_stretch(we_changed, start.base, start.ours, end.base, end.ours)
   proved require is_side_of_stretch(they_changed, start.base, start.theirs, end.base, end.theirs)
   proved require we_changed or they_changed or start.base == end.base
@@ -155,6 +175,7 @@ fn Versions.add_stretch(
   claim terminates
   claim never panics
   claim @has_covered(regions, end)
+  claim is_with_stretch(old regions, regions, start, end, we_changed, they_changed, equal)
 
   if we_changed and they_changed {
     @add_contested(edit regions, start, end, equal)
@@ -173,13 +194,14 @@ fn Versions.add_contested(
   end: Place,
   equal: Equality<T>,
 ) {
-  proved require @has_covered(regions, start) and @has_place(end)
+  proved require @has_covered(regions, start) and @has_place(end) and can_take_stretch(regions)
   proved require is_side_of_stretch(true, start.base, start.ours, end.base, end.ours)
   proved require start.theirs <= end.theirs
   from self
   claim terminates
   claim never panics
   claim @has_covered(regions, end)
+  claim is_with_stretch(old regions, regions, start, end, true, true, equal)
 
   lead =
     search.common(@ours, @theirs, equal, :forward, start.ours, start.theirs, end.ours, end.theirs)

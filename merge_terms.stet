@@ -43,3 +43,90 @@ pub spec fn covers<T>(
         == if at == 0 { (0, 0, 0) } else { region_end(regions[at - 1]) }
   }
 }
+
+// Whether the run keeps item x of the base as item y of its side.
+spec fn keeps_as<T>(run: Run<T>, x: Int, y: Int) -> Bool {
+  run.action is :keep
+    and run.before_at <= x < run_end(run).0
+    and y - x == run.after_at - run.before_at
+}
+
+// Whether a script keeps item x of the base.
+spec fn is_kept<T>(runs: [Run<T>], x: Int) -> Bool {
+  any run in runs { run.action is :keep and run.before_at <= x < run_end(run).0 }
+}
+
+// Whether a script keeps the base's items in x..x_end as its side's in y..y_end, with no edit among
+// them.
+spec fn keeps<T>(runs: [Run<T>], x: Int, y: Int, x_end: Int, y_end: Int) -> Bool {
+  x_end - x == y_end - y
+    and (x == x_end or any run in runs { keeps_as(run, x, y) and x_end <= run_end(run).0 })
+}
+
+// Whether a script deletes any of the base's items in x..x_end, or inserts among or next to them.
+spec fn changes<T>(runs: [Run<T>], x: Int, x_end: Int) -> Bool {
+  any run in runs {
+    run.action is not :keep and x <= run.before_at and run_end(run).0 <= x_end
+  }
+}
+
+// Whether a script inserts all of its side's items in y..y_end.
+spec fn inserts<T>(runs: [Run<T>], y: Int, y_end: Int) -> Bool {
+  every run in runs {
+    run.action is not :keep or max(y, run.after_at) >= min(y_end, run_end(run).1)
+  }
+}
+
+// Whether the two sides have equally many items, equal pair by pair.
+spec fn is_alike<T>(region: Region<T>, equal: Equality<T>) -> Bool {
+  region.ours.size == region.theirs.size
+    and every at, item in region.ours { equal(item, region.theirs[at]) }
+}
+
+// Whether a region's kind is true of what the two scripts do there.
+spec fn is_judged<T>(
+  region: Region<T>,
+  our_runs: [Run<T>],
+  their_runs: [Run<T>],
+  equal: Equality<T>,
+) -> Bool {
+  (x, y, z) = (region.base_at, region.ours_at, region.theirs_at)
+  (x_end, y_end, z_end) = region_end(region)
+  (we_keep, they_keep) =
+    (keeps(our_runs, x, y, x_end, y_end), keeps(their_runs, x, z, x_end, z_end))
+  (we_change, they_change) = (changes(our_runs, x, x_end), changes(their_runs, x, x_end))
+  (region.kind is :unchanged or none_kept_by_both(our_runs, their_runs, x, x_end))
+    and match region.kind {
+      :unchanged => we_keep and they_keep
+      :ours => we_change and they_keep and inserts(our_runs, y, y_end)
+      :theirs => they_change and we_keep and inserts(their_runs, z, z_end)
+      :shared => is_alike(region, equal) and (x == x_end or (we_change and they_change))
+      :conflict => we_change and they_change and not is_alike(region, equal)
+    }
+}
+
+pub spec fn are_judged<T>(
+  regions: [Region<T>],
+  our_runs: [Run<T>],
+  their_runs: [Run<T>],
+  equal: Equality<T>,
+) -> Bool {
+  every region in regions { is_judged(region, our_runs, their_runs, equal) }
+}
+
+spec fn none_kept_by_both<T>(our_runs: [Run<T>], their_runs: [Run<T>], x: Int, x_end: Int) -> Bool {
+  every at in x..x_end { not (is_kept(our_runs, at) and is_kept(their_runs, at)) }
+}
+
+// Whether unchanged regions take turns with the others, apart from those split off a conflict.
+pub spec fn take_turns<T>(regions: [Region<T>]) -> Bool {
+  every at in 1..regions.size {
+    (regions[at - 1].kind is :unchanged) != (regions[at].kind is :unchanged)
+      or is_split_off(regions[at - 1], regions[at])
+      or is_split_off(regions[at], regions[at - 1])
+  }
+}
+
+spec fn is_split_off<T>(piece: Region<T>, neighbor: Region<T>) -> Bool {
+  piece.kind is :shared and piece.base.is_empty() and neighbor.kind is :conflict
+}

@@ -32,13 +32,6 @@ spec fn start_at<T>(runs: [Run<T>], at: Int) -> Int {
   if 0 <= at < runs.size { runs[at].before_at } else { end_of(runs).0 }
 }
 
-// Whether the run keeps item x of the base as item y of its side.
-spec fn keeps_as<T>(run: Run<T>, x: Int, y: Int) -> Bool {
-  run.action is :keep
-    and run.before_at <= x < run_end(run).0
-    and y - x == run.after_at - run.before_at
-}
-
 // A stretch starts where the script does, or just after an item that the run at `first` keeps.
 spec fn is_stretch_start<T>(runs: [Run<T>], first: Int, x: Int, y: Int) -> Bool {
   (first, x, y) == (0, 0, 0) or (0 <= first < runs.size and keeps_as(runs[first], x - 1, y - 1))
@@ -57,6 +50,23 @@ spec fn is_side_of_stretch(changed: Bool, x: Int, y: Int, x_end: Int, y_end: Int
     and if changed { x < x_end or y < y_end } else { x_end - x == y_end - y }
 }
 
+// What its script does there.
+spec fn is_what_it_does<T>(
+  runs: [Run<T>],
+  changed: Bool,
+  x: Int,
+  y: Int,
+  x_end: Int,
+  y_end: Int,
+) -> Bool {
+  if changed {
+    changes(runs, x, x_end)
+      and (inserts(runs, y, y_end) or any at in x..x_end { is_kept(runs, at) })
+  } else {
+    keeps(runs, x, y, x_end, y_end)
+  }
+}
+
 proof fn side_of_stretch<T>(
   runs: [Run<T>],
   first: Int,
@@ -72,13 +82,21 @@ proof fn side_of_stretch<T>(
   require is_stretch_start(runs, first, x, y), is_stretch_end(runs, last, x_end, y_end)
 
   claim is_side_of_stretch(changed, x, y, x_end, y_end)
+  claim is_what_it_does(runs, changed, x, y, x_end, y_end)
 
-  // With no edits, it's all in one run.
-  claim changed or x == x_end or (keeps_as(runs[first], x, y) and x_end <= run_end(runs[first]).0)
+  // There's an edit between any two kept runs.
+  claim changed or x == 0 or last == first or last == runs.size
 
   chain_is_ordered(runs)
   prove if first + 1 < last {
     runs[first].action is not :keep or runs[first + 1].action is not :keep
+  }
+
+  // A run that keeps one of the side's items here also keeps one of the base's.
+  prove every run in runs {
+    if run.action is :keep and max(y, run.after_at) < min(y_end, run_end(run).1) {
+      max(x, run.before_at) < min(x_end, run_end(run).0) and is_kept(runs, max(x, run.before_at))
+    }
   }
 }
 
@@ -88,4 +106,81 @@ spec fn Versions.has_place(self, place: Place) -> Bool {
 
 spec fn Versions.has_covered(self, regions: [Region<T>], end: Place) -> Bool {
   covers(regions, @base, @ours, @theirs, end.base, end.ours, end.theirs)
+}
+
+// Whether a region is a stretch from `start` to `end`, or a piece of it, and has the right kind.
+spec fn is_of_stretch<T>(
+  region: Region<T>,
+  start: Place,
+  end: Place,
+  we_changed: Bool,
+  they_changed: Bool,
+  equal: Equality<T>,
+) -> Bool {
+  has_base = region.base_at == start.base and region_end(region).0 == end.base
+  is_whole = (region.base_at, region.ours_at, region.theirs_at)
+      == (start.base, start.ours, start.theirs)
+    and region_end(region) == (end.base, end.ours, end.theirs)
+  match region.kind {
+    :unchanged => false
+    :ours => we_changed and not they_changed and is_whole
+    :theirs => they_changed and not we_changed and is_whole
+    :shared => we_changed
+      and they_changed
+      and (has_base or region.base.is_empty())
+      and is_alike(region, equal)
+    :conflict => we_changed and they_changed and has_base and not is_alike(region, equal)
+  }
+}
+
+// Whether the regions are the earlier ones, and then those of a stretch.
+spec fn is_with_stretch<T>(
+  earlier: [Region<T>],
+  regions: [Region<T>],
+  start: Place,
+  end: Place,
+  we_changed: Bool,
+  they_changed: Bool,
+  equal: Equality<T>,
+) -> Bool {
+  regions.size >= earlier.size
+    and (regions.size > earlier.size) == (we_changed or they_changed)
+    and identical(regions[..earlier.size], earlier)
+    and take_turns(regions)
+    and every at in earlier.size..regions.size {
+      is_of_stretch(regions[at], start, end, we_changed, they_changed, equal)
+    }
+}
+
+// A stretch can only come first, or after an unchanged region.
+spec fn can_take_stretch<T>(regions: [Region<T>]) -> Bool {
+  take_turns(regions) and (regions.is_empty() or regions[regions.size - 1].kind is :unchanged)
+}
+
+proof fn one_more_stretch<T>(
+  our_runs: [Run<T>],
+  their_runs: [Run<T>],
+  earlier: [Region<T>],
+  regions: [Region<T>],
+  start: Place,
+  end: Place,
+  we_changed: Bool,
+  they_changed: Bool,
+  equal: Equality<T>,
+) {
+  require are_judged(earlier, our_runs, their_runs, equal)
+  require is_with_stretch(earlier, regions, start, end, we_changed, they_changed, equal)
+  require is_what_it_does(our_runs, we_changed, start.base, start.ours, end.base, end.ours)
+  require is_what_it_does(their_runs, they_changed, start.base, start.theirs, end.base, end.theirs)
+  require none_kept_by_both(our_runs, their_runs, start.base, end.base)
+  claim are_judged(regions, our_runs, their_runs, equal)
+}
+
+// A script doesn't keep the items that one of its runs deletes.
+proof fn only_kept_runs_keep<T>(runs: [Run<T>], at: Int) {
+  require is_chain(runs), 0 <= at < runs.size
+  claim runs[at].action is :keep
+    or every x in runs[at].before_at..run_end(runs[at]).0 { not is_kept(runs, x) }
+
+  chain_is_ordered(runs)
 }
