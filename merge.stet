@@ -231,11 +231,20 @@ fn Versions.region(self, kind: RegionKind, start: Place, end: Place) -> Region<T
   }
 }
 
-pub fn Merge.conflict_count(self) -> Size { @regions.count(region => region.kind is :conflict) }
+pub fn Merge.conflict_count(self) -> Size {
+  claim never panics
+  claim result == conflicts_in(@regions)
+
+  @regions.count(region => region.kind is :conflict)
+}
 
 // Returns the merged sequence, if there are no conflicts. It has their items for a region of
 // theirs, and ours for all the others, so it keeps whatever of ours the equality ignored.
 pub fn Merge.merged<T: Copy>(self) -> List<T> fails Conflicts {
+  claim never panics
+  claim fails == (conflicts_in(@regions) > 0)
+  claim if succeeds { identical(result, joined(@regions, [])) }
+
   if @regions.first_where(region => region.kind is :conflict) is some(first) {
     fail Conflicts { count: @conflict_count(), first_base_at: first.base_at }
   }
@@ -245,6 +254,10 @@ pub fn Merge.merged<T: Copy>(self) -> List<T> fails Conflicts {
 
 // Returns the merged sequence, given one choice for each conflict, in order.
 pub fn Merge.settled<T: Copy>(self, choices: [Choice<T>]) -> List<T> fails WrongChoiceCount {
+  claim never panics
+  claim fails == (choices.size != conflicts_in(@regions))
+  claim if succeeds { identical(result, joined(@regions, choices)) }
+
   expected = @conflict_count()
   if choices.size != expected { fail WrongChoiceCount { expected, actual: choices.size } }
 
@@ -252,8 +265,15 @@ pub fn Merge.settled<T: Copy>(self, choices: [Choice<T>]) -> List<T> fails Wrong
 }
 
 fn Merge.join<T: Copy>(self, choices: [Choice<T>]) -> List<T> {
+  proved require choices.size == conflicts_in(@regions)
+  claim never panics
+  claim identical(result, joined(@regions, choices))
+
   var out = List<T>(), used: Size = 0
-  for region in @regions {
+  for at, region in @regions {
+    invariant used == conflicts_in(@regions[..at])
+    invariant identical(out, joined(@regions[..at], choices))
+
     match region.kind {
       :unchanged | :ours | :shared => out.extend(region.ours)
       :theirs => out.extend(region.theirs)

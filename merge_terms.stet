@@ -130,3 +130,27 @@ pub spec fn take_turns<T>(regions: [Region<T>]) -> Bool {
 spec fn is_split_off<T>(piece: Region<T>, neighbor: Region<T>) -> Bool {
   piece.kind is :shared and piece.base.is_empty() and neighbor.kind is :conflict
 }
+
+pub spec fn conflicts_in<T>(regions: [Region<T>]) -> Int {
+  regions.count(region => region.kind is :conflict)
+}
+
+// The merged sequence, where each conflict takes the next of the choices.
+pub spec fn joined<T>(regions: [Region<T>], choices: [Choice<T>]) -> [T] {
+  decreases regions.size
+
+  last = regions.last() else return []
+  earlier = regions[..regions.size - 1]
+  joined(earlier, choices) + region_output(last, choices.get(conflicts_in(earlier)))
+}
+
+spec fn region_output<T>(region: Region<T>, choice: Choice<T>?) -> [T] {
+  if region.kind is :theirs { return region.theirs }
+  if region.kind is not :conflict { return region.ours }
+  match choice {
+    some(:ours) => region.ours
+    some(:theirs) => region.theirs
+    some(:items(items)) => items
+    none => []
+  }
+}

@@ -1,7 +1,9 @@
 // The package's promises, as claims on functions that make the calls that a user would. This file
 // has no "pub module" line, so the package's users can't import it.
 import ./lcs { Equality, lcs }
-import ./myers { Run, covers, diff, edits_in, is_as_good, is_script, is_true_hunk, merge }
+import ./myers {
+  Run, conflicts_in, covers, diff, edits_in, is_as_good, is_script, is_true_hunk, merge,
+}
 
 // Applying the script to the first sequence gives the second.
 fn apply_script(before: [Int], after: [Int], equal: Equality<Int>) -> List<Int> {
@@ -48,11 +50,21 @@ fn count_edits(before: [Int], after: [Int], equal: Equality<Int>, other: [Run<In
   diff(before, after, equal).edit_count()
 }
 
-// A merge's regions cover each of the three sequences once, in order.
-fn find_regions(base: [Int], ours: [Int], theirs: [Int], equal: Equality<Int>) -> myers.Merge<Int> {
-  claim covers(result.regions, base, ours, theirs, base.size, ours.size, theirs.size)
+// A merge's regions cover the three sequences, and it takes exactly one choice for each conflict.
+fn settle_merge(
+  base: [Int],
+  ours: [Int],
+  theirs: [Int],
+  equal: Equality<Int>,
+  choices: [myers.Choice<Int>],
+) {
+  spec regions = merge(base, ours, theirs, equal).regions
 
-  merge(base, ours, theirs, equal)
+  claim covers(regions, base, ours, theirs, base.size, ours.size, theirs.size)
+  claim succeeds == (choices.size == conflicts_in(regions))
+
+  found = merge(base, ours, theirs, equal)
+  _ = if choices.is_empty() { found.merged() } else { found.settled(choices) }
 }
 
 // A claim about a function that takes a closure is proved for the closures that it's given. This
@@ -64,8 +76,9 @@ pub fn with_any_relation(
   pairs: Set<(Int, Int)>,
   other: [Run<Int>],
   context: myers.Context,
+  choices: [myers.Choice<Int>],
 ) {
-  make_all_calls(before, after, theirs, (a, b) => pairs.has((a, b)), other, context)
+  make_all_calls(before, after, theirs, (a, b) => pairs.has((a, b)), other, context, choices)
 }
 
 // They share one closure, so that the search is only proved once.
@@ -76,10 +89,11 @@ fn make_all_calls(
   equal: Equality<Int>,
   other: [Run<Int>],
   context: myers.Context,
+  choices: [myers.Choice<Int>],
 ) {
   _ = apply_script(before, after, equal)
   _ = apply_both(before, after, equal, context)
   make_hunks(before, after, equal, context)
   _ = count_edits(before, after, equal, other)
-  _ = find_regions(before, after, theirs, equal)
+  settle_merge(before, after, theirs, equal, choices) catch _ {}
 }
