@@ -83,9 +83,11 @@ spec fn is_alike<T>(region: Region<T>, equal: Equality<T>) -> Bool {
     and every at, item in region.ours { equal(item, region.theirs[at]) }
 }
 
-// Whether a region's kind is true of what the two scripts do there.
+// Whether a region's kind is true of what the two scripts do there. If it was split off a conflict,
+// the changes are that conflict's.
 spec fn is_judged<T>(
   region: Region<T>,
+  is_split: Bool,
   our_runs: [Run<T>],
   their_runs: [Run<T>],
   equal: Equality<T>,
@@ -100,7 +102,7 @@ spec fn is_judged<T>(
       :unchanged => we_keep and they_keep
       :ours => we_change and they_keep and inserts(our_runs, y, y_end)
       :theirs => they_change and we_keep and inserts(their_runs, z, z_end)
-      :shared => is_alike(region, equal) and (x == x_end or (we_change and they_change))
+      :shared => is_alike(region, equal) and (is_split or (we_change and they_change))
       :conflict => we_change and they_change and not is_alike(region, equal)
     }
 }
@@ -111,7 +113,9 @@ pub spec fn are_judged<T>(
   their_runs: [Run<T>],
   equal: Equality<T>,
 ) -> Bool {
-  every region in regions { is_judged(region, our_runs, their_runs, equal) }
+  every at, region in regions {
+    is_judged(region, is_split_off(regions, at), our_runs, their_runs, equal)
+  }
 }
 
 spec fn none_kept_by_both<T>(our_runs: [Run<T>], their_runs: [Run<T>], x: Int, x_end: Int) -> Bool {
@@ -122,12 +126,17 @@ spec fn none_kept_by_both<T>(our_runs: [Run<T>], their_runs: [Run<T>], x: Int, x
 pub spec fn take_turns<T>(regions: [Region<T>]) -> Bool {
   every at in 1..regions.size {
     (regions[at - 1].kind is :unchanged) != (regions[at].kind is :unchanged)
-      or is_split_off(regions[at - 1], regions[at])
-      or is_split_off(regions[at], regions[at - 1])
+      or is_piece_of(regions[at - 1], regions[at])
+      or is_piece_of(regions[at], regions[at - 1])
   }
 }
 
-spec fn is_split_off<T>(piece: Region<T>, neighbor: Region<T>) -> Bool {
+spec fn is_split_off<T>(regions: [Region<T>], at: Int) -> Bool {
+  (0 < at < regions.size and is_piece_of(regions[at], regions[at - 1]))
+    or (0 <= at < regions.size - 1 and is_piece_of(regions[at], regions[at + 1]))
+}
+
+spec fn is_piece_of<T>(piece: Region<T>, neighbor: Region<T>) -> Bool {
   piece.kind is :shared and piece.base.is_empty() and neighbor.kind is :conflict
 }
 

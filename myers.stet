@@ -6,7 +6,7 @@
 
 pub module
 
-part hunks, merge, terms, merge_terms, proofs/scripts, proofs/hunks, proofs/merge
+part hunks, merge, terms, merge_terms, proofs/scripts, proofs/hunks, proofs/merge, proofs/one_sided
 
 import ./lcs { Equality, common_suffix, cut, is_diagonal, lcs }
 import ./plain

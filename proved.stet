@@ -67,6 +67,34 @@ fn settle_merge(
   _ = if choices.is_empty() { found.merged() } else { found.settled(choices) }
 }
 
+// If their script has no edits, the merge is exactly ours.
+fn merge_only_ours(base: [Int], ours: [Int], theirs: [Int], equal: Equality<Int>) -> List<Int> {
+  claim if diff(base, theirs, equal).edit_count() == 0 { succeeds and result == ours }
+
+  found = merge(base, ours, theirs, equal)
+  our_script = diff(base, ours, equal)
+  their_script = diff(base, theirs, equal)
+  proof if edits_in(their_script.runs) == 0 {
+    myers.gives_ours(found.regions, base, ours, theirs, our_script.runs, their_script.runs, equal)
+  }
+
+  found.merged()
+}
+
+// If ours is the base itself and has no edits, the merge is exactly what their script gives.
+fn merge_only_theirs(base: [Int], theirs: [Int], equal: Equality<Int>) -> Bool {
+  claim if diff(base, base, equal).edit_count() == 0 { succeeds and result }
+
+  found = merge(base, base, theirs, equal)
+  our_script = diff(base, base, equal)
+  their_script = diff(base, theirs, equal)
+  proof if edits_in(our_script.runs) == 0 {
+    myers.gives_theirs(found.regions, base, theirs, our_script.runs, their_script.runs, equal)
+  }
+
+  found.merged() == their_script.apply(base)
+}
+
 // A claim about a function that takes a closure is proved for the closures that it's given. This
 // one stands for every equality, since `pairs` can be any relation at all.
 pub fn with_any_relation(
@@ -96,4 +124,6 @@ fn make_all_calls(
   make_hunks(before, after, equal, context)
   _ = count_edits(before, after, equal, other)
   settle_merge(before, after, theirs, equal, choices) catch _ {}
+  _ = merge_only_ours(before, after, theirs, equal) catch _ {}
+  _ = merge_only_theirs(before, theirs, equal) catch _ {}
 }

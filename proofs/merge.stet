@@ -111,6 +111,7 @@ spec fn Versions.has_covered(self, regions: [Region<T>], end: Place) -> Bool {
 // Whether a region is a stretch from `start` to `end`, or a piece of it, and has the right kind.
 spec fn is_of_stretch<T>(
   region: Region<T>,
+  is_split: Bool,
   start: Place,
   end: Place,
   we_changed: Bool,
@@ -127,7 +128,7 @@ spec fn is_of_stretch<T>(
     :theirs => they_changed and not we_changed and is_whole
     :shared => we_changed
       and they_changed
-      and (has_base or region.base.is_empty())
+      and (has_base or (is_split and region.base.is_empty()))
       and is_alike(region, equal)
     :conflict => we_changed and they_changed and has_base and not is_alike(region, equal)
   }
@@ -148,7 +149,15 @@ spec fn is_with_stretch<T>(
     and identical(regions[..earlier.size], earlier)
     and take_turns(regions)
     and every at in earlier.size..regions.size {
-      is_of_stretch(regions[at], start, end, we_changed, they_changed, equal)
+      is_of_stretch(
+        regions[at],
+        is_split_off(regions, at),
+        start,
+        end,
+        we_changed,
+        they_changed,
+        equal,
+      )
     }
 }
 
