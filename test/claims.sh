@@ -1,6 +1,6 @@
 #!/bin/sh
-# Proves a user's own claims about a diff of their own type. Their proof checks the package's lemmas
-# again, and can refuse one that passes here.
+# Proves a user's own claims about a diff and a merge of their own type. Their proof checks the
+# package's lemmas again, and can refuse one that passes here.
 set -eu
 package=$PWD
 folder=$(mktemp -d)
@@ -15,15 +15,27 @@ import libs/myers
 
 data Task { id: Int, title: Text }
 
+// They share one equality, so that the search is only proved once.
+fn have_same_id(a: Task, b: Task) -> Bool { a.id == b.id }
+
 fn updates(shown: [Task], wanted: [Task]) -> Int {
   claim never panics except ["deep recursion"]
   claim terminates
   claim result <= shown.size + wanted.size
 
-  myers.diff(shown, wanted, (a, b) => a.id == b.id).edit_count()
+  myers.diff(shown, wanted, have_same_id).edit_count()
 }
 
-fn main() { Console.print("{updates([], [])}") }
+fn keep_ours(base: [Task], ours: [Task], theirs: [Task]) -> List<Task> {
+  claim never panics except ["deep recursion"]
+  claim terminates
+  claim succeeds
+
+  merge = myers.merge(base, ours, theirs, have_same_id)
+  merge.settled(List.filled(merge.conflict_count(), :ours))
+}
+
+fn main() { Console.print("{updates([], [])} {keep_ours([], [], []).size}") }
 END
 
 stet prove --thorough
