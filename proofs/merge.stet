@@ -88,9 +88,6 @@ proof fn side_of_stretch<T>(
   claim changed or x == 0 or last == first or last == runs.size
 
   chain_is_ordered(runs)
-  prove if first + 1 < last {
-    runs[first].action is not :keep or runs[first + 1].action is not :keep
-  }
 
   // A run that keeps one of the side's items here also keeps one of the base's.
   prove every run in runs {
@@ -190,6 +187,4 @@ proof fn only_kept_runs_keep<T>(runs: [Run<T>], at: Int) {
   require is_chain(runs), 0 <= at < runs.size
   claim runs[at].action is :keep
     or every x in runs[at].before_at..run_end(runs[at]).0 { not is_kept(runs, x) }
-
-  chain_is_ordered(runs)
 }

@@ -7,9 +7,6 @@ proof fn has_no_changes<T>(runs: [Run<T>]) {
   require is_tidy(runs), edits_in(runs) == 0
   claim every run in runs { run.action is :keep }
   claim runs.size <= 1
-
-  prove every run in runs { run.action is :keep }
-  prove runs.size <= 1 or runs[0].action != runs[1].action
 }
 
 pub proof fn gives_ours<T>(
@@ -26,8 +23,6 @@ pub proof fn gives_ours<T>(
   require is_tidy(their_runs), edits_in(their_runs) == 0
   claim conflicts_in(regions) == 0 and identical(joined(regions, []), ours)
 
-  has_no_changes(their_runs)
-  prove every region in regions { region.kind is :unchanged | :ours | :shared }
   joins_to(regions, ours, false)
 }
 
@@ -100,14 +95,9 @@ pub proof fn gives_theirs<T>(
 
   has_no_changes(our_runs)
   output_by_item(their_runs, base, theirs, equal, base.size, theirs.size)
-  prove every region in regions { region.kind is not :conflict }
-  prove every region in regions { region.kind is :unchanged | :theirs }
-  prove every region in regions {
-    if region.kind is :theirs {
-      identical(region.theirs, out[region.theirs_at..region_end(region).2])
-    }
-  }
 
+  // A region of theirs holds only inserted items, and an unchanged one holds the base's.
+  prove every region in regions { region.kind is :unchanged | :theirs }
   prove every region in regions {
     if region.kind is :unchanged {
       identical(region.ours, out[region.theirs_at..region_end(region).2])
