@@ -111,7 +111,7 @@ These are from bench/main.stet, on integers:
 Finding a merge's regions takes the time of its two diffs, and then time linear in the three lengths. For a million items with 100 replaced on each side, it's 5 ms in all.
 
 ## What's proved
-All of this is proved of `diff` itself, with its fast search.
+All of this is proved of `diff` and `merge` themselves, with the fast search.
 
 Of a script:
 - Applying it to the first sequence gives the second: each item is the second's own, or one that the equality accepts in its place.
@@ -125,19 +125,30 @@ Of its hunks, for any context from 0 up:
 - A hunk shows as many kept items on each side as the context, or all that there are.
 - Its positions and sizes are right for both sequences, and its runs hold the items that are there. No item of either sequence is in two hunks.
 
+Of a merge:
+- The regions cover each of the three sequences once, in order, and hold the items at their positions. None is empty in all three.
+- Both scripts keep an unchanged region, with no edit inside it. No two are neighbors, and no other region has a base item that both keep.
+- In a region of ours or of theirs, that side made a change and the other made none. It has only unchanged regions as neighbors.
+- In a shared region, the sides' items are equal pair by pair. Both sides made a change there, or else it has no base items and is next to a conflict.
+- You get a conflict only where both sides made a change, and their items there differ. The change may be in what was split off it.
+- `merged` fails just if there's a conflict, and `settled` just if there isn't exactly one choice for each. Otherwise you get their items for a region of theirs, your choice for a conflict, and our items for the rest.
+- If their script has no edits, you get exactly ours. If ours is the base itself and has no edits, you get exactly what applying their script gives.
+- `merge` ends, and doesn't panic unless the equality does, or the stack or memory runs out. `conflict_count`, `merged` and `settled` never panic.
+
 Of the other calls:
 - `apply_hunks` takes any hunks, even from different scripts. It succeeds just if they're for a sequence of that size, are in order and don't touch, and then it replaces each one's items and leaves the rest.
 - `edit_count`, `apply` and `apply_hunks` never panic. Nor does `hunks`, unless the context is negative. That's the caller's mistake, and panics at the call.
 
 Where the proofs stop:
-- They're checked for sequences of Int, of any length, with any relation as the equality. Other types run the same generic code. A claim on your own function that calls `diff` has them checked for your type, but only those that it rests on. That takes a minute or so, and needs an equality that can't panic. test/claims.sh has an example.
-- They don't say which of the equally short scripts you get, or how much time, memory or stack a diff takes. Since the stack's depth isn't proved, a program under `must not panic` can't call `diff`. One under `must only panic explicitly` can.
+- They're checked for sequences of Int, of any length, with any relation as the equality. Other types run the same generic code. A claim on your own function that calls `diff` or `merge` has them checked for your type, but only those that it rests on. That takes a minute or so, and needs an equality that can't panic. test/claims.sh has an example.
+- They don't say which of the equally short scripts you get, or how much time, memory or stack a diff or a merge takes. Since the stack's depth isn't proved, a program under `must not panic` can't call either. One under `must only panic explicitly` can.
 
-proved.stet and the claims on the calls state these promises, in the terms of terms.stet and lcs.stet. proofs/ has the reasons.
+proved.stet and the claims on the calls state these promises, in the terms of terms.stet, merge_terms.stet and lcs.stet. proofs/ has the reasons.
 
 ## What's only tested
 - The choice among equally short scripts. It's checked on examples, and keeping a common start and end on generated edits. `diff` is also compared with the plain search in plain.stet on every pair of short words, on generated edits and relations, and on the benchmark's load. Small limits make short sequences leap, go back to steps and replay, as long ones do.
-- Time, by counting comparisons. That includes repeating items with over a thousand edits, which is enough to leap and replay.
+- That a stretch which both sides changed makes at most one conflict, and how much is split off it. Merges are compared with a plain version that goes item by item, on every three short words and on generated edits and relations.
+- Time, by counting comparisons. That includes repeating items with over a thousand edits, which is enough to leap and replay, and what a merge compares beyond its two diffs.
 - Memory, by measuring whole diffs of up to four million items or 300,000 edits, and a merge of four million (test/memory.sh). Each is allowed 8 MB, and 300 bytes for each edit.
 - Which failure `apply_hunks` reports, and the numbers in a failure.
-- That the package compiles once it's added to a program (test/install.sh), and that a claim there can rest on `diff` (test/claims.sh).
+- That the package compiles once it's added to a program (test/install.sh), and that a claim there can rest on `diff` or `merge` (test/claims.sh). test/readme.sh runs the example of a merge above.
