@@ -29,11 +29,3 @@ The owner has decided these:
 - Applying goes by position and checks only the size, so the script from "abc" to "abd" turns "xyz" into "xyd". Merging serves a sequence that has changed.
 - Hunks needn't outlive their script, nor a merge its sequences.
 - The stack's depth needn't be proved, so a program under `must not panic` can't call `diff` or `merge`.
-
-Of a merge:
-- Each side's changes are exactly those of its usual script from the base. Where the sides are compared with each other, the equality gets our item first.
-- An unchanged region is a longest stretch of base items that both sides keep, with no insertion among them by either. No region is empty in all three sequences.
-- All that lies between two unchanged regions, or before the first or after the last, is judged as one stretch. It's ours or theirs if only that side changed it. It's shared if both did and their items are equal pair by pair, even if there are none. Otherwise it's a conflict.
-- A conflict's common start, and then what's left of its common end, are split off as shared regions with no base items. The conflict keeps all the base items, and stays even if one side now has none.
-- The merged sequence has their items for a region of theirs, and ours for an unchanged region, a shared one or one of ours.
-- Asking for it while there are conflicts fails, with their number and the first one's position in the base. Each conflict can be settled separately: by ours, by theirs, or by any items.
