@@ -145,6 +145,28 @@ test "a million items with a hundred changes on each side" {
   expect found.merged() == base.map(i => min(ours[i], theirs[i]))
 }
 
+test "an insertion that both sides made among repeats is merged once" {
+  expect merged_text("ab-cd", "Xb-F-cd", "ab-F-cd") == "Xb-F-cd"
+  expect regions_of("ab-cd", "Xb-F-cd", "ab-F-cd") == [
+    "ours 0,0,0 a/X/a",
+    "unchanged 1,1,1 b-/b-/b-",
+    "shared 3,3,3 /F-/F-",
+    "unchanged 3,5,5 cd/cd/cd",
+  ]
+  expect merged_text("ab-cd", "ab-F-cY", "Xb-F-cd") == "Xb-F-cY"
+}
+
+test "a deletion that both sides made among repeats is merged once" {
+  expect merged_text("ab---cd", "Xb--cd", "ab--cY") == "Xb--cY"
+  expect regions_of("ab---cd", "Xb--cd", "ab--cY").filter(region => region.starts_with("shared"))
+    == ["shared 4,4,4 -//"]
+  expect merged_text("ab-F-F-F-cd", "Xb-F-F-cd", "ab-F-F-cd") == "Xb-F-F-cd"
+}
+
+test "an insertion that both sides made among repeats is no conflict" {
+  expect merged_text("ab--cd", "Xb--F--cY", "ab--F--cd") == "Xb--F--cY"
+}
+
 fn side_of(base: [u8], items: [u8], equal: fn(u8, u8) -> Bool) -> Side {
   var kept_at: List<Int?> = base.map(_ => none)
   for run in diff(base, items, equal).runs {
