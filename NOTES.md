@@ -17,6 +17,8 @@ None.
 11. If their script has no edits, a merge gives me exactly ours. If ours is the base itself and has no edits, it gives exactly what applying their script does.
 12. No conflict is ever settled without my say.
 13. Finding a merge's regions takes the time of its two diffs, plus time linear in the three lengths, and its memory is linear.
+14. An insertion or deletion that both sides made in the same place is merged once, or I'm told of a conflict. It's never applied twice. Its place is where it falls when each side keeps the earliest items that it can, by the rule in README.md.
+15. In a merge, neither side has more insertions and deletions than its shortest script.
 
 ## Other rules
 - Applying an empty list of hunks gives the sequence back, whatever its size.

@@ -1,5 +1,5 @@
 import random
-import ./model { Digit, Judge, PlainJudge, PlainRegion, Side, all_words, plain_regions, related }
+import ./model { Digit, Judge, PlainJudge, PlainRegion, Side, all_words, plain_merge, related }
 
 fn merge_bytes(base: Str, ours: Str, theirs: Str) -> Merge<u8> {
   merge(base.bytes, ours.bytes, theirs.bytes, (a, b) => a == b)
@@ -179,7 +179,7 @@ fn side_of(base: [u8], items: [u8], equal: fn(u8, u8) -> Bool) -> Side {
 
 fn expect_plain_merge(base: [u8], ours: [u8], theirs: [u8], equal: fn(u8, u8) -> Bool) {
   found = merge(base, ours, theirs, equal)
-  wanted = plain_regions(side_of(base, ours, equal), side_of(base, theirs, equal), equal)
+  wanted = plain_merge(base, side_of(base, ours, equal), side_of(base, theirs, equal), equal)
   expect found.regions.size == wanted.size
 
   // The conflicts take each kind of choice in turn.
@@ -259,6 +259,32 @@ test "a clean merge has both sides' insertions, and neither's deletions" (seed: 
   expect merged.filter(item => item < 200) == ours.filter(item => item >= 100 or theirs.has(item))
   expect merged.filter(item => item is not 100..=199)
     == theirs.filter(item => item >= 200 or ours.has(item))
+}
+
+// Up to six items that repeat, before and after some are inserted or some are deleted.
+fn edited_repeats(edit rng: random.Rng) -> (List<u8>, List<u8>) {
+  kinds = 1 + rng.below(3)
+  more = List.filled_by(rng.below(7), _ => u8(rng.below(kinds)))
+  fewer = more.filter(_ => rng.below(3) > 0)
+  if rng.below(2) == 0 { (fewer, more) } else { (more, fewer) }
+}
+
+// This knows who edited each section, and nothing of scripts. Seven items that occur nowhere else
+// lie between each two, so no shortest script can mistake one section for another.
+test "each change is merged once, whoever made it and whatever else they changed" (seed: u32) {
+  var rng = random.new(seed)
+  var base = List<u8>(), ours = List<u8>(), theirs = List<u8>(), wanted = List<u8>()
+  for section in 1..=5 {
+    (before, after) = edited_repeats(edit rng)
+    (we_edit, they_edit) = (rng.below(3) > 0, rng.below(3) > 0)
+    ending = List.filled_by(if section < 5 { 7 } else { 0 }, i => u8(10 * section + i))
+    base += before + ending
+    ours += (if we_edit { after } else { before }) + ending
+    theirs += (if they_edit { after } else { before }) + ending
+    wanted += (if we_edit or they_edit { after } else { before }) + ending
+  }
+
+  expect merge(base, ours, theirs, (a, b) => a == b).merged() == wanted
 }
 
 // Items in the same ten are equal, so a side can differ from the base and have no edits.

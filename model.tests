@@ -107,8 +107,36 @@ fn Side.changes(self, x: Int, x_end: Int, y: Int, y_end: Int) -> Bool {
   @kept_at[x..x_end].has(none) or any at in y..y_end { not @kept_at.has(at) }
 }
 
-// A merge's regions, found one base item at a time.
-pub fn plain_regions(ours: Side, theirs: Side, equal: fn(u8, u8) -> Bool) -> List<PlainRegion> {
+fn Side.has_edits(self) -> Bool { @changes(0, @kept_at.size, 0, @items.size) }
+
+// The side once each of its kept pairs, in order, has become the earliest that it can.
+fn Side.earliest(self, base: [u8], equal: fn(u8, u8) -> Bool) -> Side {
+  var kept_at: List<Int?> = base.map(_ => none), x = 0, y = 0
+  for kept in @kept_at {
+    was_at = kept else continue
+    while not equal(base[x], @items[was_at]) { x += 1 }
+    while not equal(base[x], @items[y]) { y += 1 }
+    kept_at[x] = y
+    x += 1
+    y += 1
+  }
+
+  Side { items: @items, kept_at }
+}
+
+// A merge's regions, given what each side's script keeps.
+pub fn plain_merge(
+  base: [u8],
+  ours: Side,
+  theirs: Side,
+  equal: fn(u8, u8) -> Bool,
+) -> List<PlainRegion> {
+  if not (ours.has_edits() and theirs.has_edits()) { return plain_regions(ours, theirs, equal) }
+  plain_regions(ours.earliest(base, equal), theirs.earliest(base, equal), equal)
+}
+
+// Finds the regions one base item at a time.
+fn plain_regions(ours: Side, theirs: Side, equal: fn(u8, u8) -> Bool) -> List<PlainRegion> {
   var regions = List<PlainRegion>(), done = (0, 0, 0)
   for x in 0..ours.kept_at.size {
     y = ours.kept_at[x] else continue
