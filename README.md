@@ -69,11 +69,21 @@ fn main() {
 
 | Call | What it gives |
 |-|-|
-| `merge(base, ours, theirs, equal)` | A merge, in which each side's changes are those of `diff(base, side, equal)`. Where the sides are compared with each other, `equal` gets our item first. It borrows the three sequences, copies no item, and can't outlive them. |
+| `merge(base, ours, theirs, equal)` | A merge, in which each side's changes come from `diff(base, side, equal)`, by the rule below. Where the sides are compared with each other, `equal` gets our item first. It borrows the three sequences, copies no item, and can't outlive them. |
 | `merge.regions` | The regions, in order. Each has a `kind`, its items in `base`, `ours` and `theirs`, and its positions from 0 in `base_at`, `ours_at` and `theirs_at`. None is empty in all three. |
 | `merge.conflict_count()` | The number of regions that are conflicts. |
 | `merge.merged()` | The merged sequence, as a new list. If there are conflicts, it fails with `Conflicts`, which has their `count` and `first_base_at`. |
 | `merge.settled(choices)` | The merged sequence, given a choice for each conflict, in order: `:ours`, `:theirs` or `:items(list)`. With too few or too many, it fails with `WrongChoiceCount`. |
+
+Among repeating items, the sequences can't always show which one was edited. So **each side keeps as many items as its script does, but the earliest that it can.** The script's kept pairs are taken in order:
+1. The pair's base item becomes the first one, after the previous pair as it now stands, that the equality accepts with the pair's side item.
+2. Its side item then becomes the first one, after that previous pair, that the equality accepts with the new base item.
+
+All else is that side's changes. But if either script has no edits, both are used just as they are.
+
+With a letter or dash for each item, the base "ab-cd", ours "Xb-F-cd" and theirs "ab-F-cd" merge to "Xb-F-cd", since both sides keep their first dash and insert "F-" after it. The rule has limits:
+- **If each side meant to add or remove a different one of the same repeats, that counts as one shared change.** If we remove the first dash of "a---b" and they remove the last, the merge is "a--b".
+- It doesn't choose between equally short scripts that keep different items. So now and then a stretch that both sides rewrote alike is still a conflict, as with "-bdaabad", "X-adaa" and "-adaa".
 
 An `:unchanged` region is a longest stretch of base items that both sides keep, with no insertion among them. All that lies between two of those, or before the first or after the last, is judged as one stretch, so changes that overlap or touch are judged together:
 

@@ -50,23 +50,20 @@ data Versions<T> { base: [T], ours: [T], theirs: [T] }
 // A place in all three sequences.
 data Place { base: Size, ours: Size, theirs: Size }
 
-// Divides three sequences into regions, by what each side's script does to the base. Changes that
-// overlap or touch are judged together. `equal` is given an item of the base and then one of a
-// side, or else our item and then theirs. It needn't be symmetric or transitive.
+// Divides three sequences into regions, by what each side does to the base. If both have edits,
+// each keeps as many items as its diff does, but the earliest that it can. Changes that overlap or
+// touch are judged together. `equal` is given an item of the base and then one of a side, or else
+// our item and then theirs. It needn't be symmetric or transitive.
 pub fn merge<T>(base: [T], ours: [T], theirs: [T], equal: pure fn(T, T) -> Bool) -> Merge<T> {
+  spec scripts = side_scripts(base, ours, theirs, equal)
+
   claim terminates
   claim never panics except ["deep recursion"]
   claim covers(result.regions, base, ours, theirs, base.size, ours.size, theirs.size)
-  claim are_judged(
-    result.regions,
-    diff(base, ours, equal).runs,
-    diff(base, theirs, equal).runs,
-    equal,
-  )
+  claim are_judged(result.regions, scripts.0.runs, scripts.1.runs, equal)
   claim take_turns(result.regions)
 
-  our_script = diff(base, ours, equal)
-  their_script = diff(base, theirs, equal)
+  (our_script, their_script) = side_scripts(base, ours, theirs, equal)
   Versions { base, ours, theirs }.merge(our_script.runs, their_script.runs, equal)
 }
 

@@ -167,6 +167,77 @@ test "an insertion that both sides made among repeats is no conflict" {
   expect merged_text("ab--cd", "Xb--F--cY", "ab--F--cd") == "Xb--F--cY"
 }
 
+test "keeping an earlier item can split a side's change in two" {
+  expect regions_of("ab-cd", "aB-F-cd", "ab-F-cd") == [
+    "unchanged 0,0,0 a/a/a",
+    "ours 1,1,1 b/B/b",
+    "unchanged 2,2,2 -/-/-",
+    "shared 3,3,3 /F-/F-",
+    "unchanged 3,5,5 cd/cd/cd",
+  ]
+  expect merged_text("ab-cd", "aB-F-cd", "ab-F-cd") == "aB-F-cd"
+}
+
+test "different changes that meet once the earliest items are kept are a conflict" {
+  expect regions_of("ab-cd", "Xb-F-cd", "ab-F-G-cd") == [
+    "ours 0,0,0 a/X/a",
+    "unchanged 1,1,1 b-/b-/b-",
+    "shared 3,3,3 /F-/F-",
+    "conflict 3,5,5 //G-",
+    "unchanged 3,5,7 cd/cd/cd",
+  ]
+  expect regions_of("ab-cd", "Xb-F-cd", "ab-Yd") == [
+    "ours 0,0,0 a/X/a",
+    "unchanged 1,1,1 b-/b-/b-",
+    "conflict 3,3,3 c/F-c/Y",
+    "unchanged 4,6,4 d/d/d",
+  ]
+}
+
+test "the same insertion in different places is two changes" {
+  expect merged_text("abcd", "aFbcd", "abcFd") == "aFbcFd"
+}
+
+test "removing different ones of the same repeats counts as one change" {
+  expect merged_text("a---b", "a--b", "a--b") == "a--b"
+}
+
+test "the same rewrite can be a conflict if the two diffs keep different items" {
+  expect merged_text("-bdaabad", "X-adaa", "-adaa") fails Conflicts { .. }
+}
+
+fn is_same_letter(a: u8, b: u8) -> Bool { a.lower_ascii() == b.lower_ascii() }
+
+test "a shared insertion among repeats has our items" {
+  expect merge("ab-cd".bytes, "Xb-F-cd".bytes, "ab-f-cd".bytes, is_same_letter).merged()
+    == "Xb-F-cd".bytes
+}
+
+// If the "B" were kept as the base's "b", the first would give "Xbb".
+test "if either side has no edits, the other keeps what its diff does" {
+  expect merge("ab".bytes, "ab".bytes, "XBb".bytes, is_same_letter).merged() == "XBb".bytes
+  expect regions_of("ab", "ab", "Xbb") == ["theirs 0,0,0 a/a/Xb", "unchanged 1,1,2 b/b/b"]
+  expect regions_of("ab", "Xbb", "ab") == ["ours 0,0,0 a/Xb/a", "unchanged 1,2,1 b/b/b"]
+}
+
+test "both sides delete one of a million repeats" {
+  base = List.filled_by(1_000_002, i => if i == 0 { 0 } else if i <= 1_000_000 { 1 } else { 2 })
+  theirs = base[..1] + base[2..]
+  ours = theirs.map(item => if item == 0 { 9 } else { item })
+
+  found = merge(base, ours, theirs, (a, b) => a == b)
+  expect found.regions.map(
+    region => (region.kind, region.base_at, region.ours_at, region.theirs_at)
+  )
+    == [
+      (:ours, 0, 0, 0),
+      (:unchanged, 1, 1, 1),
+      (:shared, 1_000_000, 1_000_000, 1_000_000),
+      (:unchanged, 1_000_001, 1_000_000, 1_000_000),
+    ]
+  expect found.merged() == ours
+}
+
 fn side_of(base: [u8], items: [u8], equal: fn(u8, u8) -> Bool) -> Side {
   var kept_at: List<Int?> = base.map(_ => none)
   for run in diff(base, items, equal).runs {
@@ -315,12 +386,26 @@ fn with_blocks(items: [Int], middle: Int) -> List<Int> {
   items.flat_map(item => if item % 50 == 7 { copy block } else { [item] })
 }
 
-test "beyond its two diffs, a merge only compares the items that both sides changed" {
+test "beyond its two diffs, a merge only compares each edit, and the items that both sides changed" {
   base = count_from(0, 500)
   (ours, theirs) = (with_blocks(base, -2), with_blocks(base, each(-2, -3)))
   in_diffs = comparisons(base, ours) + comparisons(base, theirs)
+  edits = 2 * 10 * (1 + 21)
 
   earlier = Judge.same.calls.size
   _ = merge(base, ours, theirs, (a, b) => Judge.same(a, b))
-  expect Judge.same.calls.size - earlier <= in_diffs + 10 * 22  // A middle may be compared twice.
+  expect Judge.same.calls.size - earlier <= in_diffs + edits + 10 * 22  // A middle may count twice.
+}
+
+// Each diff keeps the last 300 zeros, and the merge moves every one of them back by 100.
+test "keeping the earliest of many repeats takes a linear number of comparisons" {
+  (more, fewer) = (List.filled(400, 0), List.filled(300, 0))
+  (before, after) = if each(true, false) { (more, fewer) } else { (fewer, more) }
+  (base, ours, theirs) = ([1] + before, [2] + after, [3] + after)
+  in_diffs = comparisons(base, ours) + comparisons(base, theirs)
+
+  earlier = Judge.same.calls.size
+  found = merge(base, ours, theirs, (a, b) => Judge.same(a, b))
+  expect Judge.same.calls.size - earlier <= in_diffs + 2 * base.size + ours.size + theirs.size
+  expect found.regions.map(region => region.kind) == [:conflict, :unchanged, :shared]
 }

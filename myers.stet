@@ -6,7 +6,15 @@
 
 pub module
 
-part hunks, merge, terms, merge_terms, proofs/scripts, proofs/hunks, proofs/merge, proofs/one_sided
+part hunks
+part merge
+part sides
+part terms
+part merge_terms
+part proofs/scripts
+part proofs/hunks
+part proofs/merge
+part proofs/one_sided
 
 import ./lcs { Equality, common_suffix, cut, is_diagonal, lcs }
 import ./plain

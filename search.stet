@@ -293,7 +293,7 @@ fn Diff.midpoint<T>(
 
 // Adds a stretch of matching items, or makes the last one longer if this continues it. None is
 // known to, since each cut is as far along its diagonal as it can be, but that isn't proved.
-fn add_match(edit found: List<Match>, x: Size, y: Size, size: Size) {
+internal fn add_match(edit found: List<Match>, x: Size, y: Size, size: Size) {
   proved require max(x, y) + size <= 1 << 48
   proved require every each in found {
     each.before_at + each.size <= x and each.after_at + each.size <= y
