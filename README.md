@@ -136,11 +136,13 @@ Of its hunks, for any context from 0 up:
 - Its positions and sizes are right for both sequences, and its runs hold the items that are there. No item of either sequence is in two hunks.
 
 Of a merge:
+- The script that it uses for each side turns the base into that side, with exactly as many edits as its diff. If either diff has no edits, it uses the two diffs themselves. The changes below are those of these scripts. That they keep the earliest items is only tested.
 - The regions cover each of the three sequences once, in order, and hold the items at their positions. None is empty in all three.
 - Both scripts keep an unchanged region, with no edit inside it. No two are neighbors, and no other region has a base item that both keep.
 - In a region of ours or of theirs, that side made a change and the other made none. It has only unchanged regions as neighbors.
 - In a shared region, the sides' items are equal pair by pair. Both sides made a change there, or else it has no base items and is next to a conflict.
 - You get a conflict only where both sides made a change, and their items there differ. The change may be in what was split off it.
+- If both sides insert or delete in the same place, there's a conflict, or else both edits lie wholly in one shared region, whose items are merged once.
 - `merged` fails just if there's a conflict, and `settled` just if there isn't exactly one choice for each. Otherwise you get their items for a region of theirs, your choice for a conflict, and our items for the rest.
 - If their script has no edits, you get exactly ours. If ours is the base itself and has no edits, you get exactly what applying their script gives.
 - `merge` ends, and doesn't panic unless the equality does, or the stack or memory runs out. `conflict_count`, `merged` and `settled` never panic.
@@ -157,7 +159,8 @@ proved.stet and the claims on the calls state these promises, in the terms of te
 
 ## What's only tested
 - The choice among equally short scripts. It's checked on examples, and keeping a common start and end on generated edits. `diff` is also compared with the plain search in plain.stet on every pair of short words, on generated edits and relations, and on the benchmark's load. Small limits make short sequences leap, go back to steps and replay, as long ones do.
-- That a stretch which both sides changed makes at most one conflict, and how much is split off it. Merges are compared with a plain version that goes item by item, on every three short words and on generated edits and relations.
+- That each side of a merge keeps the earliest items that it can, that a stretch which both sides changed makes at most one conflict, and how much is split off it. Merges are compared with a plain version that goes item by item, on every three short words and on generated edits and relations.
+- That the same insertion or deletion among repeats falls in the same place for both sides, whatever they changed elsewhere. Generated merges have to hold each side's edits exactly once.
 - Time, by counting comparisons. That includes repeating items with over a thousand edits, which is enough to leap and replay, and what a merge compares beyond its two diffs.
 - Memory, by measuring whole diffs of up to four million items or 300,000 edits, and a merge of four million (test/memory.sh). Each is allowed 8 MB, and 300 bytes for each edit.
 - Which failure `apply_hunks` reports, and the numbers in a failure.

@@ -140,6 +140,40 @@ spec fn is_piece_of<T>(piece: Region<T>, neighbor: Region<T>) -> Bool {
   piece.kind is :shared and piece.base.is_empty() and neighbor.kind is :conflict
 }
 
+// Whether each edit of ours is in one shared region with any of theirs that's in the same place.
+pub spec fn are_shared_once<T>(
+  regions: [Region<T>],
+  our_runs: [Run<T>],
+  their_runs: [Run<T>],
+) -> Bool {
+  every our_run in our_runs {
+    every their_run in their_runs {
+      if edit_same_place(our_run, their_run) { share_a_region(regions, our_run, their_run) }
+    }
+  }
+}
+
+// Whether two runs are insertions or deletions that overlap or touch in the base.
+spec fn edit_same_place<T>(our_run: Run<T>, their_run: Run<T>) -> Bool {
+  our_run.action is not :keep
+    and their_run.action is not :keep
+    and max(our_run.before_at, their_run.before_at) <= min(run_end(our_run).0, run_end(their_run).0)
+}
+
+spec fn share_a_region<T>(regions: [Region<T>], our_run: Run<T>, their_run: Run<T>) -> Bool {
+  any region in regions {
+    (x_end, y_end, z_end) = region_end(region)
+    region.kind is :shared
+      and is_within(our_run, region.base_at, region.ours_at, x_end, y_end)
+      and is_within(their_run, region.base_at, region.theirs_at, x_end, z_end)
+  }
+}
+
+// Whether all of a run is in x..x_end of the base, and in y..y_end of its side.
+spec fn is_within<T>(run: Run<T>, x: Int, y: Int, x_end: Int, y_end: Int) -> Bool {
+  x <= run.before_at and y <= run.after_at and run_end(run).0 <= x_end and run_end(run).1 <= y_end
+}
+
 pub spec fn conflicts_in<T>(regions: [Region<T>]) -> Int {
   regions.count(region => region.kind is :conflict)
 }

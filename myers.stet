@@ -15,6 +15,7 @@ part proofs/scripts
 part proofs/hunks
 part proofs/merge
 part proofs/one_sided
+part proofs/once
 
 import ./lcs { Equality, common_suffix, cut, is_diagonal, lcs }
 import ./plain

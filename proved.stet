@@ -67,6 +67,27 @@ fn settle_merge(
   _ = if choices.is_empty() { found.merged() } else { found.settled(choices) }
 }
 
+// Unless there's a conflict, edits that both sides made in the same place are in one shared region.
+// The merged sequence has only our items for that, so they're never applied twice.
+fn merge_once(base: [Int], ours: [Int], theirs: [Int], equal: Equality<Int>) -> List<Int> {
+  spec regions = merge(base, ours, theirs, equal).regions
+  spec scripts = myers.side_scripts(base, ours, theirs, equal)
+
+  claim if succeeds {
+    myers.are_shared_once(regions, scripts.0.runs, scripts.1.runs)
+  }
+
+  claim if succeeds { identical(result, myers.joined(regions, [])) }
+
+  found = merge(base, ours, theirs, equal)
+  (our_script, their_script) = myers.side_scripts(base, ours, theirs, equal)
+  proof if conflicts_in(found.regions) == 0 {
+    myers.shares_once(found.regions, base, ours, theirs, our_script.runs, their_script.runs, equal)
+  }
+
+  found.merged()
+}
+
 // If their script has no edits, the merge is exactly ours.
 fn merge_only_ours(base: [Int], ours: [Int], theirs: [Int], equal: Equality<Int>) -> List<Int> {
   claim if diff(base, theirs, equal).edit_count() == 0 { succeeds and result == ours }
@@ -125,6 +146,7 @@ fn make_all_calls(
   make_hunks(before, after, equal, context)
   _ = count_edits(before, after, equal, other)
   settle_merge(before, after, theirs, equal, choices) catch _ {}
+  _ = merge_once(before, after, theirs, equal) catch _ {}
   _ = merge_only_ours(before, after, theirs, equal) catch _ {}
   _ = merge_only_theirs(before, theirs, equal) catch _ {}
 }
