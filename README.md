@@ -162,6 +162,6 @@ proved.stet and the claims on the calls state these promises, in the terms of te
 - That each side of a merge keeps the earliest items that it can, that a stretch which both sides changed makes at most one conflict, and how much is split off it. Merges are compared with a plain version that goes item by item, on every three short words and on generated edits and relations.
 - That the same insertion or deletion among repeats falls in the same place for both sides, whatever they changed elsewhere. Generated merges have to hold each side's edits exactly once.
 - Time, by counting comparisons. That includes repeating items with over a thousand edits, which is enough to leap and replay, and what a merge compares beyond its two diffs.
-- Memory, by measuring whole diffs of up to four million items or 300,000 edits, and a merge of four million (test/memory.sh). Each is allowed 8 MB, and 300 bytes for each edit.
+- Memory, by measuring whole diffs of up to four million items or 300,000 edits, and two merges of four million, one of them all repeats (test/memory.sh). Each is allowed 8 MB, and 300 bytes for each edit.
 - Which failure `apply_hunks` reports, and the numbers in a failure.
 - That the package compiles once it's added to a program (test/install.sh), and that a claim there can rest on `diff` or `merge` (test/claims.sh). test/readme.sh runs the example of a merge above.

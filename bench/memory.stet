@@ -62,9 +62,24 @@ fn measure_merge() {
   check_memory("merge", 2 * replaced, used)
 }
 
+// Our diff deletes the first 1, so the merge moves each of the millions that we keep.
+fn measure_repeats() {
+  base = List.filled_by(4_000_000, i => min(i, 1))
+  ours = List.filled_by(base.size - 1, i => if i == 0 { 9 } else { 1 })
+  start = peak_bytes()
+  merge = myers.merge(base, ours, base[..base.size - 1], (a, b) => a == b)
+  used = peak_bytes() - start
+  if merge.merged() != ours {
+    panic("the merge doesn't have the shared deletion just once")
+  }
+
+  check_memory("repeats", 4, used)
+}
+
 fn main() {
   shape = Env.args().first()?.utf8() else fail UnknownShape {}
   if shape == "merge" { return measure_merge() }
+  if shape == "repeats" { return measure_repeats() }
 
   (before, after) = input(shape)
   start = peak_bytes()
