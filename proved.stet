@@ -95,7 +95,6 @@ fn merge_only_ours(base: [Int], ours: [Int], theirs: [Int], equal: Equality<Int>
   found = merge(base, ours, theirs, equal)
   (our_script, their_script) = myers.side_scripts(base, ours, theirs, equal)
   their_edits = diff(base, theirs, equal).edit_count()
-  prove edits_in(their_script.runs) == their_edits
   proof if their_edits == 0 {
     myers.gives_ours(found.regions, base, ours, theirs, our_script.runs, their_script.runs, equal)
   }

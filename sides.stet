@@ -5,8 +5,8 @@
 
 part of myers
 
-// Our script and theirs. If either has no edits, there's no change that both made, and the other's
-// stay where its diff put them.
+// Our script and theirs. If either has no edits, no change can be shared, so both diffs are used
+// as they are.
 internal fn side_scripts<T>(
   base: [T],
   ours: [T],

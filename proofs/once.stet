@@ -63,6 +63,7 @@ proof fn in_one_region<T>(
         is_outside(their_runs[j], region.base_at, region.theirs_at, region.base.size)
       }
     } by {
+      // Their edit is outside what they keep, just as ours is.
       edit_is_not_kept(their_runs, j, region.base_at, region.theirs_at, region.base.size)
     }
 
@@ -75,22 +76,13 @@ proof fn in_one_region<T>(
       }
     }
 
-    prove next > 0
     spec home = regions[next - 1]
-    prove run_end(our_runs[i]).0 <= region_end(home).0
+
+    // Both edits end by the end of that region, and start after the unchanged one before it.
+    prove max(run_end(our_runs[i]).0, run_end(their_runs[j]).0) <= region_end(home).0
       and run_end(our_runs[i]).1 <= region_end(home).1
-    prove run_end(their_runs[j]).0 <= region_end(home).0
       and run_end(their_runs[j]).1 <= region_end(home).2
-    prove home.kind is not :unchanged
     prove next == 1 or (regions[next - 2].kind is :unchanged and regions[next - 2].base_at < place)
-    prove is_within(our_runs[i], home.base_at, home.ours_at, region_end(home).0, region_end(home).1)
-    prove is_within(
-      their_runs[j],
-      home.base_at,
-      home.theirs_at,
-      region_end(home).0,
-      region_end(home).2,
-    )
     prove home.kind is :shared
   }
 }
@@ -105,6 +97,4 @@ spec fn is_outside<T>(run: Run<T>, x: Int, y: Int, size: Int) -> Bool {
 proof fn edit_is_not_kept<T>(runs: [Run<T>], at: Int, x: Int, y: Int, size: Int) {
   require is_chain(runs), 0 <= at < runs.size, runs[at].action is not :keep
   claim if keeps(runs, x, y, x + size, y + size) { is_outside(runs[at], x, y, size) }
-
-  chain_is_ordered(runs)
 }
