@@ -5,9 +5,9 @@ None.
 
 ## Rules that must always hold
 1. Applying the script to the first sequence gives the second, as judged by my equality.
-2. Applying all the hunks does the same, whatever context I chose.
+2. Applying all the hunks does the same, whatever context and headings I chose.
 3. No script has fewer insertions and deletions than the one I get.
-4. Each hunk shows as much context as I asked for, where there is that much, and no item of either sequence is in two hunks.
+4. Each hunk shows as much context as I asked for, where there is that much, and more only to reach a heading. No item of either sequence is in two hunks.
 5. Similar sequences are compared quickly, however long they are: time grows with the combined length times the number of edits.
 6. Working memory grows no faster than the combined length.
 7. The same inputs always give me the same script.
@@ -19,11 +19,16 @@ None.
 13. Finding a merge's regions takes the time of its two diffs, plus time linear in the three lengths, and its memory is linear.
 14. An insertion or deletion that both sides made in the same place is merged once, or I'm told of a conflict. It's never applied twice. Its place is where it falls when each side keeps the earliest items that it can, by the rule in README.md.
 15. In a merge, neither side has more insertions and deletions than its shortest script.
+16. If I ask for hunks with headings, a change that has a heading is shown in a hunk with that heading and everything between them. Its heading is the first item that it deletes, if my test accepts that, or else the nearest item before it in the first sequence that my test accepts.
+17. With a test that accepts no item, I get exactly the hunks that I get without a test.
+18. My test for headings is given only items of the first sequence. Finding those hunks works for items of any type, copies none, and takes time linear in the two lengths at most.
 
 ## Other rules
 - Applying an empty list of hunks gives the sequence back, whatever its size.
 - A negative context is the caller's mistake, and panics. There's no largest one.
 - Hunks from different scripts for one sequence can be applied together, if they're in order and don't touch.
+- My test for headings may be given an item twice or never, and in any order.
+- A context that reaches back to a heading merges hunks as any other does, even where they only touch.
 
 The owner has decided these:
 - Hunks that only touch are merged, as in `diff -u`: changes share a hunk if at most twice the context lies between them.
