@@ -5,6 +5,9 @@ part of myers
 // A number of kept items to show on each side of a change. Passing a negative one panics.
 pub type Context = Int where it >= 0
 
+// Says how much context a change needs before it, given the kept run there and its own first run.
+type LeadRule<T> = pure fn(Run<T>, Run<T>) -> Context
+
 // Changes that are close together, with the kept items between and around them. The positions and
 // sizes say which part of each sequence the runs cover.
 pub type Hunk<T> {
@@ -32,63 +35,83 @@ pub fn Script.hunks(self, context: Context) -> List<Hunk<T>> {
   claim never panics
   claim can_apply(result, @before.size)
   claim identical(patched(@before, result, @before.size), output(@before, @runs))
-  claim every hunk in result { is_hunk_of(@runs, hunk, context) }
+  claim every hunk in result { is_hunk_of(@runs, hunk, context, (_, _) => context) }
   claim shows_changes(result, @runs)
 
   // No item of either sequence is in two hunks.
   claim are_apart(result)
 
+  @grouped(context, (_, _) => context)
+}
+
+// Groups the changes, with the context that `lead_of` asks for before each, and `context` after it.
+fn Script.grouped(self, context: Context, lead_of: LeadRule<T>) -> List<Hunk<T>> {
+  claim never panics
+  claim can_apply(result, @before.size)
+  claim identical(patched(@before, result, @before.size), output(@before, @runs))
+  claim every hunk in result { is_hunk_of(@runs, hunk, context, lead_of) }
+  claim shows_changes(result, @runs) and are_apart(result)
+
   var hunks = List<Hunk<T>>(), first: Size = 0  // The first run that isn't in a hunk yet.
+  var lead: Context = 0                         // The context before that run.
   for at, run in @runs {
     spec x = end_of(@runs[..first]).0
 
     invariant first <= at and (first == 0 or @runs[first - 1].action is :keep)
+    invariant lead == lead_at(@runs, first, lead_of)
     invariant can_apply(hunks, @before.size) and hunks_end(hunks) <= x
-    invariant hunks.is_empty() or first == @runs.size or hunks_end(hunks) < x - context
+    invariant hunks.is_empty() or first == @runs.size or hunks_end(hunks) < x - lead
     invariant identical(patched(@before, hunks, x), output(@before, @runs[..first]))
-    invariant first == 0 or is_break(@runs, first - 1, context)
-    invariant every i in first..at { not is_break(@runs, i, context) }
-    invariant every hunk in hunks { is_hunk_of(@runs, hunk, context) }
+    invariant first == 0 or is_break(@runs, first - 1, context, lead_of)
+    invariant every i in first..at { not is_break(@runs, i, context, lead_of) }
+    invariant every hunk in hunks { is_hunk_of(@runs, hunk, context, lead_of) }
     invariant shows_changes(hunks, @runs[..first]) and are_apart(hunks)
-    invariant first == @runs.size or end_before(hunks, @runs[first], context)
+    invariant first == @runs.size or end_before(hunks, @runs[first], lead)
 
-    // This subtracts, since twice the context might overflow.
-    is_long = run.items.size - context > context
-    if run.action is :keep and (is_long or at == 0 or at == @runs.size - 1) {
+    if run.action is not :keep { continue }
+
+    is_last = at == @runs.size - 1
+    next_lead: Context = if is_last { 0 } else { lead_of(run, @runs[at + 1]) }
+
+    // This subtracts, since the sum of two contexts might overflow.
+    is_long = run.items.size - context > next_lead
+    if is_long or at == 0 or is_last {
       spec earlier = hunks
       if first < at {
-        hunks.push(@hunk(first, at, context))
-        proof one_more_hunk(self, earlier, hunks[hunks.size - 1], first, at, context)
-        proof one_more_group(self, earlier, hunks[hunks.size - 1], first, at, context)
+        hunks.push(@hunk(first, at, lead, context))
+        proof one_more_hunk(self, earlier, hunks[hunks.size - 1], first, at, lead, context)
+        proof one_more_group(self, earlier, hunks[hunks.size - 1], first, at, context, lead_of)
       }
 
       first = at + 1
+      lead = next_lead
     }
   }
 
   spec earlier = hunks
   if first < @runs.size {
-    hunks.push(@hunk(first, @runs.size, context))
-    proof one_more_hunk(self, earlier, hunks[hunks.size - 1], first, @runs.size, context)
-    proof one_more_group(self, earlier, hunks[hunks.size - 1], first, @runs.size, context)
+    hunks.push(@hunk(first, @runs.size, lead, context))
+    proof one_more_hunk(self, earlier, hunks[hunks.size - 1], first, @runs.size, lead, context)
+    proof one_more_group(self, earlier, hunks[hunks.size - 1], first, @runs.size, context, lead_of)
   }
 
   hunks
 }
 
-// Makes a hunk of the runs in first..end, with context from the kept run on each side.
-fn Script.hunk(self, first: Size, end: Size, context: Context) -> Hunk<T> {
+// Makes a hunk of the runs in first..end, with up to `lead` items of the kept run before them, and
+// `context` of the one after.
+fn Script.hunk(self, first: Size, end: Size, lead: Context, context: Context) -> Hunk<T> {
   proved require first < end <= @runs.size
   proved require first == 0 or @runs[first - 1].action is :keep
   proved require end == @runs.size or @runs[end].action is :keep
-  claim is_hunk(self, result, first, end, context)
-  claim shows_runs(@runs, result, first, end, context)
+  claim is_hunk(self, result, first, end, lead, context)
+  claim shows_runs(@runs, result, first, end, lead, context)
 
   prove every at in first..end { @runs[first].after_at <= @runs[at].after_at }
 
   var runs = List<Run<T>>()
   runs.reserve_exact(end - first + 2)
-  if context > 0 and first > 0 { runs.push(@runs[first - 1].last_kept(context)) }
+  if lead > 0 and first > 0 { runs.push(@runs[first - 1].last_kept(lead)) }
   runs.extend(@runs[first..end])
   if context > 0 and end < @runs.size { runs.push(@runs[end].first_kept(context)) }
 

@@ -31,7 +31,7 @@ fn make_hunks(before: [Int], after: [Int], equal: Equality<Int>, context: myers.
   script = diff(before, after, equal)
   hunks = script.hunks(context)
   prove every hunk in hunks { is_true_hunk(hunk, before, after, equal) } by {
-    myers.hunk_is_true(script.runs, hunk, context, before, after, equal)
+    myers.hunk_is_true(script.runs, hunk, context, (_, _) => context, before, after, equal)
   }
 }
 

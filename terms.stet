@@ -108,40 +108,67 @@ pub spec fn patched<T>(before: [T], hunks: [Hunk<T>], end: Int) -> [T] {
     + part_of(before, hunks_end(hunks), end)
 }
 
+// The context that's wanted before a change that starts with the run at this index.
+spec fn lead_at<T>(runs: [Run<T>], at: Int, lead_of: LeadRule<T>) -> Int {
+  if 0 < at < runs.size { lead_of(runs[at - 1], runs[at]) } else { 0 }
+}
+
 // Whether a run is kept, and has no change on one side or has more items than two contexts take.
-spec fn is_break<T>(runs: [Run<T>], at: Int, context: Int) -> Bool {
+spec fn is_break<T>(runs: [Run<T>], at: Int, context: Int, lead_of: LeadRule<T>) -> Bool {
   runs.get(at) is some(run)
     and run.action is :keep
-    and (at == 0 or at == runs.size - 1 or run.items.size > 2 * context)
+    and (at == 0
+      or at == runs.size - 1
+      or run.items.size > context + lead_at(runs, at + 1, lead_of))
 }
 
 // Whether a hunk has all the runs from one break to the next, and the context around them.
-pub spec fn is_hunk_of<T>(runs: [Run<T>], hunk: Hunk<T>, context: Int) -> Bool {
+pub spec fn is_hunk_of<T>(
+  runs: [Run<T>],
+  hunk: Hunk<T>,
+  context: Int,
+  lead_of: LeadRule<T>,
+) -> Bool {
   opaque
 
   any first in 0..runs.size {
     any end in first + 1..=runs.size {
-      is_group(runs, first, end, context) and shows_runs(runs, hunk, first, end, context)
+      is_group(runs, first, end, context, lead_of)
+        and shows_runs(runs, hunk, first, end, lead_at(runs, first, lead_of), context)
     }
   }
 }
 
-spec fn is_group<T>(runs: [Run<T>], first: Int, end: Int, context: Int) -> Bool {
-  (first == 0 or is_break(runs, first - 1, context))
-    and (end == runs.size or is_break(runs, end, context))
-    and every at in first..end { not is_break(runs, at, context) }
+spec fn is_group<T>(
+  runs: [Run<T>],
+  first: Int,
+  end: Int,
+  context: Int,
+  lead_of: LeadRule<T>,
+) -> Bool {
+  (first == 0 or is_break(runs, first - 1, context, lead_of))
+    and (end == runs.size or is_break(runs, end, context, lead_of))
+    and every at in first..end { not is_break(runs, at, context, lead_of) }
 }
 
-// Whether a hunk is the runs in first..end, with `context` items of the run on each side, or all
-// that it has.
-spec fn shows_runs<T>(runs: [Run<T>], hunk: Hunk<T>, first: Int, end: Int, context: Int) -> Bool {
+// Whether a hunk is the runs in first..end, with `wanted` items of the run before them and
+// `context` of the one after, or all that those have.
+spec fn shows_runs<T>(
+  runs: [Run<T>],
+  hunk: Hunk<T>,
+  first: Int,
+  end: Int,
+  wanted: Int,
+  context: Int,
+) -> Bool {
   require 0 <= first < end <= runs.size
 
-  lead = if first == 0 { 0 } else { min(context, runs[first - 1].items.size) }
+  lead = if first == 0 { 0 } else { min(wanted, runs[first - 1].items.size) }
   trail = if end == runs.size { 0 } else { min(context, runs[end].items.size) }
   own = hunk.runs
   (start, stop) = (min(lead, 1), own.size - min(trail, 1))
-  context >= 0
+  wanted >= 0
+    and context >= 0
     and stop - start == end - first
     and identical(own[start..stop], runs[first..end])
     and (lead == 0 or is_piece(own[0], runs[first - 1], runs[first - 1].items.size - lead, lead))
