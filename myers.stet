@@ -7,6 +7,7 @@
 pub module
 
 part hunks
+part headings
 part merge
 part sides
 part terms
