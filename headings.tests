@@ -1,5 +1,6 @@
 import sim
 import tasks
+import ./model { Digit, Judge, PlainJudge, all_words, edited_pair, related }
 
 fn is_capital(item: u8) -> Bool { item is 'A'..='Z' }
 
@@ -91,4 +92,66 @@ test "a million items with a change under each of a thousand headings" {
   expect hunks.size == 1000
   expect hunks.all(hunk => hunk.before_size == 504 and hunk.after_size == 503)
   expect hunks[999].before_at == 999_000 and hunks[999].after_at == 998_001
+}
+
+fn expect_plain_headings(script: Script<u8>, context: Context, is_heading: fn(u8) -> Bool) {
+  hunks = script.hunks_with_headings(context, is_heading)
+  expect_rows(hunks, plain_hunks(rows_of(script.runs), context, is_heading))
+  expect apply_hunks(script.before, hunks) == script.apply(script.before)
+}
+
+test "every short pattern of changes and headings has the hunks of the plain version" {
+  context = each(0..=2)
+  for pattern in all_words("=-+", 5) {
+    (before, after) = pair_from(pattern)
+    script = diff(before, after, (a, b) => a == b)
+    for headings in 0..1 << pattern.size {
+      expect_plain_headings(script, context, item => (headings >> item) & 1 == 1)
+    }
+  }
+}
+
+test "so do longer sequences, whether their headings are many or few" (seed: u32, context: Digit) {
+  pair = edited_pair(seed, 200)
+  (before, after) = (pair.0.map(item => u8.wrap(item)), pair.1.map(item => u8.wrap(item)))
+  script = diff(before, after, (a, b) => a == b)
+  for period in [2, 10, 100] {
+    expect_plain_headings(script, context, item => item % period == period - 1)
+  }
+}
+
+test "so does any relation, with any headings" (
+  before: List<Digit>,
+  after: List<Digit>,
+  relation: u16,
+  headings: u8,
+  context: Digit,
+) {
+  script = diff<u8>(before, after, (a, b) => related(relation, a, b))
+  expect_plain_headings(script, context, item => (headings >> item) & 1 == 1)
+}
+
+test "a test that accepts no item gives the usual hunks" (seed: u32, context: Context) {
+  (before, after) = edited_pair(seed, 100)
+  script = diff(before, after, (a, b) => a == b)
+  expect script.hunks_with_headings(context, _ => false) == script.hunks(context)
+}
+
+with Judge = PlainJudge {}
+
+// Searching back from each change would be quadratic where the heading is far away or missing.
+test "the test is only given items of the first sequence, and each at most twice" {
+  heading = each(0, 1000, 1999, 2000)
+  before = count_from(0, 2000)
+  after = before.map(item => if item % 20 == 7 { -1 } else { item }) + [-2]
+  _ = diff(before, after, (a, b) => a == b)
+    .hunks_with_headings(1, item => Judge.same(item, heading))
+
+  var times = List.filled(before.size, 0)
+  for call in Judge.same.calls {
+    expect call.args.a >= 0
+    times[call.args.a] += 1
+  }
+
+  expect times.max() is some(1 | 2)
 }

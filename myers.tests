@@ -181,13 +181,30 @@ fn rows_of(runs: [Run<u8>]) -> List<Row> {
   }))
 }
 
-// A row is shown if it's within `context` rows of a change, and neighboring rows are shown
-// together.
-fn plain_hunks(rows: [Row], context: Int) -> List<List<Row>> {
+// Whether each row is on the way from some change's heading to that change.
+fn heading_rows(rows: [Row], is_heading: fn(u8) -> Bool) -> List<Bool> {
+  var marks = List.filled(rows.size, false)
+  for at, row in rows {
+    starts_change = row.action is not :keep and (at == 0 or rows[at - 1].action is :keep)
+    if not starts_change { continue }
+
+    heading = rows[..at + 1].find_last_where(
+      other => other.action is not :insert and is_heading(other.item)
+    )
+    for between in (heading else at)..at { marks[between] = true }
+  }
+
+  marks
+}
+
+// A row is shown if it's within `context` rows of a change or on the way from its heading, and
+// neighboring rows are shown together.
+fn plain_hunks(rows: [Row], context: Int, is_heading: fn(u8) -> Bool) -> List<List<Row>> {
+  is_on_the_way = heading_rows(rows, is_heading)
   var hunks = List<List<Row>>(), was_shown = false
   for at, row in rows {
     nearby = rows[max(0, at - context)..min(rows.size, at + context + 1)]
-    is_shown = nearby.any(other => other.action is not :keep)
+    is_shown = is_on_the_way[at] or nearby.any(other => other.action is not :keep)
     if is_shown and not was_shown { hunks.push([]) }
     if is_shown { hunks[hunks.size - 1].push(row) }
     was_shown = is_shown
@@ -199,8 +216,12 @@ fn plain_hunks(rows: [Row], context: Int) -> List<List<Row>> {
 fn expect_plain_hunks(before: [u8], after: [u8], context: Context) {
   script = diff(before, after, (a, b) => a == b)
   hunks = script.hunks(context)
-  expect hunks.map(hunk => rows_of(hunk.runs)) == plain_hunks(rows_of(script.runs), context)
+  expect_rows(hunks, plain_hunks(rows_of(script.runs), context, _ => false))
   expect apply_hunks(before, hunks) == after
+}
+
+fn expect_rows(hunks: [Hunk<u8>], expected: [List<Row>]) {
+  expect hunks.map(hunk => rows_of(hunk.runs)) == expected
   for hunk in hunks {
     rows = rows_of(hunk.runs)
     expect hunk.runs.all(run => not run.items.is_empty())
