@@ -76,10 +76,26 @@ fn measure_repeats() {
   check_memory("repeats", 4, used)
 }
 
+// Half of the changes have no heading. The rest share one, so their hunk has millions of items.
+fn measure_headings() {
+  before = List.filled_by(4_000_000, i => i)
+  after = before.map(i => if i % 800 == 7 { -1 } else { i })
+  start = peak_bytes()
+  script = myers.diff(before, after, (a, b) => a == b)
+  hunks = script.hunks_with_headings(3, item => item == 2_000_000)
+  used = peak_bytes() - start
+  if hunks.size != 2501 or myers.apply_hunks(before, hunks) != after {
+    panic("the hunks with headings are wrong")
+  }
+
+  check_memory("headings", script.edit_count(), used)
+}
+
 fn main() {
   shape = Env.args().first()?.utf8() else fail UnknownShape {}
   if shape == "merge" { return measure_merge() }
   if shape == "repeats" { return measure_repeats() }
+  if shape == "headings" { return measure_headings() }
 
   (before, after) = input(shape)
   start = peak_bytes()

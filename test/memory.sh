@@ -5,6 +5,6 @@ folder=$(mktemp -d)
 trap 'rm -rf "$folder"' EXIT
 stet build bench/memory.stet -o "$folder/memory"
 
-for shape in unrelated random edited lopsided similar merge repeats; do
+for shape in unrelated random edited lopsided similar merge repeats headings; do
   "$folder/memory" "$shape"
 done
