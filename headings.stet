@@ -10,6 +10,12 @@ pub fn Script.hunks_with_headings(
   context: Context,
   is_heading: pure fn(T) -> Bool,
 ) -> List<Hunk<T>> {
+  claim never panics
+  claim can_apply(result, @before.size)
+  claim identical(patched(@before, result, @before.size), output(@before, @runs))
+  claim shows_changes(result, @runs) and are_apart(result)
+  claim if not @before.any(is_heading) { identical(result, @hunks(context)) }
+
   first_heading = @before.find_where(is_heading) else return @hunks(context)
   @grouped(context, (kept, change) => max(context, reach(kept, change, first_heading, is_heading)))
 }

@@ -104,10 +104,12 @@ fn Script.hunk(self, first: Size, end: Size, lead: Context, context: Context) ->
   proved require first < end <= @runs.size
   proved require first == 0 or @runs[first - 1].action is :keep
   proved require end == @runs.size or @runs[end].action is :keep
+  claim never panics
   claim is_hunk(self, result, first, end, lead, context)
   claim shows_runs(@runs, result, first, end, lead, context)
 
   prove every at in first..end { @runs[first].after_at <= @runs[at].after_at }
+  prove first == 0 or run_end(@runs[first - 1]) == (@runs[first].before_at, @runs[first].after_at)
 
   var runs = List<Run<T>>()
   runs.reserve_exact(end - first + 2)

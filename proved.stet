@@ -35,6 +35,20 @@ fn make_hunks(before: [Int], after: [Int], equal: Equality<Int>, context: myers.
   }
 }
 
+// Applying all the hunks with headings gives what the script does too, whatever the headings.
+fn apply_headed(
+  before: [Int],
+  after: [Int],
+  equal: Equality<Int>,
+  context: myers.Context,
+  is_heading: pure fn(Int) -> Bool,
+) -> Bool {
+  claim succeeds and result
+
+  script = diff(before, after, equal)
+  myers.apply_hunks(before, script.hunks_with_headings(context, is_heading)) == script.apply(before)
+}
+
 // The count agrees with the table, and no other script has fewer edits.
 fn count_edits(before: [Int], after: [Int], equal: Equality<Int>, other: [Run<Int>]) -> Int {
   claim result
@@ -116,26 +130,37 @@ fn merge_only_theirs(base: [Int], theirs: [Int], equal: Equality<Int>) -> Bool {
   found.merged() == their_script.apply(base)
 }
 
-// A claim about a function that takes a closure is proved for the closures that it's given. This
-// one stands for every equality, since `pairs` can be any relation at all.
+// A claim about a function that takes a closure is proved for the closures that it's given. These
+// stand for every equality and every test for headings, since the two sets can be any at all.
 pub fn with_any_relation(
   before: [Int],
   after: [Int],
   theirs: [Int],
   pairs: Set<(Int, Int)>,
+  headings: Set<Int>,
   other: [Run<Int>],
   context: myers.Context,
   choices: [myers.Choice<Int>],
 ) {
-  make_all_calls(before, after, theirs, (a, b) => pairs.has((a, b)), other, context, choices)
+  make_all_calls(
+    before,
+    after,
+    theirs,
+    (a, b) => pairs.has((a, b)),
+    item => headings.has(item),
+    other,
+    context,
+    choices,
+  )
 }
 
-// They share one closure, so that the search is only proved once.
+// They share one equality, so that the search is only proved once.
 fn make_all_calls(
   before: [Int],
   after: [Int],
   theirs: [Int],
   equal: Equality<Int>,
+  is_heading: pure fn(Int) -> Bool,
   other: [Run<Int>],
   context: myers.Context,
   choices: [myers.Choice<Int>],
@@ -143,6 +168,7 @@ fn make_all_calls(
   _ = apply_script(before, after, equal)
   _ = apply_both(before, after, equal, context)
   make_hunks(before, after, equal, context)
+  _ = apply_headed(before, after, equal, context, is_heading)
   _ = count_edits(before, after, equal, other)
   settle_merge(before, after, theirs, equal, choices) catch _ {}
   _ = merge_once(before, after, theirs, equal) catch _ {}
