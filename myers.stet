@@ -14,6 +14,7 @@ part terms
 part merge_terms
 part proofs/scripts
 part proofs/hunks
+part proofs/headings
 part proofs/merge
 part proofs/one_sided
 part proofs/once

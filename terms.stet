@@ -221,3 +221,50 @@ pub spec fn is_true_hunk<T>(hunk: Hunk<T>, before: [T], after: [T], equal: Equal
         == if at == 0 { (hunk.before_at, hunk.after_at) } else { run_end(runs[at - 1]) }
   }
 }
+
+// Whether the kept and deleted runs hold the first sequence's items at their positions.
+spec fn are_from<T>(runs: [Run<T>], before: [T]) -> Bool {
+  every run in runs {
+    run.action is :insert or identical(run.items, part_of(before, run.before_at, run_end(run).0))
+  }
+}
+
+// An insertion that follows a deletion is part of the same change.
+spec fn starts_change<T>(runs: [Run<T>], at: Int) -> Bool {
+  0 <= at < runs.size and runs[at].action is not :keep and (at == 0 or runs[at - 1].action is :keep)
+}
+
+// Where the first sequence has the heading of the change that starts with this run.
+spec fn heading_of<T>(before: [T], change: Run<T>, is_heading: HeadingTest<T>) -> Int? {
+  x = change.before_at
+  if change.action is :delete and x < before.size and is_heading(before[x]) { return x }
+  part_of(before, 0, x).find_last_where(is_heading)
+}
+
+// The context before a change: the usual one, or back to its heading if that's further.
+spec fn heading_lead<T>(
+  before: [T],
+  change: Run<T>,
+  context: Context,
+  is_heading: HeadingTest<T>,
+) -> Context {
+  heading = heading_of(before, change, is_heading) else return context
+  max(context, change.before_at - heading)
+}
+
+// Whether the hunks have just that context before their changes.
+pub spec fn are_headed<T>(
+  script: Script<T>,
+  hunks: [Hunk<T>],
+  context: Context,
+  is_heading: HeadingTest<T>,
+) -> Bool {
+  every hunk in hunks {
+    is_hunk_of(
+      script.runs,
+      hunk,
+      context,
+      (_, change) => heading_lead(script.before, change, context, is_heading),
+    )
+  }
+}
