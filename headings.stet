@@ -17,8 +17,12 @@ pub fn Script.hunks_with_headings(
   claim identical(patched(@before, result, @before.size), output(@before, @runs))
   claim shows_changes(result, @runs) and are_apart(result)
   claim if not @before.any(is_heading) { identical(result, @hunks(context)) }
-  claim if are_from(@runs, @before) { are_headed(self, result, context, is_heading) } by {
+  claim if are_from(@runs, @before) {
+    are_headed(self, result, context, is_heading)
+      and shows_headings(result, @runs, @before, is_heading)
+  } by {
     finds_headings(self, result, context, is_heading)
+    has_headings(self, result, context, is_heading)
   }
 
   first_heading = @before.find_where(is_heading) else return @hunks(context)

@@ -49,6 +49,36 @@ fn apply_headed(
   myers.apply_hunks(before, script.hunks_with_headings(context, is_heading)) == script.apply(before)
 }
 
+// Each change is shown with its heading, in a hunk that leaves out nothing between them.
+fn make_headed(
+  before: [Int],
+  after: [Int],
+  equal: Equality<Int>,
+  context: myers.Context,
+  is_heading: pure fn(Int) -> Bool,
+) {
+  spec found = diff(before, after, equal)
+  spec headed = found.hunks_with_headings(context, is_heading)
+
+  claim myers.shows_headings(headed, found.runs, before, is_heading)
+  claim myers.are_headed(found, headed, context, is_heading)
+  claim every hunk in headed { is_true_hunk(hunk, before, after, equal) }
+
+  script = diff(before, after, equal)
+  hunks = script.hunks_with_headings(context, is_heading)
+  prove every hunk in hunks { is_true_hunk(hunk, before, after, equal) } by {
+    myers.hunk_is_true(
+      script.runs,
+      hunk,
+      context,
+      (_, change) => myers.heading_lead(before, change, context, is_heading),
+      before,
+      after,
+      equal,
+    )
+  }
+}
+
 // The count agrees with the table, and no other script has fewer edits.
 fn count_edits(before: [Int], after: [Int], equal: Equality<Int>, other: [Run<Int>]) -> Int {
   claim result
@@ -169,6 +199,7 @@ fn make_all_calls(
   _ = apply_both(before, after, equal, context)
   make_hunks(before, after, equal, context)
   _ = apply_headed(before, after, equal, context, is_heading)
+  make_headed(before, after, equal, context, is_heading)
   _ = count_edits(before, after, equal, other)
   settle_merge(before, after, theirs, equal, choices) catch _ {}
   _ = merge_once(before, after, theirs, equal) catch _ {}

@@ -196,9 +196,11 @@ spec fn shows_changes<T>(hunks: [Hunk<T>], runs: [Run<T>]) -> Bool {
 }
 
 spec fn is_shown<T>(hunks: [Hunk<T>], run: Run<T>) -> Bool {
-  any hunk in hunks {
-    any own in hunk.runs { identical(own, run) }
-  }
+  any hunk in hunks { has_run(hunk, run) }
+}
+
+spec fn has_run<T>(hunk: Hunk<T>, run: Run<T>) -> Bool {
+  any own in hunk.runs { identical(own, run) }
 }
 
 // Whether each hunk starts past the end of every earlier one, in both sequences.
@@ -242,7 +244,7 @@ spec fn heading_of<T>(before: [T], change: Run<T>, is_heading: HeadingTest<T>) -
 }
 
 // The context before a change: the usual one, or back to its heading if that's further.
-spec fn heading_lead<T>(
+pub spec fn heading_lead<T>(
   before: [T],
   change: Run<T>,
   context: Context,
@@ -266,5 +268,19 @@ pub spec fn are_headed<T>(
       context,
       (_, change) => heading_lead(script.before, change, context, is_heading),
     )
+  }
+}
+
+// Whether each change that has a heading is in a hunk that starts at that heading or before it.
+pub spec fn shows_headings<T>(
+  hunks: [Hunk<T>],
+  runs: [Run<T>],
+  before: [T],
+  is_heading: HeadingTest<T>,
+) -> Bool {
+  every at, run in runs {
+    if starts_change(runs, at) and heading_of(before, run, is_heading) is some(heading) {
+      any hunk in hunks { hunk.before_at <= heading and has_run(hunk, run) }
+    }
   }
 }

@@ -140,3 +140,100 @@ proof fn same_hunks<T>(
     )
   }
 }
+
+// A change's heading is never before that of the first change in its hunk.
+proof fn group_has_heading<T>(
+  script: Script<T>,
+  first: Int,
+  at: Int,
+  context: Context,
+  is_heading: HeadingTest<T>,
+) {
+  spec runs = script.runs
+
+  require 0 <= first <= at < runs.size, starts_change(runs, at)
+
+  claim if heading_of(script.before, runs[at], is_heading) is some(heading) {
+    runs[first].before_at - heading_lead(script.before, runs[first], context, is_heading) <= heading
+  }
+
+  prove every i in first..runs.size { runs[first].before_at <= runs[i].before_at }
+  prove first == at or runs[first].before_at < runs[at].before_at
+}
+
+// Whichever hunk has a change has its heading too.
+proof fn hunk_has_heading<T>(
+  script: Script<T>,
+  hunk: Hunk<T>,
+  at: Int,
+  heading: Int,
+  context: Context,
+  is_heading: HeadingTest<T>,
+  lead_of: LeadRule<T>,
+) {
+  spec runs = script.runs
+
+  require starts_change(runs, at), heading_of(script.before, runs[at], is_heading) == heading
+  require is_hunk_of(runs, hunk, context, lead_of), has_run(hunk, runs[at])
+  require every i in 1..runs.size {
+    lead_at(runs, i, lead_of) == heading_lead(script.before, runs[i], context, is_heading)
+  }
+
+  claim hunk.before_at <= heading
+
+  prove every first in 0..runs.size {
+    every end in first + 1..=runs.size {
+      if is_group(runs, first, end, context, lead_of)
+          and shows_runs(runs, hunk, first, end, lead_at(runs, first, lead_of), context) {
+        hunk.before_at <= heading
+      }
+    }
+  } by {
+    if is_group(runs, first, end, context, lead_of)
+        and shows_runs(runs, hunk, first, end, lead_at(runs, first, lead_of), context) {
+      prove any i in first..end { identical(runs[i], runs[at]) }
+      prove every i in at + 1..runs.size {
+        runs[at].before_at + runs[at].after_at < runs[i].before_at + runs[i].after_at
+      }
+
+      group_has_heading(script, first, at, context, is_heading)
+    }
+  }
+}
+
+proof fn has_headings<T>(
+  script: Script<T>,
+  hunks: [Hunk<T>],
+  context: Context,
+  is_heading: HeadingTest<T>,
+) {
+  spec runs = script.runs
+
+  require are_headed(script, hunks, context, is_heading), shows_changes(hunks, runs)
+
+  claim shows_headings(hunks, runs, script.before, is_heading)
+
+  prove every at, run in runs {
+    every hunk in hunks {
+      if starts_change(runs, at)
+          and has_run(hunk, run)
+          and heading_of(script.before, run, is_heading) is some(heading) {
+        hunk.before_at <= heading
+      }
+    }
+  } by {
+    if starts_change(runs, at)
+        and has_run(hunk, run)
+        and heading_of(script.before, run, is_heading) is some(heading) {
+      hunk_has_heading(
+        script,
+        hunk,
+        at,
+        heading,
+        context,
+        is_heading,
+        (_, change) => heading_lead(script.before, change, context, is_heading),
+      )
+    }
+  }
+}
