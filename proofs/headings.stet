@@ -21,44 +21,10 @@ proof fn same_hunk<T>(
 ) {
   require lead_alike(runs, one, other), is_hunk_of(runs, hunk, context, one)
   claim is_hunk_of(runs, hunk, context, other)
-
-  prove every at in 0..runs.size {
-    is_break(runs, at, context, one) == is_break(runs, at, context, other)
-  }
 }
 
-// Within a kept run, `reach` goes back just as far as the heading.
-proof fn reaches_heading<T>(
-  before: [T],
-  kept: Run<T>,
-  change: Run<T>,
-  context: Context,
-  first_heading: Size,
-  is_heading: HeadingTest<T>,
-) {
-  spec size = kept.items.size
-
-  require before.find_where(is_heading) == first_heading
-  require kept.before_at <= change.before_at <= before.size
-  require identical(kept.items, before[kept.before_at..change.before_at])
-  require change.action is not :delete
-    or (change.before_at < before.size
-      and change.items.size > 0
-      and identical(change.items[0], before[change.before_at]))
-
-  claim min(size, max(context, reach(kept, change, first_heading, is_heading)))
-    == min(size, heading_lead(before, change, context, is_heading))
-
-  if kept.items.find_last_where(is_heading) is some(at) {
-    prove is_heading(before[kept.before_at + at])
-  }
-
-  if before[..change.before_at].find_last_where(is_heading) is some(at) {
-    prove at < kept.before_at or is_heading(kept.items[at - kept.before_at])
-  }
-}
-
-// The hunks are those that searching all the way back from each change would give.
+// The hunks are those that searching all the way back from each change would give, since `reach`
+// only stops short of a heading where it takes the whole kept run.
 proof fn finds_headings<T>(
   script: Script<T>,
   hunks: [Hunk<T>],
@@ -85,17 +51,6 @@ proof fn finds_headings<T>(
   claim are_headed(script, hunks, context, is_heading)
 
   if before.find_where(is_heading) is some(first_heading) {
-    prove every at in 1..runs.size {
-      size = runs[at - 1].items.size
-      runs[at - 1].action is not :keep
-        or min(size, max(context, reach(runs[at - 1], runs[at], first_heading, is_heading)))
-          == min(size, heading_lead(before, runs[at], context, is_heading))
-    } by {
-      if runs[at - 1].action is :keep {
-        reaches_heading(before, runs[at - 1], runs[at], context, first_heading, is_heading)
-      }
-    }
-
     same_hunks(
       script,
       hunks,
@@ -108,6 +63,7 @@ proof fn finds_headings<T>(
   }
 }
 
+// Any rule that shows as much of each kept run as `heading_lead` does gives the right hunks.
 proof fn same_hunks<T>(
   script: Script<T>,
   hunks: [Hunk<T>],
@@ -158,7 +114,6 @@ proof fn group_has_heading<T>(
   }
 
   prove every i in first..runs.size { runs[first].before_at <= runs[i].before_at }
-  prove first == at or runs[first].before_at < runs[at].before_at
 }
 
 // Whichever hunk has a change has its heading too.
@@ -191,7 +146,7 @@ proof fn hunk_has_heading<T>(
   } by {
     if is_group(runs, first, end, context, lead_of)
         and shows_runs(runs, hunk, first, end, lead_at(runs, first, lead_of), context) {
-      prove any i in first..end { identical(runs[i], runs[at]) }
+      // No later run has this one's positions, so the hunk can't start after it.
       prove every i in at + 1..runs.size {
         runs[at].before_at + runs[at].after_at < runs[i].before_at + runs[i].after_at
       }
@@ -201,6 +156,7 @@ proof fn hunk_has_heading<T>(
   }
 }
 
+// Every change is in some hunk, so it's shown with its heading.
 proof fn has_headings<T>(
   script: Script<T>,
   hunks: [Hunk<T>],

@@ -60,7 +60,6 @@ proof fn one_more_hunk<T>(
   )
 
   past_the_hunks(before, hunks, hunk.before_at, runs[first].before_at)
-  unfold patched(before, hunks + [hunk], run_end(runs[through - 1]).0) 1
 }
 
 // Whether the hunks all end before the context of a change that starts with this run.
@@ -142,8 +141,4 @@ proof fn group_is_true<T>(
   require is_group(runs, first, end, context, lead_of),
     shows_runs(runs, hunk, first, end, lead_at(runs, first, lead_of), context)
   claim is_true_hunk(hunk, before, after, equal)
-
-  own = hunk.runs
-  start = if lead_at(runs, first, lead_of) > 0 { 1 } else { 0 }
-  prove start == 0 or is_true_run(own[0], before, after, equal)
 }
