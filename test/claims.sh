@@ -35,7 +35,17 @@ fn keep_ours(base: [Task], ours: [Task], theirs: [Task]) -> List<Task> {
   merge.settled(List.filled(merge.conflict_count(), :ours))
 }
 
-fn main() { Console.print("{updates([], [])} {keep_ours([], [], []).size}") }
+fn accept_all(shown: [Task], wanted: [Task]) -> List<Task> {
+  claim never panics except ["deep recursion"]
+  claim succeeds
+
+  script = myers.diff(shown, wanted, have_same_id)
+  myers.apply_hunks(shown, script.hunks_with_headings(3, task => task.title.ends_with(":")))
+}
+
+fn main() {
+  Console.print("{updates([], [])} {keep_ours([], [], []).size} {accept_all([], []).size}")
+}
 END
 
 stet prove --thorough

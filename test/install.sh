@@ -23,10 +23,14 @@ fn main() {
 
   merge = myers.merge(before, after, before[..50] + before[51..], (a, b) => a - b == 0)
   Console.print("{merge.merged().size} {merge.settled([]).size}")
+
+  script = myers.diff(before, after, (a, b) => a - b == 0)
+  Console.print("{script.hunks_with_headings(0, item => item * 2 == 100)[1].before_at}")
 }
 END
 
 stet prove
 stet build -o user
 test "$(./user)" = "6
-99 99"
+99 99
+50"
