@@ -1,5 +1,5 @@
 # myers
-Shortest diffs between sequences of any type, by the linear-space form of the Myers algorithm. You supply two sequences and an equality, and get a script of what to keep, delete and insert. Its changes can be grouped into hunks with context, and two edited versions of one sequence can be merged.
+Shortest diffs between sequences of any type, by the linear-space form of the Myers algorithm. You supply two sequences and an equality, and get a script of what to keep, delete and insert. Its changes can be grouped into hunks with context and headings, and two edited versions of one sequence can be merged.
 
 Add the package to your program with `stet add PATH/TO/THIS/FOLDER libs/myers`, and then:
 
@@ -30,12 +30,36 @@ demo/main.stet has a review tool that prints changed lines, and a list view that
 | `script.edit_count()` | The number of items that are inserted or deleted. |
 | `script.apply(before)` | The second sequence, as a new list. |
 | `script.hunks(context)` | The changes, with up to `context` kept items on each side. Changes share a hunk if their contexts would overlap or touch. A negative context panics. Each hunk has `runs`, `before_at`, `before_size`, `after_at` and `after_size`. |
+| `script.hunks_with_headings(context, is_heading)` | The same sort of hunks, but the context before each change reaches back to its heading, as below. |
 | `apply_hunks(before, hunks)` | The first sequence with those hunks applied. Pass them all, or just the ones that a reviewer accepted. It fails with `OutOfOrder` if they're swapped or repeated, or if two from different scripts overlap or touch, context included. |
 
 - **A script borrows both sequences,** so no item is copied until you apply it, and it can't outlive them. Hunks borrow their script too, so a function has to return the script, and leave `hunks` to its caller.
 - **Kept items come from the first sequence,** so they keep whatever the equality ignored. The item that matched `run.items[i]` is `after[run.after_at + i]`.
 - **Applying goes by position.** A sequence of another size fails with `WrongSize`, but the items aren't compared again, so for a sequence that has changed since, merge instead.
 - **Ties are always broken the same way.** A common start is kept first, and then a common end. Where items are replaced, the deletion comes before the insertion.
+
+## Headings
+To show which function or chapter each change is in, give a test that says whether an item is a heading:
+
+```stet
+import libs/myers
+
+fn main() {
+  before = ["# Tea", "Boil.", "# Pancakes", "2 eggs", "flour", "milk", "salt", "Whisk.", "Fry."]
+  after = ["# Tea", "Boil.", "# Pancakes", "2 eggs", "flour", "milk", "Whisk.", "Fry."]
+  script = myers.diff(before, after, (a, b) => a == b)
+
+  // This prints keep # Pancakes, 2 eggs, flour, milk / delete salt / keep Whisk.
+  for hunk in script.hunks_with_headings(1, line => line.starts_with("#")) {
+    Console.print(hunk.runs.map(run => "{run.action.name} {run.items.join(", ")}").join(" / "))
+  }
+}
+```
+
+- A change is a deletion, an insertion, or a deletion with the insertion that replaces it. **Its heading is the nearest item before it in the first sequence that your test accepts.** But if the first item that it deletes is a heading, that one is its heading.
+- The context before a change reaches back to its heading, and includes it. If the heading is nearer than `context`, or there's none, the change gets the usual context. The context after it is as usual.
+- Hunks that would overlap or touch are still merged, so **all the changes under one heading share a hunk,** however far apart they are, and are applied or left out together.
+- Your test has to be pure. It's only given items of the first sequence, so an inserted item is never a heading.
 
 ## Merging
 A merge takes a base and two versions of it, ours and theirs. To carry accepted hunks onto a file that has changed since, apply them to the base that they were made from, and merge that with the file:
@@ -118,6 +142,8 @@ These are from bench/main.stet, on integers:
 | A million items against 10 others | 1,000,010 | 65 ms |
 | 20,000 items each, nothing in common | 40,000 | 230 ms |
 
+Finding hunks with headings gives your test each item at most twice, and takes time linear in the two lengths. For a million integers with 100 replaced, it's under 1 ms.
+
 Finding a merge's regions takes the time of its two diffs, and then time linear in the three lengths. For a million items with 100 replaced on each side, it's 5 ms in all.
 
 ## What's proved
@@ -135,6 +161,13 @@ Of its hunks, for any context from 0 up:
 - A hunk shows as many kept items on each side as the context, or all that there are.
 - Its positions and sizes are right for both sequences, and its runs hold the items that are there. No item of either sequence is in two hunks.
 
+Of its hunks with headings, for any context from 0 up and any test:
+- Applying them all gives exactly what the script does.
+- Each change is in a hunk. If it has a heading, that hunk has the heading and everything between them.
+- Before its first change, a hunk shows as many kept items as the context or the way to the heading takes, whichever is more, or all that there are. After its last, it shows the usual context. Two neighboring changes share a hunk just if those contexts would overlap or touch.
+- A hunk's positions, sizes and runs are right, as above, and no item of either sequence is in two hunks.
+- If the test accepts no item of the first sequence, they're exactly what `hunks` gives.
+
 Of a merge:
 - The script that it uses for each side turns the base into that side, with exactly as many edits as its diff. If either diff has no edits, it uses the two diffs themselves. The changes below are those of these scripts. That they keep the earliest items is only tested.
 - The regions cover each of the three sequences once, in order, and hold the items at their positions. None is empty in all three.
@@ -149,11 +182,11 @@ Of a merge:
 
 Of the other calls:
 - `apply_hunks` takes any hunks, even from different scripts. It succeeds just if they're for a sequence of that size, are in order and don't touch, and then it replaces each one's items and leaves the rest.
-- `edit_count`, `apply` and `apply_hunks` never panic. Nor does `hunks`, unless the context is negative. That's the caller's mistake, and panics at the call.
+- `edit_count`, `apply` and `apply_hunks` never panic. Nor does `hunks`, unless the context is negative. That's the caller's mistake, and panics at the call. The same goes for `hunks_with_headings`, unless your test panics.
 
 Where the proofs stop:
-- They're checked for sequences of Int, of any length, with any relation as the equality. Other types run the same generic code. A claim on your own function that calls `diff` or `merge` has them checked for your type, but only those that it rests on. That takes a minute or so, and needs an equality that can't panic. test/claims.sh has an example.
-- They don't say which of the equally short scripts you get, or how much time, memory or stack a diff or a merge takes. Since the stack's depth isn't proved, a program under `must not panic` can't call either. One under `must only panic explicitly` can.
+- They're checked for sequences of Int, of any length, with any relation as the equality and any set of items as the headings. Other types run the same generic code. A claim on your own function that calls `diff` or `merge` has them checked for your type, but only those that it rests on. That takes a minute or so, and needs an equality that can't panic. test/claims.sh has an example.
+- They don't say which of the equally short scripts you get, or how much time, memory or stack any call takes. Since the stack's depth isn't proved, a program under `must not panic` can't call `diff` or `merge`. One under `must only panic explicitly` can.
 
 proved.stet and the claims on the calls state these promises, in the terms of terms.stet, merge_terms.stet and lcs.stet. proofs/ has the reasons.
 
@@ -162,6 +195,7 @@ proved.stet and the claims on the calls state these promises, in the terms of te
 - That each side of a merge keeps the earliest items that it can, that a stretch which both sides changed makes at most one conflict, and how much is split off it. Merges are compared with a plain version that goes item by item, on every three short words and on generated edits and relations.
 - That the same insertion or deletion among repeats falls in the same place for both sides, whatever they changed elsewhere. Generated merges have to hold each side's edits exactly once.
 - Time, by counting comparisons. That includes repeating items with over a thousand edits, which is enough to leap and replay, and what a merge compares beyond its two diffs.
-- Memory, by measuring whole diffs of up to four million items or 300,000 edits, and two merges of four million, one of them all repeats (test/memory.sh). Each is allowed 8 MB, and 300 bytes for each edit.
+- That a test for headings is only given items of the first sequence, and each at most twice.
+- Memory, by measuring whole diffs of up to four million items or 300,000 edits, hunks with headings for four million, and two merges of four million, one of them all repeats (test/memory.sh). Each is allowed 8 MB, and 300 bytes for each edit.
 - Which failure `apply_hunks` reports, and the numbers in a failure.
-- That the package compiles once it's added to a program (test/install.sh), and that a claim there can rest on `diff` or `merge` (test/claims.sh). test/readme.sh runs the example of a merge above.
+- That the package compiles once it's added to a program (test/install.sh), and that a claim there can rest on `diff`, `hunks_with_headings` or `merge` (test/claims.sh). test/readme.sh runs the examples of headings and a merge above.

@@ -1,5 +1,5 @@
 #!/bin/sh
-# Runs README.md's example of a merge, and checks that it prints what its comment says.
+# Runs README.md's examples of headings and a merge, and checks that each prints what its comment says.
 set -eu
 package=$PWD
 folder=$(mktemp -d)
@@ -9,6 +9,8 @@ cd "$folder/user"
 stet add "$package" libs/myers
 
 rm -f src/*.tests
-sed -n '/^## Merging/,/^```$/p' "$package/README.md" | sed '1,/^```stet/d; $d' > src/main.stet
-printed=$(stet run src/main.stet)
-test "$printed" = "$(sed -n 's|.*// This prints ||p' src/main.stet)"
+for section in Headings Merging; do
+  sed -n "/^## $section/"',/^```$/p' "$package/README.md" | sed '1,/^```stet/d; $d' > src/main.stet
+  printed=$(stet run src/main.stet)
+  test "$printed" = "$(sed -n 's|.*// This prints ||p' src/main.stet)"
+done
