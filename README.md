@@ -106,7 +106,8 @@ Among repeating items, the sequences can't always show which one was edited. So 
 All else is that side's changes. But if either script has no edits, both are used just as they are.
 
 With a letter or dash for each item, the base "ab-cd", ours "Xb-F-cd" and theirs "ab-F-cd" merge to "Xb-F-cd", since both sides keep their first dash and insert "F-" after it. The rule has limits:
-- **If each side meant to add or remove a different one of the same repeats, that counts as one shared change.** If we remove the first dash of "a---b" and they remove the last, the merge is "a--b".
+- **If each side meant to add or remove a different one of the same repeats, that counts as one shared change.** If we remove the first dash of "a---b" and they remove the last, the merge is "a--b". Replacing one counts as removing it, so "00000000", "01000000" and "00000010" merge to "010000010", which is an item longer.
+- **A shortest script isn't always what its author did, so a merge with no conflict can still double, drop or misplace a change.** With "A--B--", "A--B--C--" and "B--C--", both sides added "C--". But their script replaces A with B and B with C, so the merge is "B--C--C--".
 - It doesn't choose between equally short scripts that keep different items. So now and then a stretch that both sides rewrote alike is still a conflict, as with "-bdaabad", "X-adaa" and "-adaa".
 
 An `:unchanged` region is a longest stretch of base items that both sides keep, with no insertion among them. All that lies between two of those, or before the first or after the last, is judged as one stretch, so changes that overlap or touch are judged together:
@@ -157,25 +158,25 @@ Of a script:
 
 Of its hunks, for any context from 0 up:
 - Applying them all gives exactly what the script does.
-- Each change is in a hunk. Two changes share one just if no stretch of more than twice the context is kept between them.
+- Each change is in a hunk. Two neighboring changes share one just if at most twice the context lies between them.
 - A hunk shows as many kept items on each side as the context, or all that there are.
 - Its positions and sizes are right for both sequences, and its runs hold the items that are there. No item of either sequence is in two hunks.
 
 Of its hunks with headings, for any context from 0 up and any test:
 - Applying them all gives exactly what the script does.
 - Each change is in a hunk. If it has a heading, that hunk has the heading and everything between them.
-- Before its first change, a hunk shows as many kept items as the context or the way to the heading takes, whichever is more, or all that there are. After its last, it shows the usual context. Two neighboring changes share a hunk just if those contexts would overlap or touch.
+- Before its first change, a hunk shows the usual context, or reaches back just to the heading if that's further. After its last, it shows the usual context. Two neighboring changes share a hunk just if those contexts would overlap or touch.
 - A hunk's positions, sizes and runs are right, as above, and no item of either sequence is in two hunks.
 - If the test accepts no item of the first sequence, they're exactly what `hunks` gives.
 
-Of a merge:
-- The script that it uses for each side turns the base into that side, with exactly as many edits as its diff. If either diff has no edits, it uses the two diffs themselves. The changes below are those of these scripts. That they keep the earliest items is only tested.
+Of a merge, which works from one script for each side:
+- Each script turns the base into its side, with the fewest edits. If either side has no edits, they're the two scripts that `diff` gives.
 - The regions cover each of the three sequences once, in order, and hold the items at their positions. None is empty in all three.
 - Both scripts keep an unchanged region, with no edit inside it. No two are neighbors, and no other region has a base item that both keep.
 - In a region of ours or of theirs, that side made a change and the other made none. It has only unchanged regions as neighbors.
 - In a shared region, the sides' items are equal pair by pair. Both sides made a change there, or else it has no base items and is next to a conflict.
-- You get a conflict only where both sides made a change, and their items there differ. The change may be in what was split off it.
-- If both sides insert or delete in the same place, there's a conflict, or else both edits lie wholly in one shared region, whose items are merged once.
+- In a conflict, the sides' items differ. Both sides made a change there, or in the shared items that were split off it.
+- In a merge with no conflicts, an edit of ours and one of theirs that overlap or touch lie wholly in one shared region, whose items are merged once.
 - `merged` fails just if there's a conflict, and `settled` just if there isn't exactly one choice for each. Otherwise you get their items for a region of theirs, your choice for a conflict, and our items for the rest.
 - If their script has no edits, you get exactly ours. If ours is the base itself and has no edits, you get exactly what applying their script gives.
 - `merge` ends, and doesn't panic unless the equality does, or the stack or memory runs out. `conflict_count`, `merged` and `settled` never panic.
@@ -185,6 +186,7 @@ Of the other calls:
 - `edit_count`, `apply` and `apply_hunks` never panic. Nor does `hunks`, unless the context is negative. That's the caller's mistake, and panics at the call. The same goes for `hunks_with_headings`, unless your test panics.
 
 Where the proofs stop:
+- In a merge, a side's changes and edits mean those of its script, which may not be what its author did. So **it isn't proved that a change which both authors made is merged once.** That needs both scripts to put it in the same place, and they don't always, as the limits under "Merging" show.
 - They're checked for sequences of Int, of any length, with any relation as the equality and any set of items as the headings. Other types run the same generic code. A claim on your own function that calls `diff` or `merge` has them checked for your type, but only those that it rests on. That takes a minute or so, and needs an equality that can't panic. test/claims.sh has an example.
 - They don't say which of the equally short scripts you get, or how much time, memory or stack any call takes. Since the stack's depth isn't proved, a program under `must not panic` can't call `diff` or `merge`. One under `must only panic explicitly` can.
 
@@ -193,7 +195,7 @@ proved.stet and the claims on the calls state these promises, in the terms of te
 ## What's only tested
 - The choice among equally short scripts. It's checked on examples, and keeping a common start and end on generated edits. `diff` is also compared with the plain search in plain.stet on every pair of short words, on generated edits and relations, and on the benchmark's load. Small limits make short sequences leap, go back to steps and replay, as long ones do.
 - That each side of a merge keeps the earliest items that it can, that a stretch which both sides changed makes at most one conflict, and how much is split off it. Merges are compared with a plain version that goes item by item, on every three short words and on generated edits and relations.
-- That the same insertion or deletion among repeats falls in the same place for both sides, whatever they changed elsewhere. Generated merges have to hold each side's edits exactly once.
+- That the same insertion or deletion among repeats is merged once, if unchanged items that don't repeat separate it from the sides' other changes.
 - Time, by counting comparisons. That includes repeating items with over a thousand edits, which is enough to leap and replay, and what a merge compares beyond its two diffs.
 - That a test for headings is only given items of the first sequence, and each at most twice.
 - Memory, by measuring whole diffs of up to four million items or 300,000 edits, hunks with headings for four million, and two merges of four million, one of them all repeats (test/memory.sh). Each is allowed 8 MB, and 300 bytes for each edit.
