@@ -5,9 +5,13 @@ fn merge_bytes(base: Str, ours: Str, theirs: Str) -> Merge<u8> {
   merge(base.bytes, ours.bytes, theirs.bytes, (a, b) => a == b)
 }
 
-// A region is shown by its kind, its three positions and its three lists of items.
 fn regions_of(base: Str, ours: Str, theirs: Str) -> List<Text> {
-  merge_bytes(base, ours, theirs).regions.map(region => {
+  shown_regions(merge_bytes(base, ours, theirs))
+}
+
+// A region is shown by its kind, its three positions and its three lists of items.
+fn shown_regions(found: Merge<u8>) -> List<Text> {
+  found.regions.map(region => {
     items = [region.base, region.ours, region.theirs].map(each => each.utf8_lossy()).join("/")
     "{region.kind.name} {region.base_at},{region.ours_at},{region.theirs_at} {items}"
   })
@@ -236,6 +240,69 @@ test "both sides delete one of a million repeats" {
       (:unchanged, 1_000_001, 1_000_000, 1_000_000),
     ]
   expect found.merged() == ours
+}
+
+test "a line that only they added keeps its indentation" {
+  base: List<Text> = ["# v1", "def send(mail):", "    check(mail)", "    return True"]
+  added: List<Text> = [
+    "    if mail.sent:",
+    "        log(mail)",
+    "        return True",
+    "    post(mail)",
+  ]
+  (ours, theirs) = (["# v2"] + base[1..], base[..3] + added + base[3..])
+  expect merge(base, ours, theirs, (a, b) => a.trim() == b.trim()).merged()
+    == ["# v2"] + theirs[1..]
+}
+
+fn merge_letters(base: Str, ours: Str, theirs: Str) -> Merge<u8> {
+  merge(base.bytes, ours.bytes, theirs.bytes, is_same_letter)
+}
+
+test "a distant edit of ours doesn't change what they inserted" {
+  found = merge_letters("a-b", "z-b", "a-xByb")
+  expect found.merged() == "z-xByb".bytes
+  expect shown_regions(found)
+    == ["ours 0,0,0 a/z/a", "unchanged 1,1,1 -/-/-", "theirs 2,2,2 //xBy", "unchanged 2,2,5 b/b/b"]
+}
+
+test "an edit of ours that the equality ignores stays on its item" {
+  expect merge_letters("a-b", "z-B", "a-xbyb").merged() == "z-xbyB".bytes
+  expect merge_letters("a-xbyb", "z-xbyB", "a-b").merged() == "z-B".bytes
+}
+
+test "a shared change in another part doesn't change what they inserted" {
+  found = merge_letters("ab-cd=e", "Xb-F-cd=e", "ab-F-cd=yEze")
+  expect found.merged() == "Xb-F-cd=yEze".bytes
+  expect shown_regions(found) == [
+    "ours 0,0,0 a/X/a",
+    "unchanged 1,1,1 b-/b-/b-",
+    "shared 3,3,3 /F-/F-",
+    "unchanged 3,5,5 cd=/cd=/cd=",
+    "theirs 6,8,8 //yEz",
+    "unchanged 6,8,11 e/e/e",
+  ]
+}
+
+test "a conflict in another part doesn't move an edit of ours" {
+  found = merge_letters("a-b", "p-B", "q-xbyb")
+  expect found.conflict_count() == 1 and shown_regions(found)[0] == "conflict 0,0,0 a/p/q"
+  expect found.settled([:ours]) == "p-xbyB".bytes
+  expect found.settled([:theirs]) == "q-xbyB".bytes
+}
+
+test "an insertion isn't split in a part that only its side edited" {
+  expect regions_of("a-b", "a-xbyb", "z-b")
+    == ["theirs 0,0,0 a/a/z", "unchanged 1,1,1 -/-/-", "ours 2,2,2 /xby/", "unchanged 2,5,2 b/b/b"]
+  expect merged_text("a-b", "a-xbyb", "z-b") == "z-xbyb"
+}
+
+test "what they insert before a million repeats is merged as they wrote it" {
+  tens = List.filled(1_000_000, u8(10))
+  (base, ours, theirs) = ([0, 50] + tens, [90, 50] + tens, [0, 50, 70, 11, 80] + tens)
+  found = merge(base, ours, theirs, have_same_ten)
+  expect found.regions.size == 4
+  expect found.merged() == [90, 50, 70, 11, 80] + tens
 }
 
 fn side_of(base: [u8], items: [u8], equal: fn(u8, u8) -> Bool) -> Side {
