@@ -22,6 +22,7 @@ None.
 16. If I ask for hunks with headings, a change that has a heading is shown in a hunk with that heading and everything between them. Its heading is the first item that it deletes, if my test accepts that, or else the nearest item before it in the first sequence that my test accepts.
 17. With a test that accepts no item, I get exactly the hunks that I get without a test.
 18. My test for headings is given only items of the first sequence. Finding those hunks works for items of any type, copies none, and takes time linear in the two lengths at most.
+19. In a part of a merge where only their script has edits, each item that it inserts is merged exactly as they wrote it, and each that it keeps is exactly ours. README.md says how the fixed items cut the sequences into parts.
 
 ## Other rules
 - Applying an empty list of hunks gives the sequence back, whatever its size.

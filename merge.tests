@@ -407,6 +407,10 @@ fn edited_repeats(edit rng: random.Rng) -> (List<u8>, List<u8>) {
   if rng.below(2) == 0 { (fewer, more) } else { (more, fewer) }
 }
 
+fn ending_of(section: Int) -> List<u8> {
+  List.filled_by(if section < 5 { 7 } else { 0 }, i => u8(10 * section + i))
+}
+
 // This knows who edited each section, and nothing of scripts. Seven items that occur nowhere else
 // lie between each two, so no shortest script can mistake one section for another.
 test "each change is merged once, whoever made it and whatever else they changed" (seed: u32) {
@@ -415,7 +419,7 @@ test "each change is merged once, whoever made it and whatever else they changed
   for section in 1..=5 {
     (before, after) = edited_repeats(edit rng)
     (we_edit, they_edit) = (rng.below(3) > 0, rng.below(3) > 0)
-    ending = List.filled_by(if section < 5 { 7 } else { 0 }, i => u8(10 * section + i))
+    ending = ending_of(section)
     base += before + ending
     ours += (if we_edit { after } else { before }) + ending
     theirs += (if they_edit { after } else { before }) + ending
@@ -423,6 +427,49 @@ test "each change is merged once, whoever made it and whatever else they changed
   }
 
   expect merge(base, ours, theirs, (a, b) => a == b).merged() == wanted
+}
+
+// The equality only sees the kind, so a test can tell just which item was merged.
+data Marked { kind: u8, owner: Char, at: Int }
+
+fn marked(kinds: [u8], owner: Char) -> List<Marked> {
+  List.filled_by(kinds.size, at => Marked { kind: kinds[at], owner, at })
+}
+
+fn have_same_kind(a: Marked, b: Marked) -> Bool { a.kind == b.kind }
+
+// This has the same sections, and only knows what a user sees in their diff.
+test "where only they edit, their inserted items are theirs and the kept ones ours" (seed: u32) {
+  var rng = random.new(seed)
+  var base = List<u8>(), ours = List<u8>(), theirs = List<u8>()
+  var starts: List<(Int, Int, Int)> = [(0, 0, 0)]
+  for section in 1..=5 {
+    (before, after) = edited_repeats(edit rng)
+    (we_edit, they_edit) = (rng.below(2) == 0, rng.below(3) > 0)
+    their_edit = if we_edit { after } else { edited(edit rng, after, 0, 4) }
+    base += before + ending_of(section)
+    ours += (if we_edit { after } else { before }) + ending_of(section)
+    theirs += (if they_edit { their_edit } else { before }) + ending_of(section)
+    starts.push((base.size, ours.size, theirs.size))
+  }
+
+  (base_items, our_items, their_items) = (marked(base, 'b'), marked(ours, 'o'), marked(theirs, 't'))
+  applied = diff(base_items, their_items, have_same_kind).apply(base_items)
+  var wanted = List<Marked>()
+  for section in 1..=5 {
+    ((x, y, z), (x_end, y_end, z_end)) = (starts[section - 1], starts[section])
+    if ours[y..y_end] == base[x..x_end] {
+      wanted += applied[z..z_end].map(item => if item.owner == 'b' {
+        our_items[y + item.at - x]
+      } else {
+        item
+      })
+    } else {
+      wanted += our_items[y..y_end]
+    }
+  }
+
+  expect merge(base_items, our_items, their_items, have_same_kind).merged() == wanted
 }
 
 // Items in the same ten are equal, so a side can differ from the base and have no edits.

@@ -107,7 +107,15 @@ fn Side.changes(self, x: Int, x_end: Int, y: Int, y_end: Int) -> Bool {
   @kept_at[x..x_end].has(none) or any at in y..y_end { not @kept_at.has(at) }
 }
 
-fn Side.has_edits(self) -> Bool { @changes(0, @kept_at.size, 0, @items.size) }
+// The kept pairs in order, each by its place in the base and in the side.
+fn Side.pairs(self) -> List<(Int, Int)> {
+  var pairs = List<(Int, Int)>()
+  for x, kept in @kept_at {
+    if kept is some(y) { pairs.push((x, y)) }
+  }
+
+  pairs
+}
 
 // The side once each of its kept pairs, in order, has become the earliest that it can.
 fn Side.earliest(self, base: [u8], equal: fn(u8, u8) -> Bool) -> Side {
@@ -124,6 +132,17 @@ fn Side.earliest(self, base: [u8], equal: fn(u8, u8) -> Bool) -> Side {
   Side { items: @items, kept_at }
 }
 
+// Where the side has each item of the base whose pair isn't moved by keeping the earliest.
+fn Side.unmoved_at(self, earliest: Side) -> List<Int?> {
+  var found: List<Int?> = @kept_at.map(_ => none)
+  new_pairs = earliest.pairs()
+  for at, pair in @pairs() {
+    if pair == new_pairs[at] { found[pair.0] = pair.1 }
+  }
+
+  found
+}
+
 // A merge's regions, given what each side's script keeps.
 pub fn plain_merge(
   base: [u8],
@@ -131,8 +150,28 @@ pub fn plain_merge(
   theirs: Side,
   equal: fn(u8, u8) -> Bool,
 ) -> List<PlainRegion> {
-  if not (ours.has_edits() and theirs.has_edits()) { return plain_regions(ours, theirs, equal) }
-  plain_regions(ours.earliest(base, equal), theirs.earliest(base, equal), equal)
+  (our_earliest, their_earliest) = (ours.earliest(base, equal), theirs.earliest(base, equal))
+
+  // Each part ends at a fixed item, apart from the last.
+  var our_ends = ours.unmoved_at(our_earliest), their_ends = theirs.unmoved_at(their_earliest)
+  our_ends.push(ours.items.size)
+  their_ends.push(theirs.items.size)
+
+  var our_side = copy ours, their_side = copy theirs, start = (0, 0, 0)
+  for x in 0..=base.size {
+    y = our_ends[x] else continue
+    z = their_ends[x] else continue
+    if ours.changes(start.0, x, start.1, y) and theirs.changes(start.0, x, start.2, z) {
+      for at in start.0..x {
+        our_side.kept_at[at] = our_earliest.kept_at[at]
+        their_side.kept_at[at] = their_earliest.kept_at[at]
+      }
+    }
+
+    start = (x + 1, y + 1, z + 1)
+  }
+
+  plain_regions(our_side, their_side, equal)
 }
 
 // Finds the regions one base item at a time.
