@@ -50,10 +50,10 @@ data Versions<T> { base: [T], ours: [T], theirs: [T] }
 // A place in all three sequences.
 data Place { base: Size, ours: Size, theirs: Size }
 
-// Divides three sequences into regions, by what each side does to the base. If both have edits,
-// each keeps as many items as its diff does, but the earliest that it can. Changes that overlap or
-// touch are judged together. `equal` is given an item of the base and then one of a side, or else
-// our item and then theirs. It needn't be symmetric or transitive.
+// Divides three sequences into regions, by what each side's diff does to the base. In a part where
+// both have edits, each keeps as many items as its diff does, but the earliest that it can. Changes
+// that overlap or touch are judged together. `equal` is given an item of the base and then one of a
+// side, or else our item and then theirs. It needn't be symmetric or transitive.
 pub fn merge<T>(base: [T], ours: [T], theirs: [T], equal: pure fn(T, T) -> Bool) -> Merge<T> {
   spec scripts = side_scripts(base, ours, theirs, equal)
 
