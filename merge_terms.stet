@@ -51,6 +51,11 @@ spec fn keeps_as<T>(run: Run<T>, x: Int, y: Int) -> Bool {
     and y - x == run.after_at - run.before_at
 }
 
+// Whether a script does.
+spec fn has_pair<T>(runs: [Run<T>], x: Int, y: Int) -> Bool {
+  any run in runs { keeps_as(run, x, y) }
+}
+
 // Whether a script keeps item x of the base.
 spec fn is_kept<T>(runs: [Run<T>], x: Int) -> Bool {
   any run in runs { run.action is :keep and run.before_at <= x < run_end(run).0 }

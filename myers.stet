@@ -16,6 +16,7 @@ part proofs/scripts
 part proofs/hunks
 part proofs/headings
 part proofs/merge
+part proofs/sides
 part proofs/one_sided
 part proofs/once
 
@@ -97,6 +98,7 @@ fn script_from<T>(
   claim identical(result.before, before)
   claim is_script(result.runs, before, after, equal, before.size, after.size)
   claim edits_in(result.runs) == before.size + after.size - 2 * plain.total(matches)
+  claim matches_in(result.runs) == matches
 
   var runs = List<Run<T>>(), x: Size = 0, y: Size = 0
   runs.reserve_exact(3 * matches.size + 2)
@@ -112,6 +114,7 @@ fn script_from<T>(
     invariant runs.is_empty() or runs[runs.size - 1].action is :keep
     invariant is_tidy(runs) and is_script(runs, before, after, equal, x, y)
     invariant edits_in(runs) == x + y - 2 * plain.total(matches[..at])
+    invariant matches_in(runs) == matches[..at]
 
     add_run(edit runs, :delete, x, y, before[x..found.before_at])
     add_run(edit runs, :insert, found.before_at, y, after[y..found.after_at])

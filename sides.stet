@@ -34,22 +34,85 @@ internal fn side_scripts<T>(
 
   our_pairing = keep_earliest(base, ours, equal, diff(base, ours, equal).runs)
   their_pairing = keep_earliest(base, theirs, equal, diff(base, theirs, equal).runs)
-  (
-    script_from_pieces(base, ours, equal, our_pairing.choose(their_pairing)),
-    script_from_pieces(base, theirs, equal, their_pairing.choose(our_pairing)),
-  )
+  our_script = script_from_pieces(base, ours, equal, our_pairing.choose(their_pairing))
+  their_script = script_from_pieces(base, theirs, equal, their_pairing.choose(our_pairing))
+  proof if edits_in(our_diff) == 0 or edits_in(their_diff) == 0 {
+    if edits_in(our_diff) == 0 {
+      has_no_changes(our_diff)
+      unedited_is_quiet(our_pairing, our_diff, 0, 0, base.size, ours.size)
+    } else {
+      has_no_changes(their_diff)
+      unedited_is_quiet(their_pairing, their_diff, 0, 0, base.size, theirs.size)
+    }
+
+    quiet_is_as_diffed(
+      our_pairing,
+      their_pairing,
+      our_pairing.choose(their_pairing),
+      0,
+      0,
+      base.size,
+      ours.size,
+    )
+    quiet_is_as_diffed(
+      their_pairing,
+      our_pairing,
+      their_pairing.choose(our_pairing),
+      0,
+      0,
+      base.size,
+      theirs.size,
+    )
+    same_pairs_same_runs(our_script.runs, our_diff, base, ours, equal, base.size, ours.size)
+    same_pairs_same_runs(their_script.runs, their_diff, base, theirs, equal, base.size, theirs.size)
+  }
+
+  (our_script, their_script)
 }
 
 // Moves each pair that these runs keep to the first base item that matches its side's, and then to
 // the first of the side's that matches that. No item is passed over twice, so the time is linear.
 fn keep_earliest<T>(base: [T], side: [T], equal: Equality<T>, runs: [Run<T>]) -> Pairing {
+  proved require is_script(runs, base, side, equal, base.size, side.size) and is_tidy(runs)
+  claim terminates
+  claim never panics
+  claim result.is_of(runs)
+  claim are_pieces(base, side, equal, result.diffed, base.size, side.size)
+  claim are_pieces(base, side, equal, result.earliest, base.size, side.size)
+  claim edits_in(runs) == base.size + side.size - 2 * plain.total(result.diffed)
+
   var pairing = Pairing { diffed: [], earliest: [] }
   var x: Size = 0, y: Size = 0  // These are just past the last pair, as it now stands.
-  for run in runs {
+  for at, run in runs {
+    spec reached = end_of(runs[..at])
+
+    invariant x <= reached.0 and y <= reached.1 and pairing.is_aligned()
+    invariant are_pieces(base, side, equal, pairing.diffed, reached.0, reached.1)
+    invariant are_pieces(base, side, equal, pairing.earliest, x, y)
+    invariant pairing.has_read(runs, reached.0)
+    invariant every piece in pairing.diffed { piece.size > 0 }
+    invariant edits_in(runs[..at]) == reached.0 + reached.1 - 2 * plain.total(pairing.diffed)
+
+    proof pairs_of_run(runs, at)
     if run.action is not :keep { continue }
 
+    spec earlier = plain.total(pairing.diffed)
     var done: Size = 0
     while done < run.items.size {
+      invariant done <= run.items.size and x <= run.before_at + done and y <= run.after_at + done
+      invariant pairing.is_aligned()
+      invariant are_pieces(
+        base,
+        side,
+        equal,
+        pairing.diffed,
+        run.before_at + done,
+        run.after_at + done,
+      )
+      invariant are_pieces(base, side, equal, pairing.earliest, x, y)
+      invariant pairing.has_read(runs, run.before_at + done)
+      invariant every piece in pairing.diffed { piece.size > 0 }
+      invariant plain.total(pairing.diffed) == earlier + done
       decreases run.items.size - done
 
       (old_x, old_y) = (run.before_at + done, run.after_at + done)
@@ -58,7 +121,11 @@ fn keep_earliest<T>(base: [T], side: [T], equal: Equality<T>, runs: [Run<T>]) ->
 
       // If a pair stays where it was, so does the rest of its run.
       size = if x == old_x and y == old_y { run.items.size - done } else { 1 }
+      spec was = pairing
       pairing.add(old_x, old_y, x, y, size)
+      proof still_pieces(base, side, equal, was.diffed, pairing.diffed, old_x, old_y, size)
+      proof still_pieces(base, side, equal, was.earliest, pairing.earliest, x, y, size)
+      proof reads_on(was, pairing, runs, old_x, old_y, x, y, size)
       x += size
       y += size
       done += size
@@ -73,6 +140,13 @@ fn keep_earliest<T>(base: [T], side: [T], equal: Equality<T>, runs: [Run<T>]) ->
 
 // Pairs that move together share a match, so millions of repeats take no more room than one.
 fn Pairing.add(edit self, old_x: Size, old_y: Size, x: Size, y: Size, size: Size) {
+  proved require @is_aligned() and old_x + size <= 1 << 48
+  claim never panics
+  claim @diffed.size == @earliest.size
+  claim is_with_piece(old @diffed, @diffed, old_x, old_y, size)
+  claim is_with_piece(old @earliest, @earliest, x, y, size)
+  claim plain.total(@diffed) == plain.total(old @diffed) + size
+
   last = @diffed.size - 1
   if last >= 0 and ends_at(@diffed[last], old_x, old_y) and ends_at(@earliest[last], x, y) {
     @diffed[last].size += size
@@ -90,15 +164,34 @@ fn ends_at(piece: plain.Match, x: Size, y: Size) -> Bool {
 // The matches that this side keeps in the merge. Those that moved between two unmoved ones are all
 // in one part, in which this side has edits. They stay as diffed if the other side has none there.
 fn Pairing.choose(self, other: Pairing) -> List<plain.Match> {
+  proved require @is_whole() and other.is_whole() and @end().0 == other.end().0
+  claim terminates
+  claim never panics
+  claim result.size == @diffed.size and @has_chosen(other, result)
+  claim every at, piece in result { piece == @diffed[at] or piece == @earliest[at] }
+  claim are_in_order(result) and plain.total(result) == plain.total(@diffed)
+
   var chosen = List<plain.Match>(), other_at: Size = 0
   var start: Size = 0  // Where the last unmoved match ends in the base.
   chosen.reserve_exact(@diffed.size)
   for at, piece in @diffed {
+    invariant chosen.size <= at and chosen.size == @group_first(at) and start == @gap_start(at)
+    invariant @has_chosen(other, chosen)
+    invariant other_at < other.diffed.size
+    invariant every i in 0..other_at { piece_end(other.diffed[i]).0 < start }
+
     if piece != @earliest[at] { continue }
 
     while other.diffed[other_at].before_at + other.diffed[other_at].size < piece.before_at {
+      invariant other_at < other.diffed.size
+      invariant every i in 0..other_at { piece_end(other.diffed[i]).0 < piece.before_at }
+      decreases other.diffed.size - other_at
+
       other_at += 1
     }
+
+    proof only_one_spans(other, other_at, start, piece.before_at)
+    proof share_a_gap(self, at)
 
     source = if other.spans(other_at, start, piece.before_at) {
       @diffed[..at]
@@ -111,6 +204,8 @@ fn Pairing.choose(self, other: Pairing) -> List<plain.Match> {
     start = piece.before_at + piece.size
   }
 
+  proof chosen_in_order(self, other, chosen)
+  proof same_total(chosen, @diffed)
   chosen
 }
 
@@ -130,13 +225,32 @@ fn script_from_pieces<T>(
   equal: Equality<T>,
   pieces: [plain.Match],
 ) -> Script<T> {
+  proved require are_pieces(base, side, equal, pieces, base.size, side.size)
   from base, side
+  claim terminates
+  claim never panics
+  claim is_script(result.runs, base, side, equal, base.size, side.size)
+  claim edits_in(result.runs) == base.size + side.size - 2 * plain.total(pieces)
+  claim keeps_just(result.runs, pieces)
 
   var found = List<plain.Match>()
   found.reserve_exact(pieces.size)
-  for piece in pieces {
+  for at, piece in pieces {
+    spec reached = if at == 0 { (0, 0) } else { piece_end(pieces[at - 1]) }
+
+    invariant plain.are_matches(base, side, equal, found, reached.0, reached.1)
+    invariant plain.total(found) == plain.total(pieces[..at])
+    invariant hold_the_same(found, pieces[..at])
+
+    spec was = found
     search.add_match(edit found, piece.before_at, piece.after_at, piece.size)
+    proof plain.still_matches(
+      base, side, equal, was, found, piece.before_at, piece.after_at, piece.size,
+    )
+    proof still_the_same(was, found, pieces, at)
   }
 
-  script_from(base, side, equal, found)
+  script = script_from(base, side, equal, found)
+  proof keeps_its_matches(script.runs)
+  script
 }

@@ -62,6 +62,15 @@ pub spec fn edits_in<T>(runs: [Run<T>]) -> Int {
   runs.sum(run => if run.action is :keep { 0 } else { run.items.size })
 }
 
+// The stretches that the runs keep.
+spec fn matches_in<T>(runs: [Run<T>]) -> [plain.Match] {
+  runs.filter(run => run.action is :keep).map(run => plain.Match {
+    before_at: run.before_at,
+    after_at: run.after_at,
+    size: run.items.size,
+  })
+}
+
 // What applying some runs adds to the result.
 pub spec fn output<T>(before: [T], runs: [Run<T>]) -> [T] {
   runs.flat_map(run => run_output(before, run))

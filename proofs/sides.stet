@@ -1,0 +1,506 @@
+// Why each side's script in a merge is a shortest one, and which pairs it keeps.
+
+part of myers
+
+spec fn piece_end(piece: plain.Match) -> (Int, Int) {
+  (piece.before_at + piece.size, piece.after_at + piece.size)
+}
+
+// Whether a match pairs item x of the base with item y of its side.
+spec fn holds(piece: plain.Match, x: Int, y: Int) -> Bool {
+  piece.before_at <= x < piece_end(piece).0 and y - x == piece.after_at - piece.before_at
+}
+
+spec fn any_holds(pieces: [plain.Match], x: Int, y: Int) -> Bool {
+  any piece in pieces { holds(piece, x, y) }
+}
+
+spec fn hold_the_same(pieces: [plain.Match], others: [plain.Match]) -> Bool {
+  every x: Int {
+    every y: Int { any_holds(pieces, x, y) == any_holds(others, x, y) }
+  }
+}
+
+// Whether a script keeps the pairs in these matches, and no others.
+spec fn keeps_just<T>(runs: [Run<T>], pieces: [plain.Match]) -> Bool {
+  every x: Int {
+    every y: Int { has_pair(runs, x, y) == any_holds(pieces, x, y) }
+  }
+}
+
+spec fn are_in_order(pieces: [plain.Match]) -> Bool {
+  every j, later in pieces {
+    every i in 0..j {
+      piece_end(pieces[i]).0 <= later.before_at and piece_end(pieces[i]).1 <= later.after_at
+    }
+  }
+}
+
+// Whether these are stretches of matching items, in order, that end by (x, y).
+spec fn are_pieces<T>(
+  base: [T],
+  side: [T],
+  equal: Equality<T>,
+  pieces: [plain.Match],
+  x: Int,
+  y: Int,
+) -> Bool {
+  are_in_order(pieces) and every piece in pieces {
+    piece_end(piece).0 <= x
+      and piece_end(piece).1 <= y
+      and is_diagonal(base, side, equal, piece.before_at, piece.after_at, piece.size)
+  }
+}
+
+// Whether `next` also has `size` pairs from (x, y) on, in a new match or at the end of the last.
+spec fn is_with_piece(
+  pieces: [plain.Match],
+  next: [plain.Match],
+  x: Int,
+  y: Int,
+  size: Int,
+) -> Bool {
+  last = next.size - 1
+  last >= 0
+    and last <= pieces.size <= next.size
+    and (every at in 0..last { next[at] == pieces[at] })
+    and piece_end(next[last]) == (x + size, y + size)
+    and if last == pieces.size {
+      next[last].size == size
+    } else {
+      piece_end(pieces[last]) == (x, y) and next[last].size == pieces[last].size + size
+    }
+}
+
+proof fn still_pieces<T>(
+  base: [T],
+  side: [T],
+  equal: Equality<T>,
+  pieces: [plain.Match],
+  next: [plain.Match],
+  x: Size,
+  y: Size,
+  size: Size,
+) {
+  require are_pieces(base, side, equal, pieces, x, y), is_with_piece(pieces, next, x, y, size)
+  require is_diagonal(base, side, equal, x, y, size)
+  claim are_pieces(base, side, equal, next, x + size, y + size)
+}
+
+proof fn holds_more(
+  pieces: [plain.Match],
+  next: [plain.Match],
+  x: Size,
+  y: Size,
+  size: Size,
+  a: Int,
+  b: Int,
+) {
+  require is_with_piece(pieces, next, x, y, size)
+  claim any_holds(next, a, b) == (any_holds(pieces, a, b) or (x <= a < x + size and b - a == y - x))
+
+  if pieces.find_where(piece => holds(piece, a, b)) is some(at) { prove holds(next[at], a, b) }
+}
+
+proof fn still_the_same(found: [plain.Match], next: [plain.Match], pieces: [plain.Match], at: Int) {
+  require 0 <= at < pieces.size, hold_the_same(found, pieces[..at])
+  require plain.is_with_match(
+    found,
+    next,
+    pieces[at].before_at,
+    pieces[at].after_at,
+    pieces[at].size,
+  )
+  claim hold_the_same(next, pieces[..at + 1])
+
+  spec piece = pieces[at]
+  prove every x: Int {
+    every y: Int { any_holds(next, x, y) == any_holds(pieces[..at + 1], x, y) }
+  } by {
+    holds_more(pieces[..at], pieces[..at + 1], piece.before_at, piece.after_at, piece.size, x, y)
+    if piece.size > 0 {
+      holds_more(found, next, piece.before_at, piece.after_at, piece.size, x, y)
+    }
+  }
+}
+
+proof fn keeps_its_matches<T>(runs: [Run<T>]) {
+  claim keeps_just(runs, matches_in(runs))
+
+  prove every x: Int {
+    every y: Int { has_pair(runs, x, y) == any_holds(matches_in(runs), x, y) }
+  } by {
+    pair_is_in_a_match(runs, x, y)
+  }
+}
+
+proof fn pair_is_in_a_match<T>(runs: [Run<T>], x: Int, y: Int) {
+  claim has_pair(runs, x, y) == any_holds(matches_in(runs), x, y)
+
+  spec kept = runs.filter(run => run.action is :keep)
+  prove has_pair(runs, x, y) == has_pair(kept, x, y)
+  if kept.find_where(run => keeps_as(run, x, y)) is some(at) {
+    prove holds(matches_in(runs)[at], x, y)
+  }
+}
+
+// No other run keeps a run's items of the base, or carries on where a kept one ends.
+proof fn pairs_of_run<T>(runs: [Run<T>], at: Int) {
+  require is_chain(runs), is_tidy(runs), 0 <= at < runs.size
+  claim every x in runs[at].before_at..run_end(runs[at]).0 {
+    every y: Int { has_pair(runs, x, y) == keeps_as(runs[at], x, y) }
+  }
+
+  claim if runs[at].action is :keep { not has_pair(runs, run_end(runs[at]).0, run_end(runs[at]).1) }
+
+  chain_is_ordered(runs)
+  if at + 1 < runs.size {
+    prove runs[at + 1].action != runs[at].action and runs[at + 1].items.size > 0
+  }
+}
+
+// The two lists have the same pairs at each index, and none has moved forward.
+spec fn Pairing.is_aligned(self) -> Bool {
+  @diffed.size == @earliest.size and every at, piece in @diffed {
+    @earliest[at].size == piece.size
+      and @earliest[at].before_at <= piece.before_at
+      and @earliest[at].after_at <= piece.after_at
+  }
+}
+
+spec fn Pairing.is_unmoved(self, at: Int) -> Bool {
+  0 <= at < min(@diffed.size, @earliest.size) and @diffed[at] == @earliest[at]
+}
+
+// Whether it has a script's pairs for base[..end], and each unmoved match finishes its run.
+spec fn Pairing.has_read<T>(self, runs: [Run<T>], end: Int) -> Bool {
+  (every x: Int {
+    every y: Int {
+      any_holds(@diffed, x, y) == (x < end and has_pair(runs, x, y))
+    }
+  })
+    and every at, piece in @diffed {
+      if @is_unmoved(at) { not has_pair(runs, piece_end(piece).0, piece_end(piece).1) }
+    }
+}
+
+proof fn reads_on<T>(
+  was: Pairing,
+  next: Pairing,
+  runs: [Run<T>],
+  old_x: Size,
+  old_y: Size,
+  x: Size,
+  y: Size,
+  size: Size,
+) {
+  require was.is_aligned(), was.has_read(runs, old_x), next.diffed.size == next.earliest.size
+  require is_with_piece(was.diffed, next.diffed, old_x, old_y, size)
+  require is_with_piece(was.earliest, next.earliest, x, y, size), x <= old_x, y <= old_y
+  require every a in old_x..old_x + size {
+    every b: Int { has_pair(runs, a, b) == (b - a == old_y - old_x) }
+  }
+
+  require if x == old_x and y == old_y { not has_pair(runs, x + size, y + size) }
+  claim next.is_aligned() and next.has_read(runs, old_x + size)
+
+  prove every a: Int {
+    every b: Int {
+      any_holds(next.diffed, a, b) == (a < old_x + size and has_pair(runs, a, b))
+    }
+  } by {
+    holds_more(was.diffed, next.diffed, old_x, old_y, size, a, b)
+  }
+}
+
+// Where the two sequences end.
+spec fn Pairing.end(self) -> (Int, Int) {
+  if @diffed.is_empty() { (0, 0) } else { piece_end(@diffed[@diffed.size - 1]) }
+}
+
+spec fn Pairing.is_whole(self) -> Bool {
+  @is_aligned()
+    and are_in_order(@diffed)
+    and are_in_order(@earliest)
+    and @is_unmoved(@diffed.size - 1)
+    and every at, piece in @diffed { (piece.size == 0) == (at == @diffed.size - 1) }
+}
+
+spec fn Pairing.is_of<T>(self, runs: [Run<T>]) -> Bool {
+  @is_whole() and is_side(runs, @end().0, @end().1) and @has_read(runs, @end().0)
+}
+
+// A group is an unmoved match, and the moved ones that are just before it.
+spec fn Pairing.group_first(self, at: Int) -> Int {
+  decreases at
+  claim 0 <= result <= max(at, 0) and (result == 0 or @is_unmoved(result - 1))
+  claim every i in result..at { not @is_unmoved(i) }
+
+  if at <= 0 { 0 } else if @is_unmoved(at - 1) { at } else { @group_first(at - 1) }
+}
+
+spec fn Pairing.group_last(self, at: Int) -> Int {
+  decreases @diffed.size - at
+  claim at <= result <= max(at, @diffed.size - 1)
+    and (result >= @diffed.size - 1 or @is_unmoved(result))
+  claim every i in at..result { not @is_unmoved(i) }
+
+  if at >= @diffed.size - 1 or @is_unmoved(at) { at } else { @group_last(at + 1) }
+}
+
+// Its gap is the base's items between its unmoved match and the previous one.
+spec fn Pairing.gap_start(self, at: Int) -> Int {
+  if @group_first(at) == 0 { 0 } else { piece_end(@diffed[@group_first(at) - 1]).0 }
+}
+
+spec fn Pairing.gap_end(self, at: Int) -> Int {
+  if 0 <= at < @diffed.size { @diffed[@group_last(at)].before_at } else { 0 }
+}
+
+proof fn share_a_gap(own: Pairing, at: Int) {
+  require own.is_unmoved(at)
+  claim every i in own.group_first(at)..=at {
+    own.gap_start(i) == own.gap_start(at) and own.gap_end(i) == own.diffed[at].before_at
+  }
+}
+
+// Whether one unmoved match spans these items of the base.
+spec fn Pairing.is_quiet(self, start: Int, end: Int) -> Bool {
+  any at in 0..@diffed.size { @is_quiet_by(at, start, end) }
+}
+
+spec fn Pairing.is_quiet_by(self, at: Int, start: Int, end: Int) -> Bool {
+  @is_unmoved(at)
+    and (@diffed[at].before_at < start or (@diffed[at].before_at, @diffed[at].after_at) == (0, 0))
+    and (end < piece_end(@diffed[at]).0 or piece_end(@diffed[at]) == @end())
+}
+
+// That can only be the first match that reaches their end.
+proof fn only_one_spans(other: Pairing, at: Int, start: Int, end: Int) {
+  require other.is_whole(),
+    0 <= at < other.diffed.size,
+    start <= end <= piece_end(other.diffed[at]).0
+  require every i in 0..at { piece_end(other.diffed[i]).0 < end }
+  claim other.is_quiet(start, end) == other.is_quiet_by(at, start, end)
+}
+
+spec fn Pairing.has_chosen(self, other: Pairing, chosen: [plain.Match]) -> Bool {
+  chosen.size <= min(@diffed.size, @earliest.size) and every at, piece in chosen {
+    piece == if other.is_quiet(@gap_start(at), @gap_end(at)) { @diffed[at] } else { @earliest[at] }
+  }
+}
+
+// Two matches are from the same list, unless there's an unmoved one between them.
+proof fn chosen_in_order(own: Pairing, other: Pairing, chosen: [plain.Match]) {
+  require own.is_whole(), own.has_chosen(other, chosen)
+  claim are_in_order(chosen)
+
+  prove every j, later in chosen {
+    every i in 0..j {
+      piece_end(chosen[i]).0 <= later.before_at and piece_end(chosen[i]).1 <= later.after_at
+    }
+  } by {
+    if j <= own.group_last(i) {
+      prove own.group_first(i) == own.group_first(j) and own.group_last(i) == own.group_last(j)
+    } else {
+      prove own.is_unmoved(own.group_last(i))
+    }
+  }
+}
+
+proof fn same_total(pieces: [plain.Match], others: [plain.Match]) {
+  require pieces.size == others.size, every at, piece in pieces { piece.size == others[at].size }
+  decreases pieces.size
+  claim plain.total(pieces) == plain.total(others)
+
+  if not pieces.is_empty() {
+    same_total(pieces[..pieces.size - 1], others[..pieces.size - 1])
+  }
+}
+
+// Whether the diff keeps this pair, and keeping the earliest items doesn't move it.
+spec fn Pairing.stays(self, x: Int, y: Int) -> Bool {
+  any at, piece in @diffed { @is_unmoved(at) and holds(piece, x, y) }
+}
+
+// Whether these items have such a pair on each side, or else the start or end of both sequences.
+spec fn Pairing.encloses(self, x: Int, y: Int, x_end: Int, y_end: Int) -> Bool {
+  x <= x_end
+    and ((x, y) == (0, 0) or @stays(x - 1, y - 1))
+    and ((x_end, y_end) == @end() or @stays(x_end, y_end))
+}
+
+proof fn unedited_is_quiet<T>(
+  own: Pairing,
+  runs: [Run<T>],
+  x: Size,
+  y: Size,
+  x_end: Size,
+  y_end: Size,
+) {
+  require own.is_of(runs), own.encloses(x, y, x_end, y_end), not changes(runs, x, x_end)
+  claim own.is_quiet(x, x_end)
+
+  prove (x, y) == (0, 0) or (any_holds(own.diffed, x - 1, y - 1) and has_pair(runs, x - 1, y - 1))
+  prove (x_end, y_end) == own.end()
+    or (any_holds(own.diffed, x_end, y_end) and has_pair(runs, x_end, y_end))
+
+  unedited_is_kept(runs, x, y, x_end, y_end)
+  if x == 0 {
+    prove own.end() == (0, 0) or (has_pair(runs, 0, 0) and any_holds(own.diffed, 0, 0))
+    prove own.diffed[0].before_at == 0 and own.diffed[0].after_at == 0 and own.is_unmoved(0)
+    prove own.is_quiet_by(0, x, x_end)
+  } else {
+    prove every at, piece in own.diffed {
+      if own.is_unmoved(at) and holds(piece, x - 1, y - 1) { own.is_quiet_by(at, x, x_end) }
+    }
+  }
+}
+
+// With no edits between two of its pairs, a script keeps all that's between them.
+proof fn unedited_is_kept<T>(runs: [Run<T>], x: Int, y: Int, x_end: Int, y_end: Int) {
+  require is_tidy(runs), is_chain(runs), x <= x_end, not changes(runs, x, x_end)
+  require (x, y) == (0, 0) or has_pair(runs, x - 1, y - 1)
+  require (x_end, y_end) == end_of(runs) or has_pair(runs, x_end, y_end)
+  claim x_end - x == y_end - y and every a in x..x_end { has_pair(runs, a, a - x + y) }
+  claim keeps(runs, x, y, x_end, y_end)
+
+  chain_is_ordered(runs)
+  spec first = runs.find_where(run => keeps_as(run, x - 1, y - 1)) else 0
+  spec last = runs.find_where(run => keeps_as(run, x_end, y_end)) else runs.size
+  side_of_stretch(runs, first, last, x, y, x_end, y_end)
+}
+
+proof fn quiet_is_as_diffed(
+  own: Pairing,
+  other: Pairing,
+  chosen: [plain.Match],
+  x: Int,
+  y: Int,
+  x_end: Int,
+  y_end: Int,
+) {
+  require own.is_whole(), own.has_chosen(other, chosen), chosen.size == own.diffed.size
+  require own.encloses(x, y, x_end, y_end), own.is_quiet(x, x_end) or other.is_quiet(x, x_end)
+  claim every a in x - 1..=x_end {
+    every b: Int { any_holds(chosen, a, b) == any_holds(own.diffed, a, b) }
+  }
+
+  prove every at, piece in chosen {
+    piece == own.diffed[at]
+      or (is_clear_of(piece, x, x_end) and is_clear_of(own.diffed[at], x, x_end))
+  } by {
+    if not own.is_unmoved(at) {
+      moved_in_or_out(own, at, x, y, x_end, y_end)
+      if x <= own.gap_start(at) and own.gap_end(at) <= x_end and other.is_quiet(x, x_end) {
+        prove other.is_quiet(own.gap_start(at), own.gap_end(at))
+      }
+    }
+  }
+
+  agree_between(chosen, own.diffed, x, x_end)
+}
+
+// Whether a match has none of the base's items in x..x_end, nor the one on either side.
+spec fn is_clear_of(piece: plain.Match, x: Int, x_end: Int) -> Bool {
+  piece_end(piece).0 < x or x_end < piece.before_at
+}
+
+proof fn agree_between(pieces: [plain.Match], others: [plain.Match], x: Int, x_end: Int) {
+  require pieces.size == others.size
+  require every at, piece in pieces {
+    piece == others[at] or (is_clear_of(piece, x, x_end) and is_clear_of(others[at], x, x_end))
+  }
+
+  claim every a in x - 1..=x_end {
+    every b: Int { any_holds(pieces, a, b) == any_holds(others, a, b) }
+  }
+}
+
+// No pair moves past an unmoved one.
+proof fn moved_in_or_out(own: Pairing, at: Int, x: Int, y: Int, x_end: Int, y_end: Int) {
+  require own.is_whole(),
+    own.encloses(x, y, x_end, y_end),
+    0 <= at < own.diffed.size,
+    not own.is_unmoved(at)
+  claim (is_clear_of(own.diffed[at], x, x_end) and is_clear_of(own.earliest[at], x, x_end))
+    or (x <= own.gap_start(at) and own.gap_end(at) <= x_end and not own.is_quiet(x, x_end))
+}
+
+// A script's pairs decide its runs.
+proof fn same_pairs_same_runs<T>(
+  runs: [Run<T>],
+  others: [Run<T>],
+  base: [T],
+  side: [T],
+  equal: Equality<T>,
+  x: Size,
+  y: Size,
+) {
+  require is_tidy(runs), is_script(runs, base, side, equal, x, y)
+  require is_tidy(others), is_script(others, base, side, equal, x, y)
+  require keep_the_same(runs, others, 0, x)
+  claim identical(runs, others)
+
+  same_runs_up_to(runs, others, x, y, min(runs.size, others.size))
+  prove runs.size == others.size by {
+    if runs.size < others.size { prove others[runs.size].items.size == 0 }
+    if others.size < runs.size { prove runs[others.size].items.size == 0 }
+  }
+
+  prove every at, run in runs { identical(run, others[at]) }
+}
+
+spec fn keep_the_same<T>(runs: [Run<T>], others: [Run<T>], x: Int, x_end: Int) -> Bool {
+  every a in x..x_end {
+    every b: Int { has_pair(runs, a, b) == has_pair(others, a, b) }
+  }
+}
+
+proof fn same_runs_up_to<T>(runs: [Run<T>], others: [Run<T>], x: Size, y: Size, count: Int) {
+  require is_side(runs, x, y), is_side(others, x, y), keep_the_same(runs, others, 0, x)
+  require 0 <= count <= min(runs.size, others.size)
+  decreases count
+  claim every at in 0..count {
+    runs[at].action == others[at].action and run_end(runs[at]) == run_end(others[at])
+  }
+
+  if count > 0 {
+    same_runs_up_to(runs, others, x, y, count - 1)
+    goes_as_far(runs, others, x, y, count - 1)
+    goes_as_far(others, runs, x, y, count - 1)
+  }
+}
+
+// Neither of two runs that start together can pass the other's end.
+proof fn goes_as_far<T>(runs: [Run<T>], others: [Run<T>], x: Size, y: Size, at: Int) {
+  require is_side(runs, x, y), is_side(others, x, y), keep_the_same(runs, others, 0, x)
+  require 0 <= at < min(runs.size, others.size)
+  require (runs[at].before_at, runs[at].after_at) == (others[at].before_at, others[at].after_at)
+  claim if runs[at].action is :keep { others[at].action is :keep }
+  claim if runs[at].action is :insert { others[at].action is not :delete }
+  claim if runs[at].action == others[at].action { others[at].items.size <= runs[at].items.size }
+
+  chain_is_ordered(others)
+  pairs_of_run(runs, at)
+  spec run = runs[at]
+
+  // The other script has the first pair of this one's next kept run.
+  spec next = if run.action is :keep {
+    at
+  } else if at + 1 < runs.size and runs[at + 1].action is :insert {
+    at + 2
+  } else {
+    at + 1
+  }
+
+  if next < runs.size {
+    prove keeps_as(runs[next], runs[next].before_at, runs[next].after_at)
+    prove has_pair(runs, runs[next].before_at, runs[next].after_at)
+    prove has_pair(others, runs[next].before_at, runs[next].after_at)
+  }
+
+  if run.action is :keep and run_end(run).0 < x {
+    prove not has_pair(others, run_end(run).0, run_end(run).1)
+  }
+}
