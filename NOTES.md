@@ -35,5 +35,6 @@ The owner has decided these:
 - Hunks that only touch are merged, as in `diff -u`: changes share a hunk if at most twice the context lies between them.
 - An item that's unequal to itself, such as a NaN, is deleted and inserted, so the result holds the second sequence's own item.
 - Applying goes by position and checks only the size, so the script from "abc" to "abd" turns "xyz" into "xyd". Merging serves a sequence that has changed.
+- The limits of merging that README.md lists stay as built, and so does applying hunks from different scripts. REVIEWS.md has examples.
 - Hunks needn't outlive their script, nor a merge its sequences.
 - The stack's depth needn't be proved, so a program under `must not panic` can't call `diff` or `merge`.

@@ -36,6 +36,7 @@ demo/main.stet has a review tool that prints changed lines, and a list view that
 - **A script borrows both sequences,** so no item is copied until you apply it, and it can't outlive them. Hunks borrow their script too, so a function has to return the script, and leave `hunks` to its caller.
 - **Kept items come from the first sequence,** so they keep whatever the equality ignored. The item that matched `run.items[i]` is `after[run.after_at + i]`.
 - **Applying goes by position.** A sequence of another size fails with `WrongSize`, but the items aren't compared again, so for a sequence that has changed since, merge instead.
+- **Hunks from different scripts can apply a shared change twice,** so merge instead.
 - **Ties are always broken the same way.** A common start is kept first, and then a common end. Where items are replaced, the deletion comes before the insertion.
 
 ## Headings
@@ -99,16 +100,20 @@ fn main() {
 | `merge.merged()` | The merged sequence, as a new list. If there are conflicts, it fails with `Conflicts`, which has their `count` and `first_base_at`. |
 | `merge.settled(choices)` | The merged sequence, given a choice for each conflict, in order: `:ours`, `:theirs` or `:items(list)`. With too few or too many, it fails with `WrongChoiceCount`. |
 
-Among repeating items, the sequences can't always show which one was edited. So **each side keeps as many items as its script does, but the earliest that it can.** The script's kept pairs are taken in order:
+Among repeating items, the sequences can't always show which one was edited. So **where both sides have edits, each keeps as many items as its script does, but the earliest that it can.** The script's kept pairs are taken in order:
 1. The pair's base item becomes the first one, after the previous pair as it now stands, that the equality accepts with the pair's side item.
 2. Its side item then becomes the first one, after that previous pair, that the equality accepts with the new base item.
 
-All else is that side's changes. But if either script has no edits, both are used just as they are.
+A base item is **fixed** if both scripts keep it, and those steps move neither of its two pairs. The fixed items cut the sequences into parts, including any before the first or after the last.
+- **In a part where only one script has edits, both are used just as they are.** If that's theirs, each item that it inserts is merged exactly as they wrote it, and each that it keeps is exactly ours. Ignoring case, "a-b", "z-b" and "a-xByb" merge to "z-xByb".
+- Where both have edits, each side keeps the earliest items, and all else is its changes.
 
 With a letter or dash for each item, the base "ab-cd", ours "Xb-F-cd" and theirs "ab-F-cd" merge to "Xb-F-cd", since both sides keep their first dash and insert "F-" after it. The rule has limits:
 - **If each side meant to add or remove a different one of the same repeats, that counts as one shared change.** If we remove the first dash of "a---b" and they remove the last, the merge is "a--b". Replacing one counts as removing it, so "00000000", "01000000" and "00000010" merge to "010000010", which is an item longer.
 - **A shortest script isn't always what its author did, so a merge with no conflict can still double, drop or misplace a change.** With "A--B--", "A--B--C--" and "B--C--", both sides added "C--". But their script replaces A with B and B with C, so the merge is "B--C--C--".
-- It doesn't choose between equally short scripts that keep different items. So now and then a stretch that both sides rewrote alike is still a conflict, as with "-bdaabad", "X-adaa" and "-adaa".
+- It doesn't choose between equally short scripts that keep different items. So now and then a stretch that both sides rewrote alike is still a conflict, as with "-bdaabad", "X-adaa" and "-adaa". Settling such a needless conflict can give what neither side wrote.
+- A merge doesn't recognize moves. A row that both sides move can appear twice.
+- If they move or delete an item, any edit of ours to it that the equality ignores is lost.
 
 An `:unchanged` region is a longest stretch of base items that both sides keep, with no insertion among them. All that lies between two of those, or before the first or after the last, is judged as one stretch, so changes that overlap or touch are judged together:
 
@@ -194,7 +199,8 @@ proved.stet and the claims on the calls state these promises, in the terms of te
 
 ## What's only tested
 - The choice among equally short scripts. It's checked on examples, and keeping a common start and end on generated edits. `diff` is also compared with the plain search in plain.stet on every pair of short words, on generated edits and relations, and on the benchmark's load. Small limits make short sequences leap, go back to steps and replay, as long ones do.
-- That each side of a merge keeps the earliest items that it can, that a stretch which both sides changed makes at most one conflict, and how much is split off it. Merges are compared with a plain version that goes item by item, on every three short words and on generated edits and relations.
+- That in a part where only they have edits, the items that they insert are merged exactly, and those that they keep are exactly ours. It's checked on generated repeats, with a mark on each item that the equality ignores.
+- Which items of a merge are fixed, that each side keeps the earliest items just in the parts where both have edits, that a stretch which both sides changed makes at most one conflict, and how much is split off it. Merges are compared with a plain version that goes item by item, on every three short words and on generated edits and relations.
 - That the same insertion or deletion among repeats is merged once, if unchanged items that don't repeat separate it from the sides' other changes.
 - Time, by counting comparisons. That includes repeating items with over a thousand edits, which is enough to leap and replay, and what a merge compares beyond its two diffs.
 - That a test for headings is only given items of the first sequence, and each at most twice.

@@ -14,9 +14,9 @@ Take each letter as a function's first line, and the dashes as lines that the fu
 
 The first also happens with real lines, where each function is `fn a() {`, `  todo()`, `}` and a blank line. Both sides end with B and one C, and rule 9 of NOTES.md begins "nothing is lost, doubled or invented". It's the harm that the ticket "A change that both sides made is merged twice" was about, but here the other edit is nearby. In 40,000 generated merges of five functions with varied bodies, 18 were clean and wrong, and 15 of those had lines doubled.
 
-**The owner may have to change a rule.** These answers follow README.md's rule for a side's changes, and break no claim. Rule 15 stands in the way of the clean answers, though not of a conflict. `git merge-file` gives the same three answers, and was also wrong in all 18.
+**Decided: this stays as built.** These answers follow README.md's rule for a side's changes, and break no claim. Rule 15 stands in the way of the clean answers, though not of a conflict. `git merge-file` gives the same three answers, and was also wrong in all 18.
 
-### For the owner to decide
+### Decided: these stay as built
 These come from gaps that README.md or the claims leave, and could hurt a user.
 1. **Replacing different ones of the same repeats adds an item.** "00000000", "01000000" and "00000010" merge to "010000010", with no conflict. That's nine items where all three have eight, and their 1 has moved. Git gives "01000010". It follows from keeping the earliest items, but the limit that was accepted only spoke of adding or removing.
 2. **With an equality on ids, their move of a row undoes our edit to it.** The base has rows 1, 2, 3. We retitle row 1, and they move it to the end. The merge is clean, and row 1 has its old title. If they delete the row, that's no conflict either. And as README.md says, a title that they change in place is dropped.
@@ -54,9 +54,9 @@ It can move an edit of ours too. Take each character as an item, and an equality
 
 I merged 209 real edits from this repository's history, each with a change of ours to a line put above the file, ignoring indentation. All 209 merge exactly without that change. With it, 8 came out wrongly indented.
 
-**The owner may have to change a rule.** These answers follow README.md's rule of keeping the earliest items, and break no claim. README.md warns that their ignored differences aren't carried over, but not that this can reach the items that they add.
+**Fixed.** The owner changed the rule, so the earliest items are only kept in a part where both sides have edits.
 
-### For the owner to decide
+### Decided: these stay as built
 1. **Their edit can land in a function that we added.** With ordinary equality, "B-x-", "N-x-C-x-" and "B-y-" merge cleanly to "N-y-C-x-". We added N and renamed B to C, so their edit to B belongs in C. The sequences can't show that, and README.md's limits allow it. But unlike in the first review's bug, `git merge-file` gives the answer that was meant, "N-x-C-y-".
 2. **A row that both sides move is doubled.** In "1234567", "4123567" and "1235674", we move row 4 to the start, and they move it to the end. The merge is "41235674", with no conflict, so a list of unique ids has one twice. Git does the same.
 
