@@ -82,6 +82,51 @@ spec fn inserts<T>(runs: [Run<T>], y: Int, y_end: Int) -> Bool {
   }
 }
 
+// Whether two scripts keep the same pairs for the base's items in x..x_end.
+spec fn keep_the_same<T>(runs: [Run<T>], others: [Run<T>], x: Int, x_end: Int) -> Bool {
+  every a in x..x_end {
+    every b: Int { has_pair(runs, a, b) == has_pair(others, a, b) }
+  }
+}
+
+spec fn piece_end(piece: plain.Match) -> (Int, Int) {
+  (piece.before_at + piece.size, piece.after_at + piece.size)
+}
+
+// Where the two sequences end.
+spec fn Pairing.end(self) -> (Int, Int) {
+  if @diffed.is_empty() { (0, 0) } else { piece_end(@diffed[@diffed.size - 1]) }
+}
+
+spec fn Pairing.is_unmoved(self, at: Int) -> Bool {
+  0 <= at < min(@diffed.size, @earliest.size) and @diffed[at] == @earliest[at]
+}
+
+// Whether the diff keeps item x of the base, and keeping the earliest items doesn't move its pair.
+spec fn Pairing.stays(self, x: Int) -> Bool {
+  any at, piece in @diffed {
+    @is_unmoved(at) and piece.before_at <= x < piece_end(piece).0
+  }
+}
+
+// Whether the base's items in x..x_end have such an item on each side, or else its start or end.
+spec fn Pairing.encloses(self, x: Int, x_end: Int) -> Bool {
+  x <= x_end and (x == 0 or @stays(x - 1)) and (x_end == @end().0 or @stays(x_end))
+}
+
+// Whether they lie between fixed items, so that they're one part of a merge or several in a row.
+internal spec fn is_part(ours: Pairing, theirs: Pairing, x: Int, x_end: Int) -> Bool {
+  ours.encloses(x, x_end) and theirs.encloses(x, x_end)
+}
+
+// Whether a script keeps just what a diff does in a part, and the item on each side of it.
+spec fn is_as_diffed<T>(runs: [Run<T>], diffed: [Run<T>], x: Int, x_end: Int) -> Bool {
+  keep_the_same(runs, diffed, x - 1, x_end + 1)
+    and 0 <= x <= x_end <= end_of(diffed).0
+    and (x == 0 or is_kept(diffed, x - 1))
+    and (x_end == end_of(diffed).0 or is_kept(diffed, x_end))
+}
+
 // Whether the two sides have equally many items, equal pair by pair.
 spec fn is_alike<T>(region: Region<T>, equal: Equality<T>) -> Bool {
   region.ours.size == region.theirs.size

@@ -10,7 +10,7 @@ part of myers
 // A side's kept pairs, as its diff has them and once it keeps the earliest items that it can. The
 // two matches at an index are the same pairs, so those have moved just if the matches differ. The
 // last match is empty, and marks the end of both sequences.
-data Pairing { diffed: List<plain.Match>, earliest: List<plain.Match> }
+internal data Pairing { diffed: List<plain.Match>, earliest: List<plain.Match> }
 
 // Our script and theirs.
 internal fn side_scripts<T>(
@@ -21,6 +21,8 @@ internal fn side_scripts<T>(
 ) -> (Script<T>, Script<T>) {
   spec our_diff = diff(base, ours, equal).runs
   spec their_diff = diff(base, theirs, equal).runs
+  spec our_pairs = keep_earliest(base, ours, equal, our_diff)
+  spec their_pairs = keep_earliest(base, theirs, equal, their_diff)
 
   claim terminates
   claim never panics except ["deep recursion"]
@@ -32,37 +34,42 @@ internal fn side_scripts<T>(
     identical(result.0.runs, our_diff) and identical(result.1.runs, their_diff)
   }
 
+  // In a part where at most one has edits, both are used just as they are.
+  claim every x: Int {
+    every x_end: Int {
+      if is_part(our_pairs, their_pairs, x, x_end)
+          and not (changes(our_diff, x, x_end) and changes(their_diff, x, x_end)) {
+        is_as_diffed(result.0.runs, our_diff, x, x_end)
+          and is_as_diffed(result.1.runs, their_diff, x, x_end)
+      }
+    }
+  }
+
   our_pairing = keep_earliest(base, ours, equal, diff(base, ours, equal).runs)
   their_pairing = keep_earliest(base, theirs, equal, diff(base, theirs, equal).runs)
   our_script = script_from_pieces(base, ours, equal, our_pairing.choose(their_pairing))
   their_script = script_from_pieces(base, theirs, equal, their_pairing.choose(our_pairing))
+  proof parts_are_as_diffed(
+    our_pairing,
+    their_pairing,
+    our_diff,
+    their_diff,
+    our_pairing.choose(their_pairing),
+    our_script.runs,
+  )
+  proof parts_are_as_diffed(
+    their_pairing,
+    our_pairing,
+    their_diff,
+    our_diff,
+    their_pairing.choose(our_pairing),
+    their_script.runs,
+  )
   proof if edits_in(our_diff) == 0 or edits_in(their_diff) == 0 {
-    if edits_in(our_diff) == 0 {
-      has_no_changes(our_diff)
-      unedited_is_quiet(our_pairing, our_diff, 0, 0, base.size, ours.size)
-    } else {
-      has_no_changes(their_diff)
-      unedited_is_quiet(their_pairing, their_diff, 0, 0, base.size, theirs.size)
-    }
-
-    quiet_is_as_diffed(
-      our_pairing,
-      their_pairing,
-      our_pairing.choose(their_pairing),
-      0,
-      0,
-      base.size,
-      ours.size,
-    )
-    quiet_is_as_diffed(
-      their_pairing,
-      our_pairing,
-      their_pairing.choose(our_pairing),
-      0,
-      0,
-      base.size,
-      theirs.size,
-    )
+    has_no_changes(if edits_in(our_diff) == 0 { our_diff } else { their_diff })
+    prove is_part(our_pairing, their_pairing, 0, base.size)
+    prove is_as_diffed(our_script.runs, our_diff, 0, base.size)
+    prove is_as_diffed(their_script.runs, their_diff, 0, base.size)
     same_pairs_same_runs(our_script.runs, our_diff, base, ours, equal, base.size, ours.size)
     same_pairs_same_runs(their_script.runs, their_diff, base, theirs, equal, base.size, theirs.size)
   }

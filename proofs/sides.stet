@@ -2,10 +2,6 @@
 
 part of myers
 
-spec fn piece_end(piece: plain.Match) -> (Int, Int) {
-  (piece.before_at + piece.size, piece.after_at + piece.size)
-}
-
 // Whether a match pairs item x of the base with item y of its side.
 spec fn holds(piece: plain.Match, x: Int, y: Int) -> Bool {
   piece.before_at <= x < piece_end(piece).0 and y - x == piece.after_at - piece.before_at
@@ -168,10 +164,6 @@ spec fn Pairing.is_aligned(self) -> Bool {
   }
 }
 
-spec fn Pairing.is_unmoved(self, at: Int) -> Bool {
-  0 <= at < min(@diffed.size, @earliest.size) and @diffed[at] == @earliest[at]
-}
-
 // Whether it has a script's pairs for base[..end], and each unmoved match finishes its run.
 spec fn Pairing.has_read<T>(self, runs: [Run<T>], end: Int) -> Bool {
   (every x: Int {
@@ -211,11 +203,6 @@ proof fn reads_on<T>(
   } by {
     holds_more(was.diffed, next.diffed, old_x, old_y, size, a, b)
   }
-}
-
-// Where the two sequences end.
-spec fn Pairing.end(self) -> (Int, Int) {
-  if @diffed.is_empty() { (0, 0) } else { piece_end(@diffed[@diffed.size - 1]) }
 }
 
 spec fn Pairing.is_whole(self) -> Bool {
@@ -318,44 +305,53 @@ proof fn same_total(pieces: [plain.Match], others: [plain.Match]) {
   }
 }
 
-// Whether the diff keeps this pair, and keeping the earliest items doesn't move it.
-spec fn Pairing.stays(self, x: Int, y: Int) -> Bool {
-  any at, piece in @diffed { @is_unmoved(at) and holds(piece, x, y) }
-}
-
-// Whether these items have such a pair on each side, or else the start or end of both sequences.
-spec fn Pairing.encloses(self, x: Int, y: Int, x_end: Int, y_end: Int) -> Bool {
-  x <= x_end
-    and ((x, y) == (0, 0) or @stays(x - 1, y - 1))
-    and ((x_end, y_end) == @end() or @stays(x_end, y_end))
-}
-
-proof fn unedited_is_quiet<T>(
-  own: Pairing,
-  runs: [Run<T>],
-  x: Size,
-  y: Size,
-  x_end: Size,
-  y_end: Size,
-) {
-  require own.is_of(runs), own.encloses(x, y, x_end, y_end), not changes(runs, x, x_end)
+proof fn unedited_is_quiet<T>(own: Pairing, runs: [Run<T>], x: Int, x_end: Int) {
+  require own.is_of(runs), own.encloses(x, x_end), not changes(runs, x, x_end)
   claim own.is_quiet(x, x_end)
 
-  prove (x, y) == (0, 0) or (any_holds(own.diffed, x - 1, y - 1) and has_pair(runs, x - 1, y - 1))
-  prove (x_end, y_end) == own.end()
-    or (any_holds(own.diffed, x_end, y_end) and has_pair(runs, x_end, y_end))
-
-  unedited_is_kept(runs, x, y, x_end, y_end)
+  stays_is_kept(own, runs, x - 1)
+  stays_is_kept(own, runs, x_end)
+  spec y = side_start(runs, x)
+  unedited_is_kept(runs, x, y, x_end, side_end(runs, x_end))
   if x == 0 {
     prove own.end() == (0, 0) or (has_pair(runs, 0, 0) and any_holds(own.diffed, 0, 0))
     prove own.diffed[0].before_at == 0 and own.diffed[0].after_at == 0 and own.is_unmoved(0)
     prove own.is_quiet_by(0, x, x_end)
   } else {
+    prove any_holds(own.diffed, x - 1, y - 1)
     prove every at, piece in own.diffed {
       if own.is_unmoved(at) and holds(piece, x - 1, y - 1) { own.is_quiet_by(at, x, x_end) }
     }
   }
 }
+
+proof fn stays_is_kept<T>(own: Pairing, runs: [Run<T>], x: Int) {
+  require own.is_of(runs)
+  claim if own.stays(x) { is_kept(runs, x) }
+
+  prove every piece in own.diffed {
+    if piece.before_at <= x < piece_end(piece).0 { is_kept(runs, x) }
+  } by {
+    if piece.before_at <= x < piece_end(piece).0 {
+      spec y = x - piece.before_at + piece.after_at
+      prove holds(piece, x, y) and any_holds(own.diffed, x, y) and has_pair(runs, x, y)
+    }
+  }
+}
+
+// Where a side has an item of the base that its script keeps.
+spec fn kept_at<T>(runs: [Run<T>], x: Int) -> Int? {
+  claim (result is not none) == is_kept(runs, x)
+  claim if result is some(y) { has_pair(runs, x, y) }
+
+  at = try runs.find_where(run => run.action is :keep and run.before_at <= x < run_end(run).0)
+  x - runs[at].before_at + runs[at].after_at
+}
+
+// Where a part starts in a side, and where it ends.
+spec fn side_start<T>(runs: [Run<T>], x: Int) -> Int { (kept_at(runs, x - 1) else -1) + 1 }
+
+spec fn side_end<T>(runs: [Run<T>], x_end: Int) -> Int { kept_at(runs, x_end) else end_of(runs).1 }
 
 // With no edits between two of its pairs, a script keeps all that's between them.
 proof fn unedited_is_kept<T>(runs: [Run<T>], x: Int, y: Int, x_end: Int, y_end: Int) {
@@ -376,12 +372,10 @@ proof fn quiet_is_as_diffed(
   other: Pairing,
   chosen: [plain.Match],
   x: Int,
-  y: Int,
   x_end: Int,
-  y_end: Int,
 ) {
   require own.is_whole(), own.has_chosen(other, chosen), chosen.size == own.diffed.size
-  require own.encloses(x, y, x_end, y_end), own.is_quiet(x, x_end) or other.is_quiet(x, x_end)
+  require own.encloses(x, x_end), own.is_quiet(x, x_end) or other.is_quiet(x, x_end)
   claim every a in x - 1..=x_end {
     every b: Int { any_holds(chosen, a, b) == any_holds(own.diffed, a, b) }
   }
@@ -391,7 +385,7 @@ proof fn quiet_is_as_diffed(
       or (is_clear_of(piece, x, x_end) and is_clear_of(own.diffed[at], x, x_end))
   } by {
     if not own.is_unmoved(at) {
-      moved_in_or_out(own, at, x, y, x_end, y_end)
+      moved_in_or_out(own, at, x, x_end)
       if x <= own.gap_start(at) and own.gap_end(at) <= x_end and other.is_quiet(x, x_end) {
         prove other.is_quiet(own.gap_start(at), own.gap_end(at))
       }
@@ -418,13 +412,62 @@ proof fn agree_between(pieces: [plain.Match], others: [plain.Match], x: Int, x_e
 }
 
 // No pair moves past an unmoved one.
-proof fn moved_in_or_out(own: Pairing, at: Int, x: Int, y: Int, x_end: Int, y_end: Int) {
-  require own.is_whole(),
-    own.encloses(x, y, x_end, y_end),
-    0 <= at < own.diffed.size,
-    not own.is_unmoved(at)
+proof fn moved_in_or_out(own: Pairing, at: Int, x: Int, x_end: Int) {
+  require own.is_whole(), own.encloses(x, x_end), 0 <= at < own.diffed.size, not own.is_unmoved(at)
   claim (is_clear_of(own.diffed[at], x, x_end) and is_clear_of(own.earliest[at], x, x_end))
     or (x <= own.gap_start(at) and own.gap_end(at) <= x_end and not own.is_quiet(x, x_end))
+}
+
+proof fn parts_are_as_diffed<T>(
+  own: Pairing,
+  other: Pairing,
+  own_diff: [Run<T>],
+  other_diff: [Run<T>],
+  chosen: [plain.Match],
+  runs: [Run<T>],
+) {
+  require own.is_of(own_diff), other.is_of(other_diff), keeps_just(runs, chosen)
+  require own.has_chosen(other, chosen), chosen.size == own.diffed.size
+  claim every x: Int {
+    every x_end: Int {
+      if is_part(own, other, x, x_end)
+          and not (changes(own_diff, x, x_end) and changes(other_diff, x, x_end)) {
+        is_as_diffed(runs, own_diff, x, x_end)
+      }
+    }
+  } by {
+    if is_part(own, other, x, x_end)
+        and not (changes(own_diff, x, x_end) and changes(other_diff, x, x_end)) {
+      part_is_as_diffed(own, other, own_diff, other_diff, chosen, runs, x, x_end)
+    }
+  }
+}
+
+proof fn part_is_as_diffed<T>(
+  own: Pairing,
+  other: Pairing,
+  own_diff: [Run<T>],
+  other_diff: [Run<T>],
+  chosen: [plain.Match],
+  runs: [Run<T>],
+  x: Int,
+  x_end: Int,
+) {
+  require own.is_of(own_diff), other.is_of(other_diff), keeps_just(runs, chosen)
+  require own.has_chosen(other, chosen), chosen.size == own.diffed.size
+  require own.encloses(x, x_end), other.encloses(x, x_end)
+  require not changes(own_diff, x, x_end) or not changes(other_diff, x, x_end)
+  claim is_as_diffed(runs, own_diff, x, x_end)
+
+  if changes(own_diff, x, x_end) {
+    unedited_is_quiet(other, other_diff, x, x_end)
+  } else {
+    unedited_is_quiet(own, own_diff, x, x_end)
+  }
+
+  quiet_is_as_diffed(own, other, chosen, x, x_end)
+  stays_is_kept(own, own_diff, x - 1)
+  stays_is_kept(own, own_diff, x_end)
 }
 
 // A script's pairs decide its runs.
@@ -449,12 +492,6 @@ proof fn same_pairs_same_runs<T>(
   }
 
   prove every at, run in runs { identical(run, others[at]) }
-}
-
-spec fn keep_the_same<T>(runs: [Run<T>], others: [Run<T>], x: Int, x_end: Int) -> Bool {
-  every a in x..x_end {
-    every b: Int { has_pair(runs, a, b) == has_pair(others, a, b) }
-  }
 }
 
 proof fn same_runs_up_to<T>(runs: [Run<T>], others: [Run<T>], x: Size, y: Size, count: Int) {
