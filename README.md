@@ -175,7 +175,7 @@ Of its hunks with headings, for any context from 0 up and any test:
 - If the test accepts no item of the first sequence, they're exactly what `hunks` gives.
 
 Of a merge, which works from one script for each side:
-- Each script turns the base into its side, with the fewest edits. If either side has no edits, they're the two scripts that `diff` gives.
+- Each script turns the base into its side, with the fewest edits. If either side has no edits, they're the two scripts that `diff` gives. And in a part where only one diff has edits, each keeps just the pairs that its diff does.
 - The regions cover each of the three sequences once, in order, and hold the items at their positions. None is empty in all three.
 - Both scripts keep an unchanged region, with no edit inside it. No two are neighbors, and no other region has a base item that both keep.
 - In a region of ours or of theirs, that side made a change and the other made none. It has only unchanged regions as neighbors.
@@ -183,6 +183,7 @@ Of a merge, which works from one script for each side:
 - In a conflict, the sides' items differ. Both sides made a change there, or in the shared items that were split off it.
 - In a merge with no conflicts, an edit of ours and one of theirs that overlap or touch lie wholly in one shared region, whose items are merged once.
 - `merged` fails just if there's a conflict, and `settled` just if there isn't exactly one choice for each. Otherwise you get their items for a region of theirs, your choice for a conflict, and our items for the rest.
+- In a part where only their diff has edits, each item that it inserts is merged exactly as they wrote it, and each that it keeps is exactly ours. Finding which items are fixed, and so where the parts are, is only tested.
 - If their script has no edits, you get exactly ours. If ours is the base itself and has no edits, you get exactly what applying their script gives.
 - `merge` ends, and doesn't panic unless the equality does, or the stack or memory runs out. `conflict_count`, `merged` and `settled` never panic.
 
@@ -199,7 +200,7 @@ proved.stet and the claims on the calls state these promises, in the terms of te
 
 ## What's only tested
 - The choice among equally short scripts. It's checked on examples, and keeping a common start and end on generated edits. `diff` is also compared with the plain search in plain.stet on every pair of short words, on generated edits and relations, and on the benchmark's load. Small limits make short sequences leap, go back to steps and replay, as long ones do.
-- That in a part where only they have edits, the items that they insert are merged exactly, and those that they keep are exactly ours. It's checked on generated repeats, with a mark on each item that the equality ignores.
+- That our edits elsewhere don't change which items are merged where only they have edits, if unchanged items that don't repeat lie between. It's checked on generated repeats, with a mark on each item that the equality ignores.
 - Which items of a merge are fixed, that each side keeps the earliest items just in the parts where both have edits, that a stretch which both sides changed makes at most one conflict, and how much is split off it. Merges are compared with a plain version that goes item by item, on every three short words and on generated edits and relations.
 - That the same insertion or deletion among repeats is merged once, if unchanged items that don't repeat separate it from the sides' other changes.
 - Time, by counting comparisons. That includes repeating items with over a thousand edits, which is enough to leap and replay, and what a merge compares beyond its two diffs.

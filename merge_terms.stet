@@ -69,7 +69,7 @@ spec fn keeps<T>(runs: [Run<T>], x: Int, y: Int, x_end: Int, y_end: Int) -> Bool
 }
 
 // Whether a script deletes any of the base's items in x..x_end, or inserts among or next to them.
-spec fn changes<T>(runs: [Run<T>], x: Int, x_end: Int) -> Bool {
+internal spec fn changes<T>(runs: [Run<T>], x: Int, x_end: Int) -> Bool {
   any run in runs {
     run.action is not :keep and x <= run.before_at and run_end(run).0 <= x_end
   }
@@ -125,6 +125,31 @@ spec fn is_as_diffed<T>(runs: [Run<T>], diffed: [Run<T>], x: Int, x_end: Int) ->
     and 0 <= x <= x_end <= end_of(diffed).0
     and (x == 0 or is_kept(diffed, x - 1))
     and (x_end == end_of(diffed).0 or is_kept(diffed, x_end))
+}
+
+// Whether a region has any of the base's items in x..x_end, or is among or next to them.
+spec fn touches<T>(region: Region<T>, x: Int, x_end: Int) -> Bool {
+  region.base_at <= x_end and x <= region_end(region).0
+}
+
+// Whether all that a region has of this part is either kept by both diffs, and so merged as ours,
+// or inserted by their diff and merged as theirs.
+internal spec fn follows_their_diff<T>(
+  region: Region<T>,
+  our_diff: [Run<T>],
+  their_diff: [Run<T>],
+  x: Int,
+  x_end: Int,
+) -> Bool {
+  if region.kind is :unchanged {
+    every at in max(x, region.base_at)..min(x_end, region_end(region).0) {
+      has_pair(our_diff, at, at - region.base_at + region.ours_at)
+        and has_pair(their_diff, at, at - region.base_at + region.theirs_at)
+    }
+  } else {
+    not touches(region, x, x_end)
+      or (region.kind is :theirs and inserts(their_diff, region.theirs_at, region_end(region).2))
+  }
 }
 
 // Whether the two sides have equally many items, equal pair by pair.

@@ -19,6 +19,7 @@ part proofs/merge
 part proofs/sides
 part proofs/one_sided
 part proofs/once
+part proofs/parts
 
 import ./lcs { Equality, common_suffix, cut, is_diagonal, lcs }
 import ./plain

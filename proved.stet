@@ -132,6 +132,40 @@ fn merge_once(base: [Int], ours: [Int], theirs: [Int], equal: Equality<Int>) -> 
   found.merged()
 }
 
+// In a part where we have no edits, their inserted items are in regions of theirs, and the kept
+// ones are unchanged. So the first are merged exactly as they wrote them, and the rest are exactly
+// ours.
+fn merge_their_part(
+  base: [Int],
+  ours: [Int],
+  theirs: [Int],
+  equal: Equality<Int>,
+  x: Int,
+  x_end: Int,
+) {
+  spec our_diff = diff(base, ours, equal).runs
+  spec their_diff = diff(base, theirs, equal).runs
+  spec our_pairs = myers.keep_earliest(base, ours, equal, our_diff)
+  spec their_pairs = myers.keep_earliest(base, theirs, equal, their_diff)
+  spec is_theirs =
+    myers.is_part(our_pairs, their_pairs, x, x_end) and not myers.changes(our_diff, x, x_end)
+
+  claim if is_theirs {
+    every region in merge(base, ours, theirs, equal).regions {
+      myers.follows_their_diff(region, our_diff, their_diff, x, x_end)
+    }
+  }
+
+  found = merge(base, ours, theirs, equal)
+  (our_script, their_script) = myers.side_scripts(base, ours, theirs, equal)
+  proof if is_theirs {
+    myers.gives_their_part(
+      found.regions, base, ours, theirs, our_script.runs, their_script.runs, our_diff, their_diff,
+      equal, x, x_end,
+    )
+  }
+}
+
 // If their script has no edits, the merge is exactly ours.
 fn merge_only_ours(base: [Int], ours: [Int], theirs: [Int], equal: Equality<Int>) -> List<Int> {
   claim if diff(base, theirs, equal).edit_count() == 0 { succeeds and result == ours }
@@ -171,6 +205,8 @@ pub fn with_any_relation(
   other: [Run<Int>],
   context: myers.Context,
   choices: [myers.Choice<Int>],
+  x: Int,
+  x_end: Int,
 ) {
   make_all_calls(
     before,
@@ -181,6 +217,8 @@ pub fn with_any_relation(
     other,
     context,
     choices,
+    x,
+    x_end,
   )
 }
 
@@ -194,6 +232,8 @@ fn make_all_calls(
   other: [Run<Int>],
   context: myers.Context,
   choices: [myers.Choice<Int>],
+  x: Int,
+  x_end: Int,
 ) {
   _ = apply_script(before, after, equal)
   _ = apply_both(before, after, equal, context)
@@ -203,6 +243,7 @@ fn make_all_calls(
   _ = count_edits(before, after, equal, other)
   settle_merge(before, after, theirs, equal, choices) catch _ {}
   _ = merge_once(before, after, theirs, equal) catch _ {}
+  merge_their_part(before, after, theirs, equal, x, x_end)
   _ = merge_only_ours(before, after, theirs, equal) catch _ {}
   _ = merge_only_theirs(before, theirs, equal) catch _ {}
 }

@@ -79,7 +79,7 @@ internal fn side_scripts<T>(
 
 // Moves each pair that these runs keep to the first base item that matches its side's, and then to
 // the first of the side's that matches that. No item is passed over twice, so the time is linear.
-fn keep_earliest<T>(base: [T], side: [T], equal: Equality<T>, runs: [Run<T>]) -> Pairing {
+internal fn keep_earliest<T>(base: [T], side: [T], equal: Equality<T>, runs: [Run<T>]) -> Pairing {
   proved require is_script(runs, base, side, equal, base.size, side.size) and is_tidy(runs)
   claim terminates
   claim never panics
