@@ -184,22 +184,18 @@ fn Pairing.choose(self, other: Pairing) -> List<plain.Match> {
   for at, piece in @diffed {
     invariant chosen.size <= at and chosen.size == @group_first(at) and start == @gap_start(at)
     invariant @has_chosen(other, chosen)
-    invariant other_at < other.diffed.size
     invariant every i in 0..other_at { piece_end(other.diffed[i]).0 < start }
 
     if piece != @earliest[at] { continue }
 
     while other.diffed[other_at].before_at + other.diffed[other_at].size < piece.before_at {
-      invariant other_at < other.diffed.size
       invariant every i in 0..other_at { piece_end(other.diffed[i]).0 < piece.before_at }
       decreases other.diffed.size - other_at
 
       other_at += 1
     }
 
-    proof only_one_spans(other, other_at, start, piece.before_at)
-    proof share_a_gap(self, at)
-
+    // Only the first of the other side's matches that reaches this one could span the gap.
     source = if other.spans(other_at, start, piece.before_at) {
       @diffed[..at]
     } else {

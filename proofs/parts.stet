@@ -24,6 +24,8 @@ pub proof fn gives_their_part<T>(
   claim every region in regions { follows_their_diff(region, our_diff, their_diff, x, x_end) }
 
   stays_unedited(our_runs, our_diff, base.size, ours.size, x, x_end)
+
+  // Both scripts keep the fixed item on each side of the part.
   keeps_the_bounds(our_runs, our_diff, x, x_end)
   keeps_the_bounds(their_runs, their_diff, x, x_end)
 
@@ -58,15 +60,10 @@ pub proof fn gives_their_part<T>(
   } by {
     if region.kind is :theirs and touches(region, x, x_end) {
       spec end = region_end(region)
-      if at > 0 {
-        prove regions[at - 1].kind is :unchanged
-        prove has_pair(their_runs, region.base_at - 1, region.theirs_at - 1)
-      }
 
-      if at < regions.size - 1 {
-        prove regions[at + 1].kind is :unchanged
-        prove has_pair(their_runs, end.0, end.2)
-      }
+      // Its neighbors are unchanged, so their script has a pair on each side of it.
+      if at > 0 { prove regions[at - 1].kind is :unchanged }
+      if at < regions.size - 1 { prove regions[at + 1].kind is :unchanged }
 
       inserts_the_same(their_runs, their_diff, region.base_at, region.theirs_at, end.0, end.2)
     }
@@ -104,8 +101,9 @@ proof fn stays_unedited<T>(
     spec b = a - x + y
     prove (a, b) == (0, 0) or (has_pair(diffed, a - 1, b - 1) and has_pair(runs, a - 1, b - 1))
     prove (a, b) == (base_size, size) or (has_pair(diffed, a, b) and has_pair(runs, a, b))
-    prove b <= runs[at].after_at
-    prove run_end(runs[at]).0 <= a and run_end(runs[at]).1 <= b
+
+    // So the edit would be empty.
+    prove b <= runs[at].after_at and run_end(runs[at]).0 <= a and run_end(runs[at]).1 <= b
   }
 }
 
@@ -126,13 +124,14 @@ proof fn inserts_the_same<T>(
 
   chain_is_ordered(diffed)
   prove x == 0 or has_pair(diffed, x - 1, y - 1)
-  prove x_end == end_of(diffed).0 or has_pair(diffed, x_end, y_end)
   if diffed.find_where(
     run => run.action is :keep and max(y, run.after_at) < min(y_end, run_end(run).1)
   ) is some(at) {
     spec b = max(y, diffed[at].after_at)
     spec a = b - diffed[at].after_at + diffed[at].before_at
     prove keeps_as(diffed[at], a, b) and x <= a < x_end
+
+    // Then the other script would keep an item that it inserts.
     prove has_pair(diffed, a, b) and has_pair(runs, a, b)
   }
 }

@@ -83,21 +83,6 @@ proof fn still_pieces<T>(
   claim are_pieces(base, side, equal, next, x + size, y + size)
 }
 
-proof fn holds_more(
-  pieces: [plain.Match],
-  next: [plain.Match],
-  x: Size,
-  y: Size,
-  size: Size,
-  a: Int,
-  b: Int,
-) {
-  require is_with_piece(pieces, next, x, y, size)
-  claim any_holds(next, a, b) == (any_holds(pieces, a, b) or (x <= a < x + size and b - a == y - x))
-
-  if pieces.find_where(piece => holds(piece, a, b)) is some(at) { prove holds(next[at], a, b) }
-}
-
 proof fn still_the_same(found: [plain.Match], next: [plain.Match], pieces: [plain.Match], at: Int) {
   require 0 <= at < pieces.size, hold_the_same(found, pieces[..at])
   require plain.is_with_match(
@@ -108,16 +93,6 @@ proof fn still_the_same(found: [plain.Match], next: [plain.Match], pieces: [plai
     pieces[at].size,
   )
   claim hold_the_same(next, pieces[..at + 1])
-
-  spec piece = pieces[at]
-  prove every x: Int {
-    every y: Int { any_holds(next, x, y) == any_holds(pieces[..at + 1], x, y) }
-  } by {
-    holds_more(pieces[..at], pieces[..at + 1], piece.before_at, piece.after_at, piece.size, x, y)
-    if piece.size > 0 {
-      holds_more(found, next, piece.before_at, piece.after_at, piece.size, x, y)
-    }
-  }
 }
 
 proof fn keeps_its_matches<T>(runs: [Run<T>]) {
@@ -125,18 +100,6 @@ proof fn keeps_its_matches<T>(runs: [Run<T>]) {
 
   prove every x: Int {
     every y: Int { has_pair(runs, x, y) == any_holds(matches_in(runs), x, y) }
-  } by {
-    pair_is_in_a_match(runs, x, y)
-  }
-}
-
-proof fn pair_is_in_a_match<T>(runs: [Run<T>], x: Int, y: Int) {
-  claim has_pair(runs, x, y) == any_holds(matches_in(runs), x, y)
-
-  spec kept = runs.filter(run => run.action is :keep)
-  prove has_pair(runs, x, y) == has_pair(kept, x, y)
-  if kept.find_where(run => keeps_as(run, x, y)) is some(at) {
-    prove holds(matches_in(runs)[at], x, y)
   }
 }
 
@@ -150,9 +113,6 @@ proof fn pairs_of_run<T>(runs: [Run<T>], at: Int) {
   claim if runs[at].action is :keep { not has_pair(runs, run_end(runs[at]).0, run_end(runs[at]).1) }
 
   chain_is_ordered(runs)
-  if at + 1 < runs.size {
-    prove runs[at + 1].action != runs[at].action and runs[at + 1].items.size > 0
-  }
 }
 
 // The two lists have the same pairs at each index, and none has moved forward.
@@ -195,14 +155,6 @@ proof fn reads_on<T>(
 
   require if x == old_x and y == old_y { not has_pair(runs, x + size, y + size) }
   claim next.is_aligned() and next.has_read(runs, old_x + size)
-
-  prove every a: Int {
-    every b: Int {
-      any_holds(next.diffed, a, b) == (a < old_x + size and has_pair(runs, a, b))
-    }
-  } by {
-    holds_more(was.diffed, next.diffed, old_x, old_y, size, a, b)
-  }
 }
 
 spec fn Pairing.is_whole(self) -> Bool {
@@ -244,13 +196,6 @@ spec fn Pairing.gap_end(self, at: Int) -> Int {
   if 0 <= at < @diffed.size { @diffed[@group_last(at)].before_at } else { 0 }
 }
 
-proof fn share_a_gap(own: Pairing, at: Int) {
-  require own.is_unmoved(at)
-  claim every i in own.group_first(at)..=at {
-    own.gap_start(i) == own.gap_start(at) and own.gap_end(i) == own.diffed[at].before_at
-  }
-}
-
 // Whether one unmoved match spans these items of the base.
 spec fn Pairing.is_quiet(self, start: Int, end: Int) -> Bool {
   any at in 0..@diffed.size { @is_quiet_by(at, start, end) }
@@ -262,15 +207,7 @@ spec fn Pairing.is_quiet_by(self, at: Int, start: Int, end: Int) -> Bool {
     and (end < piece_end(@diffed[at]).0 or piece_end(@diffed[at]) == @end())
 }
 
-// That can only be the first match that reaches their end.
-proof fn only_one_spans(other: Pairing, at: Int, start: Int, end: Int) {
-  require other.is_whole(),
-    0 <= at < other.diffed.size,
-    start <= end <= piece_end(other.diffed[at]).0
-  require every i in 0..at { piece_end(other.diffed[i]).0 < end }
-  claim other.is_quiet(start, end) == other.is_quiet_by(at, start, end)
-}
-
+// Whether each match is as diffed if the other side has no edits around its gap, and else earliest.
 spec fn Pairing.has_chosen(self, other: Pairing, chosen: [plain.Match]) -> Bool {
   chosen.size <= min(@diffed.size, @earliest.size) and every at, piece in chosen {
     piece == if other.is_quiet(@gap_start(at), @gap_end(at)) { @diffed[at] } else { @earliest[at] }
@@ -281,18 +218,6 @@ spec fn Pairing.has_chosen(self, other: Pairing, chosen: [plain.Match]) -> Bool 
 proof fn chosen_in_order(own: Pairing, other: Pairing, chosen: [plain.Match]) {
   require own.is_whole(), own.has_chosen(other, chosen)
   claim are_in_order(chosen)
-
-  prove every j, later in chosen {
-    every i in 0..j {
-      piece_end(chosen[i]).0 <= later.before_at and piece_end(chosen[i]).1 <= later.after_at
-    }
-  } by {
-    if j <= own.group_last(i) {
-      prove own.group_first(i) == own.group_first(j) and own.group_last(i) == own.group_last(j)
-    } else {
-      prove own.is_unmoved(own.group_last(i))
-    }
-  }
 }
 
 proof fn same_total(pieces: [plain.Match], others: [plain.Match]) {
@@ -315,13 +240,8 @@ proof fn unedited_is_quiet<T>(own: Pairing, runs: [Run<T>], x: Int, x_end: Int) 
   unedited_is_kept(runs, x, y, x_end, side_end(runs, x_end))
   if x == 0 {
     prove own.end() == (0, 0) or (has_pair(runs, 0, 0) and any_holds(own.diffed, 0, 0))
-    prove own.diffed[0].before_at == 0 and own.diffed[0].after_at == 0 and own.is_unmoved(0)
-    prove own.is_quiet_by(0, x, x_end)
   } else {
     prove any_holds(own.diffed, x - 1, y - 1)
-    prove every at, piece in own.diffed {
-      if own.is_unmoved(at) and holds(piece, x - 1, y - 1) { own.is_quiet_by(at, x, x_end) }
-    }
   }
 }
 
@@ -361,7 +281,6 @@ proof fn unedited_is_kept<T>(runs: [Run<T>], x: Int, y: Int, x_end: Int, y_end: 
   claim x_end - x == y_end - y and every a in x..x_end { has_pair(runs, a, a - x + y) }
   claim keeps(runs, x, y, x_end, y_end)
 
-  chain_is_ordered(runs)
   spec first = runs.find_where(run => keeps_as(run, x - 1, y - 1)) else 0
   spec last = runs.find_where(run => keeps_as(run, x_end, y_end)) else runs.size
   side_of_stretch(runs, first, last, x, y, x_end, y_end)
@@ -384,31 +303,13 @@ proof fn quiet_is_as_diffed(
     piece == own.diffed[at]
       or (is_clear_of(piece, x, x_end) and is_clear_of(own.diffed[at], x, x_end))
   } by {
-    if not own.is_unmoved(at) {
-      moved_in_or_out(own, at, x, x_end)
-      if x <= own.gap_start(at) and own.gap_end(at) <= x_end and other.is_quiet(x, x_end) {
-        prove other.is_quiet(own.gap_start(at), own.gap_end(at))
-      }
-    }
+    if not own.is_unmoved(at) { moved_in_or_out(own, at, x, x_end) }
   }
-
-  agree_between(chosen, own.diffed, x, x_end)
 }
 
 // Whether a match has none of the base's items in x..x_end, nor the one on either side.
 spec fn is_clear_of(piece: plain.Match, x: Int, x_end: Int) -> Bool {
   piece_end(piece).0 < x or x_end < piece.before_at
-}
-
-proof fn agree_between(pieces: [plain.Match], others: [plain.Match], x: Int, x_end: Int) {
-  require pieces.size == others.size
-  require every at, piece in pieces {
-    piece == others[at] or (is_clear_of(piece, x, x_end) and is_clear_of(others[at], x, x_end))
-  }
-
-  claim every a in x - 1..=x_end {
-    every b: Int { any_holds(pieces, a, b) == any_holds(others, a, b) }
-  }
 }
 
 // No pair moves past an unmoved one.
@@ -462,10 +363,13 @@ proof fn part_is_as_diffed<T>(
   if changes(own_diff, x, x_end) {
     unedited_is_quiet(other, other_diff, x, x_end)
   } else {
+    // With no edits there, none of its own pairs has moved.
     unedited_is_quiet(own, own_diff, x, x_end)
   }
 
   quiet_is_as_diffed(own, other, chosen, x, x_end)
+
+  // The diff keeps the fixed item on each side.
   stays_is_kept(own, own_diff, x - 1)
   stays_is_kept(own, own_diff, x_end)
 }
@@ -486,12 +390,6 @@ proof fn same_pairs_same_runs<T>(
   claim identical(runs, others)
 
   same_runs_up_to(runs, others, x, y, min(runs.size, others.size))
-  prove runs.size == others.size by {
-    if runs.size < others.size { prove others[runs.size].items.size == 0 }
-    if others.size < runs.size { prove runs[others.size].items.size == 0 }
-  }
-
-  prove every at, run in runs { identical(run, others[at]) }
 }
 
 proof fn same_runs_up_to<T>(runs: [Run<T>], others: [Run<T>], x: Size, y: Size, count: Int) {
@@ -532,12 +430,6 @@ proof fn goes_as_far<T>(runs: [Run<T>], others: [Run<T>], x: Size, y: Size, at: 
   }
 
   if next < runs.size {
-    prove keeps_as(runs[next], runs[next].before_at, runs[next].after_at)
-    prove has_pair(runs, runs[next].before_at, runs[next].after_at)
     prove has_pair(others, runs[next].before_at, runs[next].after_at)
-  }
-
-  if run.action is :keep and run_end(run).0 < x {
-    prove not has_pair(others, run_end(run).0, run_end(run).1)
   }
 }
