@@ -193,7 +193,7 @@ Of the other calls:
 
 Where the proofs stop:
 - In a merge, a side's changes and edits mean those of its script, which may not be what its author did. So **it isn't proved that a change which both authors made is merged once.** That needs both scripts to put it in the same place, and they don't always, as the limits under "Merging" show.
-- They're checked for sequences of Int, of any length, with any relation as the equality and any set of items as the headings. Other types run the same generic code. A claim on your own function that calls `diff` or `merge` has them checked for your type, but only those that it rests on. That takes a minute or so, and needs an equality that can't panic. test/claims.sh has an example.
+- They're checked for sequences of Int, of any length, with any relation as the equality and any set of items as the headings. Other types run the same generic code. A claim on your own function that calls `diff` or `merge` has them checked for your type, but only those that it rests on. That takes a minute or so, and needs an equality that can't panic. slow/claims.sh has an example.
 - They don't say which of the equally short scripts you get, or how much time, memory or stack any call takes. Since the stack's depth isn't proved, a program under `must not panic` can't call `diff` or `merge`. One under `must only panic explicitly` can.
 
 proved.stet and the claims on the calls state these promises, in the terms of terms.stet, merge_terms.stet and lcs.stet. proofs/ has the reasons.
@@ -207,4 +207,4 @@ proved.stet and the claims on the calls state these promises, in the terms of te
 - That a test for headings is only given items of the first sequence, and each at most twice.
 - Memory, by measuring whole diffs of up to four million items or 300,000 edits, hunks with headings for four million, and two merges of four million, one of them all repeats (test/memory.sh). Each is allowed 8 MB, and 300 bytes for each edit.
 - Which failure `apply_hunks` reports, and the numbers in a failure.
-- That the package compiles once it's added to a program (test/install.sh), and that a claim there can rest on `diff`, `hunks_with_headings` or `merge` (test/claims.sh). test/readme.sh runs the examples of headings and a merge above.
+- That the package compiles once it's added to a program (test/install.sh), and that a claim there can rest on `diff`, `hunks_with_headings` or `merge` (slow/claims.sh). test/readme.sh runs the examples of headings and a merge above.
