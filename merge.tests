@@ -120,6 +120,15 @@ test "each conflict takes exactly one choice" {
   expect "{WrongChoiceCount { expected: 2, actual: 1 }}" == "the merge needs 2 choices, and not 1"
 }
 
+test "a failure's message counts one conflict or choice, or none" {
+  found = merge_bytes("abc", "aXc", "aYc")
+  expect found.merged() fails conflicts
+    and "{conflicts}" == "the merge has 1 conflict, starting at 1 in the base"
+  expect found.settled([]) fails too_few and "{too_few}" == "the merge needs 1 choice, and not 0"
+  expect merge_bytes("ab", "Xab", "abY").settled([:ours]) fails too_many
+    and "{too_many}" == "the merge needs 0 choices, and not 1"
+}
+
 test "our items are used wherever the equality can't tell them from theirs" {
   found =
     merge("abcd".bytes, "AbXd".bytes, "aBxdE".bytes, (a, b) => a.lower_ascii() == b.lower_ascii())
@@ -204,6 +213,30 @@ test "the same insertion in different places is two changes" {
 
 test "removing different ones of the same repeats counts as one change" {
   expect merged_text("a---b", "a--b", "a--b") == "a--b"
+}
+
+test "replacing different ones of the same repeats adds an item" {
+  expect merged_text("00000000", "01000000", "00000010") == "010000010"
+}
+
+test "a change that both sides made is doubled if one script doesn't do what its author did" {
+  expect merged_text("A--B--", "A--B--C--", "B--C--") == "B--C--C--"
+}
+
+test "an item that both sides move can appear twice" {
+  expect merged_text("1234567", "4123567", "1235674") == "41235674"
+}
+
+test "if they move or delete an item, an edit of ours that the equality ignores is lost" {
+  expect merge_letters("abc", "Abc", "bca").merged() == "bca".bytes
+  expect merge_letters("abc", "Abc", "bc").merged() == "bc".bytes
+}
+
+test "settling a needless conflict can give what neither side wrote" {
+  found = merge_bytes("-bdaabad", "X-adaa", "-adaa")
+  expect found.conflict_count() == 2
+  expect found.settled([:ours, :ours]) == "X-adaa".bytes
+  expect found.settled([:theirs, :theirs]) == "X-adada".bytes
 }
 
 test "the same rewrite can be a conflict if the two diffs keep different items" {

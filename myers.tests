@@ -118,6 +118,11 @@ test "an item that isn't equal to itself is replaced" {
   expect script.apply(numbers)[1].is_nan()
 }
 
+test "an equality can accept everything, or nothing" {
+  expect shown(diff("abc".bytes, "xy".bytes, (_, _) => true).runs) == "=ab -c"
+  expect shown(diff("ab".bytes, "ab".bytes, (_, _) => false).runs) == "-ab +ab"
+}
+
 unique type Ticket { id: Int }
 
 test "items that can't be copied can be compared" {
@@ -133,6 +138,10 @@ type Gauge { id: Int, counter: Counter }
 test "items that have to stay on one thread can be compared" {
   gauges = [Gauge { id: 1, counter: Counter { count: 0 } }]
   expect diff(gauges, gauges, (a, b) => a.id == b.id).edit_count() == 0
+}
+
+test "a script is applied by position, whatever the items are" {
+  expect diff_bytes("abc", "abd").apply("xyz") == "xyd".bytes
 }
 
 test "a script refuses a sequence of another size" {
@@ -267,6 +276,14 @@ test "all the hunks give what the script does, for any relation" (
   expect apply_hunks(before, script.hunks(context)) == script.apply(before)
 }
 
+test "hunks are applied by position, whatever the items are" {
+  expect apply_hunks("xyz".bytes, diff_bytes("abc", "abd").hunks(1)) == "xyd".bytes
+}
+
+test "an empty list of hunks gives back a sequence of any size" {
+  expect apply_hunks("wxyz".bytes, diff_bytes("abc", "abd").hunks(1)[..0]) == "wxyz".bytes
+}
+
 test "a hunk that's left out leaves its items as they were" {
   before = "a12345b12345c"
   hunks = diff_bytes(before, "12345BB12345CCC").hunks(each(0..=2))
@@ -295,6 +312,11 @@ test "hunks from different scripts can be applied together, unless they touch" {
     expected: 9,
     actual: 8,
   }
+}
+
+test "hunks from different scripts can apply a shared change twice" {
+  (ours, theirs) = (diff_bytes("ab-cd", "Xb-F-cd"), diff_bytes("ab-cd", "ab-F-cd"))
+  expect apply_hunks("ab-cd".bytes, ours.hunks(0) + theirs.hunks(0)) == "Xb-F-F-cd".bytes
 }
 
 // A script's hunk, with the part of its second sequence that it stands for.
