@@ -1,6 +1,11 @@
 import sim
 import tasks
-import ./model { Digit, Judge, PlainJudge, all_words, edited_pair, related }
+import ./helpers { diff_bytes, expect_rows, rows_of, shown }
+import ./inputs {
+  Digit, Gauge, Judge, PlainJudge, Ticket, all_words, count_from, edited_pair, is_same_letter,
+  pair_from, related,
+}
+import ./model { plain_hunks }
 
 fn is_capital(item: u8) -> Bool { item is 'A'..='Z' }
 
@@ -56,12 +61,12 @@ test "a hunk with a heading can be applied by itself" {
 }
 
 test "a kept item is a heading or not as it is in the first sequence" {
-  script = diff("abCdef".bytes, "aBcdE1".bytes, (a, b) => a.lower_ascii() == b.lower_ascii())
+  script = diff("abCdef".bytes, "aBcdE1".bytes, is_same_letter)
   expect described(script.hunks_with_headings(0, is_capital)) == "2,2 4,4 =Cde -f +1"
 }
 
 test "sequences with no edits have no hunks, whatever their headings" {
-  script = diff("Ab".bytes, "aB".bytes, (a, b) => a.lower_ascii() == b.lower_ascii())
+  script = diff("Ab".bytes, "aB".bytes, is_same_letter)
   expect script.hunks_with_headings(0, is_capital).is_empty()
   expect headed("", "", 3) == ""
 }
@@ -79,7 +84,7 @@ test "items that can't be copied, or have to stay on one thread, can be headings
   ticket_script = diff(tickets, tickets[..1], (a, b) => a.id == b.id)
   expect ticket_script.hunks_with_headings(0, ticket => ticket.id == 1)[0].before_size == 2
 
-  gauges = List.filled_by(2, id => Gauge { id, counter: Counter { count: 0 } })
+  gauges = List.filled_by(2, id => Gauge(id))
   gauge_script = diff(gauges, gauges[..1], (a, b) => a.id == b.id)
   expect gauge_script.hunks_with_headings(0, gauge => gauge.id == 0)[0].before_size == 2
 }

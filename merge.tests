@@ -1,5 +1,10 @@
 import random
-import ./model { Digit, Judge, PlainJudge, PlainRegion, Side, all_words, plain_merge, related }
+import ./helpers { comparisons }
+import ./inputs {
+  Digit, Gauge, Judge, PlainJudge, Ticket, all_words, count_from, edited, have_same_ten,
+  is_same_letter, related,
+}
+import ./model { PlainRegion, Side, plain_merge }
 
 fn merge_bytes(base: Str, ours: Str, theirs: Str) -> Merge<u8> {
   merge(base.bytes, ours.bytes, theirs.bytes, (a, b) => a == b)
@@ -130,8 +135,7 @@ test "a failure's message counts one conflict or choice, or none" {
 }
 
 test "our items are used wherever the equality can't tell them from theirs" {
-  found =
-    merge("abcd".bytes, "AbXd".bytes, "aBxdE".bytes, (a, b) => a.lower_ascii() == b.lower_ascii())
+  found = merge("abcd".bytes, "AbXd".bytes, "aBxdE".bytes, is_same_letter)
   expect found.merged() == "AbXdE".bytes
   expect merge([10], [20], [21], is_same_or_next).merged() == [20]
 }
@@ -242,8 +246,6 @@ test "settling a needless conflict can give what neither side wrote" {
 test "the same rewrite can be a conflict if the two diffs keep different items" {
   expect merged_text("-bdaabad", "X-adaa", "-adaa") fails Conflicts { .. }
 }
-
-fn is_same_letter(a: u8, b: u8) -> Bool { a.lower_ascii() == b.lower_ascii() }
 
 test "a shared insertion among repeats has our items" {
   expect merge("ab-cd".bytes, "Xb-F-cd".bytes, "ab-f-cd".bytes, is_same_letter).merged()
@@ -398,22 +400,13 @@ test "any relation gives the regions of the plain version" (
   expect_plain_merge(base, ours, theirs, (a, b) => related(relation, a, b))
 }
 
-// Deletes, replaces or inserts before about one item in four. New items start at `first_new`.
-fn edited(edit rng: random.Rng, items: [u8], first_new: u8, kinds: Int) -> List<u8> {
-  items.flat_map(item => match rng.below(12) {
-    0 => []
-    1 => [first_new + u8(rng.below(kinds))]
-    2 => [first_new + u8(rng.below(kinds)), item]
-    else => [item]
-  })
-}
-
 // Unrelated sequences are mostly one conflict, but these have many regions of every kind.
 test "edited versions have the regions of the plain version" (seed: u32, relation: u16) {
   var rng = random.new(seed)
   base = List.filled_by(rng.below(40), _ => u8(rng.below(4)))
-  ours = edited(edit rng, base, 0, 4)
-  theirs = edited(edit rng, if rng.below(2) == 0 { base } else { ours }, 0, 4)
+  ours = edited(edit rng, base, one_in: 4, first_new: 0, kinds: 4)
+  theirs =
+    edited(edit rng, if rng.below(2) == 0 { base } else { ours }, one_in: 4, first_new: 0, kinds: 4)
   expect_plain_merge(base, ours, theirs, (a, b) => a == b)
   expect_plain_merge(base, ours, theirs, (a, b) => a == b or related(relation, a, b))
 }
@@ -422,7 +415,8 @@ test "edited versions have the regions of the plain version" (seed: u32, relatio
 test "a clean merge has both sides' insertions, and neither's deletions" (seed: u32) {
   var rng = random.new(seed)
   base = List.filled_by(12, i => u8(i))
-  (ours, theirs) = (edited(edit rng, base, 100, 3), edited(edit rng, base, 200, 3))
+  ours = edited(edit rng, base, one_in: 4, first_new: 100, kinds: 3)
+  theirs = edited(edit rng, base, one_in: 4, first_new: 200, kinds: 3)
   merged = merge(base, ours, theirs, (a, b) => a == b).merged() catch _ { return }
 
   expect merged.filter(item => item < 100)
@@ -479,7 +473,12 @@ test "where only they edit, their inserted items are theirs and the kept ones ou
   for section in 1..=5 {
     (before, after) = edited_repeats(edit rng)
     (we_edit, they_edit) = (rng.below(2) == 0, rng.below(3) > 0)
-    their_edit = if we_edit { after } else { edited(edit rng, after, 0, 4) }
+    their_edit = if we_edit {
+      after
+    } else {
+      edited(edit rng, after, one_in: 4, first_new: 0, kinds: 4)
+    }
+
     base += before + ending_of(section)
     ours += (if we_edit { after } else { before }) + ending_of(section)
     theirs += (if they_edit { their_edit } else { before }) + ending_of(section)
@@ -514,14 +513,12 @@ test "if only one side has edits, the merge is that side's" (base: List<Digit>, 
     == diff(tens, side, have_same_ten).apply(tens)
 }
 
-fn have_same_ten(a: u8, b: u8) -> Bool { a / 10 == b / 10 }
-
 test "items that can't be copied, or have to stay on one thread, have regions" {
   (none_left, tickets) = (List<Ticket>(), [Ticket { id: 1 }, Ticket { id: 2 }])
   found = merge(tickets, tickets[1..], none_left, (a, b) => a.id == b.id)
   expect found.conflict_count() == 1 and found.regions[0].ours[0].id == 2
 
-  gauges = [Gauge { id: 1, counter: Counter { count: 0 } }]
+  gauges = [Gauge(1)]
   expect merge(gauges, gauges, gauges, (a, b) => a.id == b.id).regions[0].kind is :unchanged
 }
 

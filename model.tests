@@ -1,10 +1,6 @@
-// The slow, plain versions and the inputs that the other tests share. Nothing here calls the
-// package.
+// The slow, plain versions that the tests compare the package with. Nothing here calls the package.
 
-import random
-
-// With so few values, generated sequences have many ways to line up.
-pub type Digit = u8 where it <= 3
+import ./myers { Action }
 
 // The length of a longest common subsequence, by the textbook's table.
 pub fn table_lcs<T>(before: [T], after: [T], equal: fn(T, T) -> Bool) -> Int {
@@ -22,77 +18,41 @@ pub fn table_lcs<T>(before: [T], after: [T], equal: fn(T, T) -> Bool) -> Int {
   lengths[before.size][after.size]
 }
 
-// Any relation between digits, with a bit for each pair. Most aren't symmetric, transitive or
-// reflexive.
-pub fn related(relation: u16, a: Digit, b: Digit) -> Bool { (relation >> (a * 4 + b)) & 1 == 1 }
+expect table_lcs("abcabba".bytes, "cbabac".bytes, (a, b) => a == b) == 4
 
-// Every word of up to `longest` letters.
-pub fn all_words(letters: [u8], longest: Size) -> List<List<u8>> {
-  var words: List<List<u8>> = [[]], at = 0
-  while words[at].size < longest {
-    for letter in letters { words.push(words[at] + [letter]) }
-    at += 1
+// One item of a script.
+pub data Row { action: Action, x: Int, y: Int, item: u8 }
+
+// Whether each row is on the way from some change's heading to that change.
+fn heading_rows(rows: [Row], is_heading: fn(u8) -> Bool) -> List<Bool> {
+  var marks = List.filled(rows.size, false)
+  for at, row in rows {
+    starts_change = row.action is not :keep and (at == 0 or rows[at - 1].action is :keep)
+    if not starts_change { continue }
+
+    heading = rows[..at + 1].find_last_where(
+      other => other.action is not :insert and is_heading(other.item)
+    )
+    for between in (heading else at)..at { marks[between] = true }
   }
 
-  words
+  marks
 }
 
-// A sequence of up to `longest` items, and what it becomes when blocks are inserted, deleted,
-// replaced, moved and repeated. The seed also decides how often items recur, from always to never.
-pub fn edited_pair(seed: u32, longest: Size) -> (List<Int>, List<Int>) {
-  var rng = random.new(seed)
-  recurring = rng.below(6)
-  before = any_items(edit rng, rng.below(longest + 1), recurring)
-  largest = 1 + rng.below(20)
-
-  var after = copy before
-  for _ in 0..rng.below(2 + longest / 16) {
-    start = rng.below(after.size + 1)
-    end = min(after.size, start + 1 + rng.below(largest))
-    block = copy after[start..end]
-    kind = rng.below(6)
-    if kind < 3 { after.remove_range(start, end) }
-    at = if kind is 2 | 3 { rng.below(after.size + 1) } else { start }
-    match kind {
-      0 => {}
-      1 | 5 => after.replace_range(at, at, any_items(edit rng, 1 + rng.below(largest), recurring))
-      else => after.replace_range(at, at, block)
-    }
+// A row is shown if it's within `context` rows of a change or on the way from its heading, and
+// neighboring rows are shown together.
+pub fn plain_hunks(rows: [Row], context: Int, is_heading: fn(u8) -> Bool) -> List<List<Row>> {
+  is_on_the_way = heading_rows(rows, is_heading)
+  var hunks = List<List<Row>>(), was_shown = false
+  for at, row in rows {
+    nearby = rows[max(0, at - context)..min(rows.size, at + context + 1)]
+    is_shown = is_on_the_way[at] or nearby.any(other => other.action is not :keep)
+    if is_shown and not was_shown { hunks.push([]) }
+    if is_shown { hunks[hunks.size - 1].push(row) }
+    was_shown = is_shown
   }
 
-  (before, after)
-}
-
-// Of every five items, about `recurring` are from a set of three.
-fn any_items(edit rng: random.Rng, size: Size, recurring: Int) -> List<Int> {
-  List.filled_by(size, _ => rng.below(if rng.below(5) < recurring { 3 } else { 1 << 30 }))
-}
-
-// The equality has to be pure, so it can't count its own calls, but a test records a port's.
-pub port Judge {
-  same(a: Int, b: Int) pure -> Bool
-}
-
-pub data PlainJudge {}
-
-pub PlainJudge is Judge {
-  fn same(self, a: Int, b: Int) -> Bool { a == b }
-}
-
-// A sequence whose items repeat with some period, and what it becomes with `changes` insertions and
-// as many deletions. Many diagonals then have long stretches that match, which is the hard case.
-pub fn repeating_pair(
-  seed: u32,
-  size: Size,
-  period: Size,
-  changes: Size,
-) -> (List<Int>, List<Int>) {
-  var rng = random.new(seed)
-  before = List.filled_by(size, i => i % period)
-  var after = copy before
-  for _ in 0..changes { after.insert(rng.below(after.size), rng.below(period + 1)) }
-  for _ in 0..changes { _ = after.remove(rng.below(after.size)) }
-  (before, after)
+  hunks
 }
 
 // One side of a merge, and where it has each item of the base that its script keeps.
@@ -233,6 +193,3 @@ fn plain_stretch(
     PlainRegion { kind: "shared", start: last, end },
   ].filter(region => region.start != region.end)
 }
-
-expect table_lcs("abcabba".bytes, "cbabac".bytes, (a, b) => a == b) == 4
-expect all_words("ab", 3).size == 15

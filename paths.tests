@@ -1,4 +1,4 @@
-import ./model { edited_pair }
+import ./inputs { edited_pair }
 
 test "a leap gives the frontier that as many steps do" (seed: u32, early: u8, steps: u8) {
   (before, after) = edited_pair(seed, 200)

@@ -1,5 +1,6 @@
 import random
-import ./model { Digit, all_words, related, table_lcs }
+import ./inputs { Digit, all_words, related }
+import ./model { table_lcs }
 
 fn expect_longest<T>(before: [T], after: [T], equal: fn(T, T) -> Bool) {
   found = matches(before, after, equal)

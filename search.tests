@@ -1,5 +1,5 @@
 import random
-import ./model { Digit, Judge, PlainJudge, all_words, edited_pair, related, repeating_pair }
+import ./inputs { Digit, Judge, PlainJudge, all_words, edited_pair, related, repeating_pair }
 
 // Each of these takes a short sequence down paths that usually only a long one goes.
 const tunings: List<Tuning> = [
