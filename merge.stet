@@ -200,16 +200,14 @@ fn Versions.add_contested(
   claim @has_covered(regions, end)
   claim is_with_stretch(old regions, regions, start, end, true, true, equal)
 
-  lead =
-    search.common(@ours, @theirs, equal, :forward, start.ours, start.theirs, end.ours, end.theirs)
+  lead = common(@ours, @theirs, equal, :forward, start.ours, start.theirs, end.ours, end.theirs)
   first = Place { base: start.base, ours: start.ours + lead, theirs: start.theirs + lead }
   if first.ours == end.ours and first.theirs == end.theirs {
     regions.push(@region(:shared, start, end))
     return
   }
 
-  trail =
-    search.common(@ours, @theirs, equal, :backward, first.ours, first.theirs, end.ours, end.theirs)
+  trail = common(@ours, @theirs, equal, :backward, first.ours, first.theirs, end.ours, end.theirs)
   last = Place { base: end.base, ours: end.ours - trail, theirs: end.theirs - trail }
   if lead > 0 { regions.push(@region(:shared, start, first)) }
   regions.push(@region(:conflict, first, last))

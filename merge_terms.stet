@@ -89,14 +89,8 @@ spec fn keep_the_same<T>(runs: [Run<T>], others: [Run<T>], x: Int, x_end: Int) -
   }
 }
 
-spec fn piece_end(piece: plain.Match) -> (Int, Int) {
-  (piece.before_at + piece.size, piece.after_at + piece.size)
-}
-
 // Where the two sequences end.
-spec fn Pairing.end(self) -> (Int, Int) {
-  if @diffed.is_empty() { (0, 0) } else { piece_end(@diffed[@diffed.size - 1]) }
-}
+spec fn Pairing.end(self) -> (Int, Int) { matches_end(@diffed) }
 
 spec fn Pairing.is_unmoved(self, at: Int) -> Bool {
   0 <= at < min(@diffed.size, @earliest.size) and @diffed[at] == @earliest[at]
@@ -105,7 +99,7 @@ spec fn Pairing.is_unmoved(self, at: Int) -> Bool {
 // Whether the diff keeps item x of the base, and keeping the earliest items doesn't move its pair.
 spec fn Pairing.stays(self, x: Int) -> Bool {
   any at, piece in @diffed {
-    @is_unmoved(at) and piece.before_at <= x < piece_end(piece).0
+    @is_unmoved(at) and piece.before_at <= x < match_end(piece).0
   }
 }
 

@@ -22,6 +22,9 @@ part proofs/once
 part proofs/parts
 
 import ./lcs { Equality, common_suffix, cut, is_diagonal, lcs }
+import ./matching {
+  Match, add_match, are_matches, common, is_match, is_with_match, match_end, matches_end, total,
+}
 import ./plain
 import ./search
 
@@ -88,39 +91,28 @@ fn plain_diff<T>(before: [T], after: [T], equal: Equality<T>) -> Script<T> {
 }
 
 // The script that keeps these matches.
-fn script_from<T>(
-  before: [T],
-  after: [T],
-  equal: Equality<T>,
-  matches: [plain.Match],
-) -> Script<T> {
-  proved require plain.are_matches(before, after, equal, matches, before.size, after.size)
+fn script_from<T>(before: [T], after: [T], equal: Equality<T>, matches: [Match]) -> Script<T> {
+  proved require are_matches(before, after, equal, matches, before.size, after.size)
   from before, after
   claim identical(result.before, before)
   claim is_script(result.runs, before, after, equal, before.size, after.size)
-  claim edits_in(result.runs) == before.size + after.size - 2 * plain.total(matches)
+  claim edits_in(result.runs) == before.size + after.size - 2 * total(matches)
   claim matches_in(result.runs) == matches
 
   var runs = List<Run<T>>(), x: Size = 0, y: Size = 0
   runs.reserve_exact(3 * matches.size + 2)
   for at, found in matches {
     invariant x <= before.size and y <= after.size
-    invariant if at == 0 {
-      runs.is_empty()
-    } else {
-      x == matches[at - 1].before_at + matches[at - 1].size
-        and y == matches[at - 1].after_at + matches[at - 1].size
-    }
-
+    invariant if at == 0 { runs.is_empty() } else { (x, y) == match_end(matches[at - 1]) }
     invariant runs.is_empty() or runs[runs.size - 1].action is :keep
     invariant is_tidy(runs) and is_script(runs, before, after, equal, x, y)
-    invariant edits_in(runs) == x + y - 2 * plain.total(matches[..at])
+    invariant edits_in(runs) == x + y - 2 * total(matches[..at])
     invariant matches_in(runs) == matches[..at]
 
     add_run(edit runs, :delete, x, y, before[x..found.before_at])
     add_run(edit runs, :insert, found.before_at, y, after[y..found.after_at])
-    x = found.before_at + found.size
-    y = found.after_at + found.size
+    x = found.before_end()
+    y = found.after_end()
     add_run(edit runs, :keep, found.before_at, found.after_at, before[found.before_at..x])
   }
 

@@ -20,9 +20,7 @@ import ./lcs {
   Equality, common_prefix, common_suffix, cut, cut_at_waypoint, is_diagonal, lcs, sliced, two_edits,
   waypoint,
 }
-
-// A stretch of items that the two sequences have in common.
-pub data Match { before_at: Size, after_at: Size, size: Size }
+import ./matching { Match, are_matches, is_with_match, still_matches, total }
 
 // A place in the grid, after x items of `before` and y items of `after`.
 data Point { x: Size, y: Size }
@@ -30,33 +28,6 @@ data Point { x: Size, y: Size }
 // A frontier describes the paths from one corner that make some number of edits. Item i is the most
 // that such a path can keep if i of its edits are insertions. One pair serves the whole search.
 type Frontiers { forward: List<Size> = [], backward: List<Size> = [] }
-
-// Whether these are stretches of matching items, in order, that end by (x, y). None is empty, and
-// none continues the one before it.
-pub spec fn are_matches<T: Exact>(
-  before: [T],
-  after: [T],
-  equal: Equality<T>,
-  found: [Match],
-  x: Int,
-  y: Int,
-) -> Bool {
-  every at, each in found {
-    each.size > 0
-      and each.before_at + each.size <= x
-      and each.after_at + each.size <= y
-      and is_diagonal(before, after, equal, each.before_at, each.after_at, each.size)
-      and (at == 0 or is_past(each, found[at - 1]))
-  }
-}
-
-spec fn is_past(next: Match, previous: Match) -> Bool {
-  deleted = next.before_at - previous.before_at - previous.size
-  inserted = next.after_at - previous.after_at - previous.size
-  deleted >= 0 and inserted >= 0 and deleted + inserted > 0
-}
-
-pub spec fn total(found: [Match]) -> Int { found.sum(each => each.size) }
 
 // Returns the stretches of a longest common subsequence.
 pub fn matches<T>(before: [T], after: [T], equal: Equality<T>) -> List<Match> {
@@ -126,14 +97,16 @@ fn add_match(edit found: List<Match>, start: Point, size: Size) {
   claim total(found) == total(old found) + size
 
   if size == 0 { return }
-  if edit found.last() is some(last) and last.end() == start {
+  if edit found.last() is some(last) and end_point(last) == start {
     last.size += size
   } else {
     found.push(Match { before_at: start.x, after_at: start.y, size })
   }
 }
 
-fn Match.end(self) -> Point { Point { x: @before_at + @size, y: @after_at + @size } }
+fn end_point(each: Match) -> Point {
+  Point { x: each.before_at + each.size, y: each.after_at + each.size }
+}
 
 // Returns a point on a shortest path that has half of the path's edits before it, rounded up.
 fn midpoint<T>(before: [T], after: [T], equal: Equality<T>, edit frontiers: Frontiers) -> Point {

@@ -7,13 +7,13 @@
 part proofs/search
 
 import ./anchors { Anchor, are_anchors, edits_to, find_anchors, is_anchor }
-import ./corners { Direction }
 import ./lcs {
   Equality, common_prefix, common_suffix, is_diagonal, is_pair, lcs, sliced, two_edits,
 }
+import ./matching { Match, add_match, are_matches, common, matches_end, total }
 import ./meeting { Point, Searches, middle_is_on_the_way }
-import ./paths { Count, Tuning, can_count, slide }
-import ./plain { Match, are_matches, is_with_match, still_matches, total }
+import ./paths { Count, Tuning, can_count }
+import ./plain
 import ./proofs/legs {
   about_anchor, about_leg, all_match, anchors_fit, are_inside, edits_at, is_leg, keep_first,
   keep_last, leg_alone, through_anchor,
@@ -60,20 +60,22 @@ fn fast_matches<T>(before: [T], after: [T], equal: Equality<T>, tuning: Tuning) 
 
   var found = List<Match>()
   found.reserve_exact(inner.size + 2)
-  add_match(edit found, 0, 0, prefix)
+  add_match(before, after, equal, edit found, Match { before_at: 0, after_at: 0, size: prefix })
   for at, each in inner {
-    spec reached = end_of_matches(inner[..at])
+    spec reached = matches_end(inner[..at])
 
     invariant are_matches(before, after, equal, found, prefix + reached.0, prefix + reached.1)
     invariant total(found) == prefix + total(inner[..at])
 
     proof shifted(before, after, equal, prefix, x, y, each)
-    add_match(edit found, prefix + each.before_at, prefix + each.after_at, each.size)
+    add_match(before, after, equal, edit found, Match {
+      before_at: prefix + each.before_at,
+      after_at: prefix + each.after_at,
+      size: each.size,
+    })
   }
 
-  spec earlier = found
-  add_match(edit found, x, y, suffix)
-  proof still_matches(before, after, equal, earlier, found, x, y, suffix)
+  add_match(before, after, equal, edit found, Match { before_at: x, after_at: y, size: suffix })
   found
 }
 
@@ -150,17 +152,12 @@ fn Diff.add_matches<T>(
 
   prove is_diagonal(before, after, equal, start.x(), start.y(), first.kept - start.kept)
   prove is_diagonal(before, after, equal, last.x(), last.y(), end.kept - last.kept)
-  add_match(edit @found, start.x(), start.y(), first.kept - start.kept)
-  proof still_matches(
-    before,
-    after,
-    equal,
-    old @found,
-    @found,
-    start.x(),
-    start.y(),
-    first.kept - start.kept,
-  )
+  add_match(before, after, equal, edit @found, Match {
+    before_at: start.x(),
+    after_at: start.y(),
+    size: first.kept - start.kept,
+  })
+
   anchors = nearby[low..high]
   prove are_inside(before, after, equal, @whole, first, last, anchors)
   proof anchors_fit(before, after, equal, @whole, first, last, anchors)
@@ -179,19 +176,12 @@ fn Diff.add_matches<T>(
       )
       invariant total(@found) == first.kept + anchors[..index].sum(each => each.size)
 
-      spec earlier = @found
       proof next_anchor(before, after, equal, @whole, reached, last, anchor)
-      add_match(edit @found, anchor.start.x(), anchor.start.y(), anchor.size)
-      proof still_matches(
-        before,
-        after,
-        equal,
-        earlier,
-        @found,
-        anchor.start.x(),
-        anchor.start.y(),
-        anchor.size,
-      )
+      add_match(before, after, equal, edit @found, Match {
+        before_at: anchor.start.x(),
+        after_at: anchor.start.y(),
+        size: anchor.size,
+      })
     }
   } else {
     proof about_leg(before, after, equal, @whole, first, last)
@@ -203,44 +193,11 @@ fn Diff.add_matches<T>(
     @add_matches(before, after, equal, middle, last, anchors)
   }
 
-  spec earlier = @found
-  add_match(edit @found, last.x(), last.y(), end.kept - last.kept)
-  proof still_matches(
-    before,
-    after,
-    equal,
-    earlier,
-    @found,
-    last.x(),
-    last.y(),
-    end.kept - last.kept,
-  )
-}
-
-// How many items match at the start or the end of the part of the grid from (x0, y0) to (x, y).
-internal inline fn common<T>(
-  before: [T],
-  after: [T],
-  equal: Equality<T>,
-  direction: Direction,
-  x0: Size,
-  y0: Size,
-  x: Size,
-  y: Size,
-) -> Size {
-  spec room = min(x - x0, y - y0)
-
-  proved require x0 <= x <= before.size and y0 <= y <= after.size
-  claim never panics
-  claim result <= room
-  claim match direction {
-    :forward => is_diagonal(before, after, equal, x0, y0, result)
-      and (result == room or not is_pair(before, after, equal, x0 + result, y0 + result))
-    :backward => is_diagonal(before, after, equal, x - result, y - result, result)
-      and (result == room or not is_pair(before, after, equal, x - result - 1, y - result - 1))
-  }
-
-  slide(before[x0..x], after[y0..y], equal, direction, 0, 0, 0)
+  add_match(before, after, equal, edit @found, Match {
+    before_at: last.x(),
+    after_at: last.y(),
+    size: end.kept - last.kept,
+  })
 }
 
 // The point at which the plain search would cut. Every shortest path goes through the anchors, so
@@ -289,26 +246,4 @@ fn Diff.midpoint<T>(
   middle = start.plus(offset)
   proof within_gap(before, after, equal, @whole, first, start, middle, end, last)
   middle
-}
-
-// Adds a stretch of matching items, or makes the last one longer if this continues it. None is
-// known to, since each cut is as far along its diagonal as it can be, but that isn't proved.
-internal fn add_match(edit found: List<Match>, x: Size, y: Size, size: Size) {
-  proved require max(x, y) + size <= 1 << 48
-  proved require every each in found {
-    each.before_at + each.size <= x and each.after_at + each.size <= y
-  }
-
-  claim never panics
-  claim is_with_match(old found, found, x, y, size)
-  claim total(found) == total(old found) + size
-
-  if size == 0 { return }
-  if edit found.last() is some(last)
-      and last.before_at + last.size == x
-      and last.after_at + last.size == y {
-    last.size += size
-  } else {
-    found.push(Match { before_at: x, after_at: y, size })
-  }
 }

@@ -10,7 +10,7 @@ part of myers
 // A side's kept pairs, as its diff has them and once it keeps the earliest items that it can. The
 // two matches at an index are the same pairs, so those have moved just if the matches differ. The
 // last match is empty, and marks the end of both sequences.
-internal data Pairing { diffed: List<plain.Match>, earliest: List<plain.Match> }
+internal data Pairing { diffed: List<Match>, earliest: List<Match> }
 
 // Our script and theirs.
 internal fn side_scripts<T>(
@@ -86,7 +86,7 @@ internal fn keep_earliest<T>(base: [T], side: [T], equal: Equality<T>, runs: [Ru
   claim result.is_of(runs)
   claim are_pieces(base, side, equal, result.diffed, base.size, side.size)
   claim are_pieces(base, side, equal, result.earliest, base.size, side.size)
-  claim edits_in(runs) == base.size + side.size - 2 * plain.total(result.diffed)
+  claim edits_in(runs) == base.size + side.size - 2 * total(result.diffed)
 
   var pairing = Pairing { diffed: [], earliest: [] }
   var x: Size = 0, y: Size = 0  // These are just past the last pair, as it now stands.
@@ -98,12 +98,12 @@ internal fn keep_earliest<T>(base: [T], side: [T], equal: Equality<T>, runs: [Ru
     invariant are_pieces(base, side, equal, pairing.earliest, x, y)
     invariant pairing.has_read(runs, reached.0)
     invariant every piece in pairing.diffed { piece.size > 0 }
-    invariant edits_in(runs[..at]) == reached.0 + reached.1 - 2 * plain.total(pairing.diffed)
+    invariant edits_in(runs[..at]) == reached.0 + reached.1 - 2 * total(pairing.diffed)
 
     proof pairs_of_run(runs, at)
     if run.action is not :keep { continue }
 
-    spec earlier = plain.total(pairing.diffed)
+    spec earlier = total(pairing.diffed)
     var done: Size = 0
     while done < run.items.size {
       invariant done <= run.items.size and x <= run.before_at + done and y <= run.after_at + done
@@ -119,7 +119,7 @@ internal fn keep_earliest<T>(base: [T], side: [T], equal: Equality<T>, runs: [Ru
       invariant are_pieces(base, side, equal, pairing.earliest, x, y)
       invariant pairing.has_read(runs, run.before_at + done)
       invariant every piece in pairing.diffed { piece.size > 0 }
-      invariant plain.total(pairing.diffed) == earlier + done
+      invariant total(pairing.diffed) == earlier + done
       decreases run.items.size - done
 
       (old_x, old_y) = (run.before_at + done, run.after_at + done)
@@ -139,7 +139,7 @@ internal fn keep_earliest<T>(base: [T], side: [T], equal: Equality<T>, runs: [Ru
     }
   }
 
-  end = plain.Match { before_at: base.size, after_at: side.size, size: 0 }
+  end = Match { before_at: base.size, after_at: side.size, size: 0 }
   pairing.diffed.push(end)
   pairing.earliest.push(end)
   pairing
@@ -152,44 +152,42 @@ fn Pairing.add(edit self, old_x: Size, old_y: Size, x: Size, y: Size, size: Size
   claim @diffed.size == @earliest.size
   claim is_with_piece(old @diffed, @diffed, old_x, old_y, size)
   claim is_with_piece(old @earliest, @earliest, x, y, size)
-  claim plain.total(@diffed) == plain.total(old @diffed) + size
+  claim total(@diffed) == total(old @diffed) + size
 
   last = @diffed.size - 1
-  if last >= 0 and ends_at(@diffed[last], old_x, old_y) and ends_at(@earliest[last], x, y) {
+  diffed = Match { before_at: old_x, after_at: old_y, size }
+  earliest = Match { before_at: x, after_at: y, size }
+  if last >= 0 and @diffed[last].runs_into(diffed) and @earliest[last].runs_into(earliest) {
     @diffed[last].size += size
     @earliest[last].size += size
   } else {
-    @diffed.push(plain.Match { before_at: old_x, after_at: old_y, size })
-    @earliest.push(plain.Match { before_at: x, after_at: y, size })
+    @diffed.push(diffed)
+    @earliest.push(earliest)
   }
-}
-
-fn ends_at(piece: plain.Match, x: Size, y: Size) -> Bool {
-  piece.before_at + piece.size == x and piece.after_at + piece.size == y
 }
 
 // The matches that this side keeps in the merge. Those that moved between two unmoved ones are all
 // in one part, in which this side has edits. They stay as diffed if the other side has none there.
-fn Pairing.choose(self, other: Pairing) -> List<plain.Match> {
+fn Pairing.choose(self, other: Pairing) -> List<Match> {
   proved require @is_whole() and other.is_whole() and @end().0 == other.end().0
   claim terminates
   claim never panics
   claim result.size == @diffed.size and @has_chosen(other, result)
   claim every at, piece in result { piece == @diffed[at] or piece == @earliest[at] }
-  claim are_in_order(result) and plain.total(result) == plain.total(@diffed)
+  claim are_in_order(result) and total(result) == total(@diffed)
 
-  var chosen = List<plain.Match>(), other_at: Size = 0
+  var chosen = List<Match>(), other_at: Size = 0
   var start: Size = 0  // Where the last unmoved match ends in the base.
   chosen.reserve_exact(@diffed.size)
   for at, piece in @diffed {
     invariant chosen.size <= at and chosen.size == @group_first(at) and start == @gap_start(at)
     invariant @has_chosen(other, chosen)
-    invariant every i in 0..other_at { piece_end(other.diffed[i]).0 < start }
+    invariant every i in 0..other_at { match_end(other.diffed[i]).0 < start }
 
     if piece != @earliest[at] { continue }
 
-    while other.diffed[other_at].before_at + other.diffed[other_at].size < piece.before_at {
-      invariant every i in 0..other_at { piece_end(other.diffed[i]).0 < piece.before_at }
+    while other.diffed[other_at].before_end() < piece.before_at {
+      invariant every i in 0..other_at { match_end(other.diffed[i]).0 < piece.before_at }
       decreases other.diffed.size - other_at
 
       other_at += 1
@@ -204,7 +202,7 @@ fn Pairing.choose(self, other: Pairing) -> List<plain.Match> {
 
     chosen.extend(source[chosen.size..])
     chosen.push(piece)
-    start = piece.before_at + piece.size
+    start = piece.before_end()
   }
 
   proof chosen_in_order(self, other, chosen)
@@ -218,38 +216,30 @@ fn Pairing.spans(self, at: Size, start: Size, end: Size) -> Bool {
   (piece, last) = (@diffed[at], @diffed[@diffed.size - 1])
   piece == @earliest[at]
     and (piece.before_at < start or (piece.before_at == 0 and piece.after_at == 0))
-    and (end < piece.before_at + piece.size or ends_at(piece, last.before_at, last.after_at))
+    and (end < piece.before_end() or piece.runs_into(last))
 }
 
 // The script that keeps these matches, which may be empty or continue each other.
-fn script_from_pieces<T>(
-  base: [T],
-  side: [T],
-  equal: Equality<T>,
-  pieces: [plain.Match],
-) -> Script<T> {
+fn script_from_pieces<T>(base: [T], side: [T], equal: Equality<T>, pieces: [Match]) -> Script<T> {
   proved require are_pieces(base, side, equal, pieces, base.size, side.size)
   from base, side
   claim terminates
   claim never panics
   claim is_script(result.runs, base, side, equal, base.size, side.size)
-  claim edits_in(result.runs) == base.size + side.size - 2 * plain.total(pieces)
+  claim edits_in(result.runs) == base.size + side.size - 2 * total(pieces)
   claim keeps_just(result.runs, pieces)
 
-  var found = List<plain.Match>()
+  var found = List<Match>()
   found.reserve_exact(pieces.size)
   for at, piece in pieces {
-    spec reached = if at == 0 { (0, 0) } else { piece_end(pieces[at - 1]) }
+    spec reached = matches_end(pieces[..at])
 
-    invariant plain.are_matches(base, side, equal, found, reached.0, reached.1)
-    invariant plain.total(found) == plain.total(pieces[..at])
+    invariant are_matches(base, side, equal, found, reached.0, reached.1)
+    invariant total(found) == total(pieces[..at])
     invariant hold_the_same(found, pieces[..at])
 
     spec was = found
-    search.add_match(edit found, piece.before_at, piece.after_at, piece.size)
-    proof plain.still_matches(
-      base, side, equal, was, found, piece.before_at, piece.after_at, piece.size,
-    )
+    add_match(base, side, equal, edit found, piece)
     proof still_the_same(was, found, pieces, at)
   }
 

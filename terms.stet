@@ -63,12 +63,10 @@ pub spec fn edits_in<T>(runs: [Run<T>]) -> Int {
 }
 
 // The stretches that the runs keep.
-spec fn matches_in<T>(runs: [Run<T>]) -> [plain.Match] {
-  runs.filter(run => run.action is :keep).map(run => plain.Match {
-    before_at: run.before_at,
-    after_at: run.after_at,
-    size: run.items.size,
-  })
+spec fn matches_in<T>(runs: [Run<T>]) -> [Match] {
+  runs
+    .filter(run => run.action is :keep)
+    .map(run => Match { before_at: run.before_at, after_at: run.after_at, size: run.items.size })
 }
 
 // What applying some runs adds to the result.

@@ -244,31 +244,3 @@ proof fn searches_meet<T: Exact>(
   reaches(a, b, equal, :forward, ahead - inserts, inserts, frontiers.forward[inserts], count)
   reaches(a, b, equal, :backward, behind - other, other, frontiers.backward[other], kept - count)
 }
-
-// Whether `next` is `found` with one more match, which is joined to the last if it continues that.
-pub spec fn is_with_match(found: [Match], next: [Match], x: Size, y: Size, size: Size) -> Bool {
-  if size == 0 { return next == found }
-  if found.last() is some(last)
-      and last.before_at + last.size == x
-      and last.after_at + last.size == y {
-    last.size + size <= 1 << 56
-      and next == found.with_item_at(found.size - 1, Match { ..last, size: last.size + size })
-  } else {
-    next == found + [Match { before_at: x, after_at: y, size }]
-  }
-}
-
-pub proof fn still_matches<T: Exact>(
-  a: [T],
-  b: [T],
-  equal: Equality<T>,
-  found: [Match],
-  next: [Match],
-  x: Size,
-  y: Size,
-  size: Size,
-) {
-  require are_matches(a, b, equal, found, x, y), is_with_match(found, next, x, y, size)
-  require is_diagonal(a, b, equal, x, y, size)
-  claim are_matches(a, b, equal, next, x + size, y + size)
-}

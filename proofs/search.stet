@@ -14,11 +14,6 @@ spec fn has_reached<T: Exact>(
     and total(found) == point.kept
 }
 
-spec fn end_of_matches(found: [Match]) -> (Int, Int) {
-  last = found.last() else return (0, 0)
-  (last.before_at + last.size, last.after_at + last.size)
-}
-
 spec fn end_of(anchor: Anchor) -> Point {
   Point { ..anchor.start, kept: min(anchor.start.kept + anchor.size, 1 << 56) }
 }

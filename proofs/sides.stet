@@ -3,31 +3,31 @@
 part of myers
 
 // Whether a match pairs item x of the base with item y of its side.
-spec fn holds(piece: plain.Match, x: Int, y: Int) -> Bool {
-  piece.before_at <= x < piece_end(piece).0 and y - x == piece.after_at - piece.before_at
+spec fn holds(piece: Match, x: Int, y: Int) -> Bool {
+  piece.before_at <= x < match_end(piece).0 and y - x == piece.after_at - piece.before_at
 }
 
-spec fn any_holds(pieces: [plain.Match], x: Int, y: Int) -> Bool {
+spec fn any_holds(pieces: [Match], x: Int, y: Int) -> Bool {
   any piece in pieces { holds(piece, x, y) }
 }
 
-spec fn hold_the_same(pieces: [plain.Match], others: [plain.Match]) -> Bool {
+spec fn hold_the_same(pieces: [Match], others: [Match]) -> Bool {
   every x: Int {
     every y: Int { any_holds(pieces, x, y) == any_holds(others, x, y) }
   }
 }
 
 // Whether a script keeps the pairs in these matches, and no others.
-spec fn keeps_just<T>(runs: [Run<T>], pieces: [plain.Match]) -> Bool {
+spec fn keeps_just<T>(runs: [Run<T>], pieces: [Match]) -> Bool {
   every x: Int {
     every y: Int { has_pair(runs, x, y) == any_holds(pieces, x, y) }
   }
 }
 
-spec fn are_in_order(pieces: [plain.Match]) -> Bool {
+spec fn are_in_order(pieces: [Match]) -> Bool {
   every j, later in pieces {
     every i in 0..j {
-      piece_end(pieces[i]).0 <= later.before_at and piece_end(pieces[i]).1 <= later.after_at
+      match_end(pieces[i]).0 <= later.before_at and match_end(pieces[i]).1 <= later.after_at
     }
   }
 }
@@ -37,34 +37,28 @@ spec fn are_pieces<T>(
   base: [T],
   side: [T],
   equal: Equality<T>,
-  pieces: [plain.Match],
+  pieces: [Match],
   x: Int,
   y: Int,
 ) -> Bool {
   are_in_order(pieces) and every piece in pieces {
-    piece_end(piece).0 <= x
-      and piece_end(piece).1 <= y
+    match_end(piece).0 <= x
+      and match_end(piece).1 <= y
       and is_diagonal(base, side, equal, piece.before_at, piece.after_at, piece.size)
   }
 }
 
 // Whether `next` also has `size` pairs from (x, y) on, in a new match or at the end of the last.
-spec fn is_with_piece(
-  pieces: [plain.Match],
-  next: [plain.Match],
-  x: Int,
-  y: Int,
-  size: Int,
-) -> Bool {
+spec fn is_with_piece(pieces: [Match], next: [Match], x: Int, y: Int, size: Int) -> Bool {
   last = next.size - 1
   last >= 0
     and last <= pieces.size <= next.size
     and (every at in 0..last { next[at] == pieces[at] })
-    and piece_end(next[last]) == (x + size, y + size)
+    and match_end(next[last]) == (x + size, y + size)
     and if last == pieces.size {
       next[last].size == size
     } else {
-      piece_end(pieces[last]) == (x, y) and next[last].size == pieces[last].size + size
+      match_end(pieces[last]) == (x, y) and next[last].size == pieces[last].size + size
     }
 }
 
@@ -72,8 +66,8 @@ proof fn still_pieces<T>(
   base: [T],
   side: [T],
   equal: Equality<T>,
-  pieces: [plain.Match],
-  next: [plain.Match],
+  pieces: [Match],
+  next: [Match],
   x: Size,
   y: Size,
   size: Size,
@@ -83,15 +77,9 @@ proof fn still_pieces<T>(
   claim are_pieces(base, side, equal, next, x + size, y + size)
 }
 
-proof fn still_the_same(found: [plain.Match], next: [plain.Match], pieces: [plain.Match], at: Int) {
+proof fn still_the_same(found: [Match], next: [Match], pieces: [Match], at: Int) {
   require 0 <= at < pieces.size, hold_the_same(found, pieces[..at])
-  require plain.is_with_match(
-    found,
-    next,
-    pieces[at].before_at,
-    pieces[at].after_at,
-    pieces[at].size,
-  )
+  require is_with_match(found, next, pieces[at].before_at, pieces[at].after_at, pieces[at].size)
   claim hold_the_same(next, pieces[..at + 1])
 }
 
@@ -132,7 +120,7 @@ spec fn Pairing.has_read<T>(self, runs: [Run<T>], end: Int) -> Bool {
     }
   })
     and every at, piece in @diffed {
-      if @is_unmoved(at) { not has_pair(runs, piece_end(piece).0, piece_end(piece).1) }
+      if @is_unmoved(at) { not has_pair(runs, match_end(piece).0, match_end(piece).1) }
     }
 }
 
@@ -189,7 +177,7 @@ spec fn Pairing.group_last(self, at: Int) -> Int {
 
 // Its gap is the base's items between its unmoved match and the previous one.
 spec fn Pairing.gap_start(self, at: Int) -> Int {
-  if @group_first(at) == 0 { 0 } else { piece_end(@diffed[@group_first(at) - 1]).0 }
+  if @group_first(at) == 0 { 0 } else { match_end(@diffed[@group_first(at) - 1]).0 }
 }
 
 spec fn Pairing.gap_end(self, at: Int) -> Int {
@@ -204,26 +192,26 @@ spec fn Pairing.is_quiet(self, start: Int, end: Int) -> Bool {
 spec fn Pairing.is_quiet_by(self, at: Int, start: Int, end: Int) -> Bool {
   @is_unmoved(at)
     and (@diffed[at].before_at < start or (@diffed[at].before_at, @diffed[at].after_at) == (0, 0))
-    and (end < piece_end(@diffed[at]).0 or piece_end(@diffed[at]) == @end())
+    and (end < match_end(@diffed[at]).0 or match_end(@diffed[at]) == @end())
 }
 
 // Whether each match is as diffed if the other side has no edits around its gap, and else earliest.
-spec fn Pairing.has_chosen(self, other: Pairing, chosen: [plain.Match]) -> Bool {
+spec fn Pairing.has_chosen(self, other: Pairing, chosen: [Match]) -> Bool {
   chosen.size <= min(@diffed.size, @earliest.size) and every at, piece in chosen {
     piece == if other.is_quiet(@gap_start(at), @gap_end(at)) { @diffed[at] } else { @earliest[at] }
   }
 }
 
 // Two matches are from the same list, unless there's an unmoved one between them.
-proof fn chosen_in_order(own: Pairing, other: Pairing, chosen: [plain.Match]) {
+proof fn chosen_in_order(own: Pairing, other: Pairing, chosen: [Match]) {
   require own.is_whole(), own.has_chosen(other, chosen)
   claim are_in_order(chosen)
 }
 
-proof fn same_total(pieces: [plain.Match], others: [plain.Match]) {
+proof fn same_total(pieces: [Match], others: [Match]) {
   require pieces.size == others.size, every at, piece in pieces { piece.size == others[at].size }
   decreases pieces.size
-  claim plain.total(pieces) == plain.total(others)
+  claim total(pieces) == total(others)
 
   if not pieces.is_empty() {
     same_total(pieces[..pieces.size - 1], others[..pieces.size - 1])
@@ -250,9 +238,9 @@ proof fn stays_is_kept<T>(own: Pairing, runs: [Run<T>], x: Int) {
   claim if own.stays(x) { is_kept(runs, x) }
 
   prove every piece in own.diffed {
-    if piece.before_at <= x < piece_end(piece).0 { is_kept(runs, x) }
+    if piece.before_at <= x < match_end(piece).0 { is_kept(runs, x) }
   } by {
-    if piece.before_at <= x < piece_end(piece).0 {
+    if piece.before_at <= x < match_end(piece).0 {
       spec y = x - piece.before_at + piece.after_at
       prove holds(piece, x, y) and any_holds(own.diffed, x, y) and has_pair(runs, x, y)
     }
@@ -286,13 +274,7 @@ proof fn unedited_is_kept<T>(runs: [Run<T>], x: Int, y: Int, x_end: Int, y_end: 
   side_of_stretch(runs, first, last, x, y, x_end, y_end)
 }
 
-proof fn quiet_is_as_diffed(
-  own: Pairing,
-  other: Pairing,
-  chosen: [plain.Match],
-  x: Int,
-  x_end: Int,
-) {
+proof fn quiet_is_as_diffed(own: Pairing, other: Pairing, chosen: [Match], x: Int, x_end: Int) {
   require own.is_whole(), own.has_chosen(other, chosen), chosen.size == own.diffed.size
   require own.encloses(x, x_end), own.is_quiet(x, x_end) or other.is_quiet(x, x_end)
   claim every a in x - 1..=x_end {
@@ -308,8 +290,8 @@ proof fn quiet_is_as_diffed(
 }
 
 // Whether a match has none of the base's items in x..x_end, nor the one on either side.
-spec fn is_clear_of(piece: plain.Match, x: Int, x_end: Int) -> Bool {
-  piece_end(piece).0 < x or x_end < piece.before_at
+spec fn is_clear_of(piece: Match, x: Int, x_end: Int) -> Bool {
+  match_end(piece).0 < x or x_end < piece.before_at
 }
 
 // No pair moves past an unmoved one.
@@ -324,7 +306,7 @@ proof fn parts_are_as_diffed<T>(
   other: Pairing,
   own_diff: [Run<T>],
   other_diff: [Run<T>],
-  chosen: [plain.Match],
+  chosen: [Match],
   runs: [Run<T>],
 ) {
   require own.is_of(own_diff), other.is_of(other_diff), keeps_just(runs, chosen)
@@ -349,7 +331,7 @@ proof fn part_is_as_diffed<T>(
   other: Pairing,
   own_diff: [Run<T>],
   other_diff: [Run<T>],
-  chosen: [plain.Match],
+  chosen: [Match],
   runs: [Run<T>],
   x: Int,
   x_end: Int,
