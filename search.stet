@@ -20,8 +20,9 @@ import ./proofs/legs {
 }
 import ./proofs/shortest { leads, leads_on }
 
-// `whole` is the end of a shortest path through the grid that it's working on.
-type Diff { searches: Searches, found: List<Match> = [], whole: ProofOnly<Point> }
+// The search's state as it goes along a shortest path, one leg at a time. `whole` is the end of
+// that path, and `found` has the matches so far.
+type Progress { searches: Searches, found: List<Match> = [], whole: ProofOnly<Point> }
 
 // Returns the stretches of a longest common subsequence.
 pub fn matches<T>(
@@ -68,11 +69,8 @@ fn fast_matches<T>(before: [T], after: [T], equal: Equality<T>, tuning: Tuning) 
     invariant total(found) == prefix + total(inner[..at])
 
     proof shifted(before, after, equal, prefix, x, y, each)
-    add_match(before, after, equal, edit found, Match {
-      before_at: prefix + each.before_at,
-      after_at: prefix + each.after_at,
-      size: each.size,
-    })
+    moved = Match { ..each, before_at: prefix + each.before_at, after_at: prefix + each.after_at }
+    add_match(before, after, equal, edit found, moved)
   }
 
   add_match(before, after, equal, edit found, Match { before_at: x, after_at: y, size: suffix })
@@ -98,15 +96,15 @@ fn trimmed_matches<T>(before: [T], after: [T], equal: Equality<T>, tuning: Tunin
   proof middle_is_on_the_way(before, after, equal, searches, crossing, middle)
   proof two_edits(before, after, equal, 0, 0, before.size, after.size)
 
-  var diff = Diff { searches, whole: proof_only(crossing.end) }
-  diff.add_matches(before, after, equal, Point {}, middle, anchors)
-  diff.add_matches(before, after, equal, middle, crossing.end, anchors)
-  take diff.found
+  var progress = Progress { searches, whole: proof_only(crossing.end) }
+  progress.add_leg(before, after, equal, Point {}, middle, anchors)
+  progress.add_leg(before, after, equal, middle, crossing.end, anchors)
+  take progress.found
 }
 
 // Adds the matches between two points of a shortest path. The anchors are in order, and include
 // all that are between the points.
-fn Diff.add_matches<T>(
+fn Progress.add_leg<T>(
   edit self,
   before: [T],
   after: [T],
@@ -126,7 +124,51 @@ fn Diff.add_matches<T>(
 
   if start.kept == end.kept { return }
 
-  // A common start or end needn't be compared again where it's an anchor.
+  (first, last, anchors) = @trim(before, after, equal, start, end, nearby)
+  add_match(before, after, equal, edit @found, match_between(start, first))
+  proof anchors_fit(before, after, equal, @whole, first, last, anchors)
+  if anchors.sum(anchor => anchor.size) == last.kept - first.kept {
+    @add_anchors(before, after, equal, first, last, anchors)
+  } else {
+    proof about_leg(before, after, equal, @whole, first, last)
+    proof two_edits(before, after, equal, first.x(), first.y(), last.x(), last.y())
+    middle = @midpoint(before, after, equal, first, last, anchors)
+
+    // allow(deep-input): each level halves the number of edits, so there are fewer than 64.
+    @add_leg(before, after, equal, first, middle, anchors)
+    @add_leg(before, after, equal, middle, last, anchors)
+  }
+
+  add_match(before, after, equal, edit @found, match_between(last, end))
+}
+
+// What a path keeps between two points of one diagonal.
+inline fn match_between(start: Point, end: Point) -> Match {
+  Match { before_at: start.x(), after_at: start.y(), size: end.kept - start.kept }
+}
+
+// Returns the points where a leg's common start ends and its common end starts, and the anchors
+// that are between those. Neither has to be compared again where it's an anchor.
+inline fn Progress.trim<T>(
+  self,
+  before: [T],
+  after: [T],
+  equal: Equality<T>,
+  start: Point,
+  end: Point,
+  nearby: [Anchor],
+) -> (Point, Point, [Anchor]) {
+  proved require can_count(before, after) and are_anchors(before, after, equal, @whole, nearby)
+  proved require is_leg(before, after, equal, @whole, start, end)
+    and edits_at(start) < edits_at(end)
+  from nearby
+  claim never panics
+  claim slides_to(before, after, equal, start, result.0)
+  claim slides_to(before, after, equal, result.1, end)
+  claim is_leg(before, after, equal, @whole, result.0, result.1)
+  claim is_trimmed(before, after, equal, result.0, result.1)
+  claim are_inside(before, after, equal, @whole, result.0, result.1, result.2)
+
   var first = start, last = end
   var low = nearby.partition_point(anchor => anchor.edits() < start.edits())
   var high = nearby.partition_point(anchor => anchor.edits() <= end.edits())
@@ -152,57 +194,48 @@ fn Diff.add_matches<T>(
 
   prove is_diagonal(before, after, equal, start.x(), start.y(), first.kept - start.kept)
   prove is_diagonal(before, after, equal, last.x(), last.y(), end.kept - last.kept)
-  add_match(before, after, equal, edit @found, Match {
-    before_at: start.x(),
-    after_at: start.y(),
-    size: first.kept - start.kept,
-  })
+  (first, last, nearby[low..high])
+}
 
-  anchors = nearby[low..high]
-  prove are_inside(before, after, equal, @whole, first, last, anchors)
-  proof anchors_fit(before, after, equal, @whole, first, last, anchors)
-  if anchors.sum(anchor => anchor.size) == last.kept - first.kept {
-    for index, anchor in anchors {
-      spec reached = if index == 0 { first } else { end_of(anchors[index - 1]) }
+// Adds the matches of a leg that keeps nothing but its anchors, and so needs no search.
+inline fn Progress.add_anchors<T>(
+  edit self,
+  before: [T],
+  after: [T],
+  equal: Equality<T>,
+  first: Point,
+  last: Point,
+  anchors: [Anchor],
+) {
+  proved require is_leg(before, after, equal, @whole, first, last)
+  proved require are_inside(before, after, equal, @whole, first, last, anchors)
+  proved require anchors.sum(anchor => anchor.size) == last.kept - first.kept
+  proved require has_reached(before, after, equal, @found, first)
+  claim never panics
+  claim has_reached(before, after, equal, @found, last) and @whole == old @whole
 
-      invariant @whole == old @whole and is_leg(before, after, equal, @whole, reached, last)
-      invariant are_matches(
-        before,
-        after,
-        equal,
-        @found,
-        reached.deletes + reached.kept,
-        reached.inserts + reached.kept,
-      )
-      invariant total(@found) == first.kept + anchors[..index].sum(each => each.size)
+  for index, anchor in anchors {
+    spec reached = if index == 0 { first } else { end_of(anchors[index - 1]) }
 
-      proof next_anchor(before, after, equal, @whole, reached, last, anchor)
-      add_match(before, after, equal, edit @found, Match {
-        before_at: anchor.start.x(),
-        after_at: anchor.start.y(),
-        size: anchor.size,
-      })
-    }
-  } else {
-    proof about_leg(before, after, equal, @whole, first, last)
-    proof two_edits(before, after, equal, first.x(), first.y(), last.x(), last.y())
-    middle = @midpoint(before, after, equal, first, last, anchors)
+    invariant @whole == old @whole and is_leg(before, after, equal, @whole, reached, last)
+    invariant are_matches(
+      before,
+      after,
+      equal,
+      @found,
+      reached.deletes + reached.kept,
+      reached.inserts + reached.kept,
+    )
+    invariant total(@found) == first.kept + anchors[..index].sum(each => each.size)
 
-    // allow(deep-input): each level halves the number of edits, so there are fewer than 64.
-    @add_matches(before, after, equal, first, middle, anchors)
-    @add_matches(before, after, equal, middle, last, anchors)
+    proof next_anchor(before, after, equal, @whole, reached, last, anchor)
+    add_match(before, after, equal, edit @found, match_between(anchor.start, anchor.end()))
   }
-
-  add_match(before, after, equal, edit @found, Match {
-    before_at: last.x(),
-    after_at: last.y(),
-    size: end.kept - last.kept,
-  })
 }
 
 // The point at which the plain search would cut. Every shortest path goes through the anchors, so
 // only the gap between two of them has to be searched.
-fn Diff.midpoint<T>(
+fn Progress.midpoint<T>(
   edit self,
   before: [T],
   after: [T],

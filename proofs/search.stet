@@ -14,6 +14,28 @@ spec fn has_reached<T: Exact>(
     and total(found) == point.kept
 }
 
+// Whether a path can go from one point to the other by keeping items alone.
+spec fn slides_to<T: Exact>(a: [T], b: [T], equal: Equality<T>, start: Point, end: Point) -> Bool {
+  (x, y) = (start.deletes + start.kept, start.inserts + start.kept)
+  start.deletes == end.deletes
+    and start.inserts == end.inserts
+    and start.kept <= end.kept
+    and is_diagonal(a, b, equal, x, y, end.kept - start.kept)
+}
+
+// Whether the items between two points have no common start or end.
+spec fn is_trimmed<T: Exact>(
+  a: [T],
+  b: [T],
+  equal: Equality<T>,
+  first: Point,
+  last: Point,
+) -> Bool {
+  (x0, y0) = (first.deletes + first.kept, first.inserts + first.kept)
+  (x, y) = (last.deletes + last.kept, last.inserts + last.kept)
+  x0 == x or y0 == y or not (is_pair(a, b, equal, x0, y0) or is_pair(a, b, equal, x - 1, y - 1))
+}
+
 spec fn end_of(anchor: Anchor) -> Point {
   Point { ..anchor.start, kept: min(anchor.start.kept + anchor.size, 1 << 56) }
 }
