@@ -195,18 +195,19 @@ spec fn none_kept_by_both<T>(our_runs: [Run<T>], their_runs: [Run<T>], x: Int, x
 pub spec fn take_turns<T>(regions: [Region<T>]) -> Bool {
   every at in 1..regions.size {
     (regions[at - 1].kind is :unchanged) != (regions[at].kind is :unchanged)
-      or is_piece_of(regions[at - 1], regions[at])
-      or is_piece_of(regions[at], regions[at - 1])
+      or is_split_from(regions[at - 1], regions[at])
+      or is_split_from(regions[at], regions[at - 1])
   }
 }
 
 spec fn is_split_off<T>(regions: [Region<T>], at: Int) -> Bool {
-  (0 < at < regions.size and is_piece_of(regions[at], regions[at - 1]))
-    or (0 <= at < regions.size - 1 and is_piece_of(regions[at], regions[at + 1]))
+  (0 < at < regions.size and is_split_from(regions[at], regions[at - 1]))
+    or (0 <= at < regions.size - 1 and is_split_from(regions[at], regions[at + 1]))
 }
 
-spec fn is_piece_of<T>(piece: Region<T>, neighbor: Region<T>) -> Bool {
-  piece.kind is :shared and piece.base.is_empty() and neighbor.kind is :conflict
+// Whether a region is the shared items that were split off this neighbor.
+spec fn is_split_from<T>(region: Region<T>, neighbor: Region<T>) -> Bool {
+  region.kind is :shared and region.base.is_empty() and neighbor.kind is :conflict
 }
 
 // Whether each edit of ours is in one shared region with any of theirs that's in the same place.

@@ -13,6 +13,7 @@ part sides
 part terms
 part merge_terms
 part proofs/scripts
+part proofs/pairs
 part proofs/hunks
 part proofs/headings
 part proofs/merge

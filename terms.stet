@@ -178,18 +178,19 @@ spec fn shows_runs<T>(
     and context >= 0
     and stop - start == end - first
     and identical(own[start..stop], runs[first..end])
-    and (lead == 0 or is_piece(own[0], runs[first - 1], runs[first - 1].items.size - lead, lead))
-    and (trail == 0 or is_piece(own[stop], runs[end], 0, trail))
+    and (lead == 0
+      or is_kept_slice(own[0], runs[first - 1], runs[first - 1].items.size - lead, lead))
+    and (trail == 0 or is_kept_slice(own[stop], runs[end], 0, trail))
     and (hunk.before_at, hunk.after_at)
       == (runs[first].before_at - lead, runs[first].after_at - lead)
     and hunk_end(hunk) == (run_end(runs[end - 1]).0 + trail, run_end(runs[end - 1]).1 + trail)
 }
 
 // Whether it's `size` items of a kept run, from `offset` on.
-spec fn is_piece<T>(piece: Run<T>, run: Run<T>, offset: Int, size: Int) -> Bool {
-  piece.action is :keep
-    and (piece.before_at, piece.after_at) == (run.before_at + offset, run.after_at + offset)
-    and identical(piece.items, part_of(run.items, offset, offset + size))
+spec fn is_kept_slice<T>(slice: Run<T>, run: Run<T>, offset: Int, size: Int) -> Bool {
+  slice.action is :keep
+    and (slice.before_at, slice.after_at) == (run.before_at + offset, run.after_at + offset)
+    and identical(slice.items, part_of(run.items, offset, offset + size))
 }
 
 // Where a hunk ends in each sequence.

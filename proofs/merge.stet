@@ -2,23 +2,6 @@
 
 part of myers
 
-// Each run ends by the start of every later one.
-spec fn is_ordered<T>(runs: [Run<T>]) -> Bool {
-  every j, later in runs {
-    every i in 0..j {
-      run_end(runs[i]).0 <= later.before_at and run_end(runs[i]).1 <= later.after_at
-    }
-  }
-}
-
-proof fn chain_is_ordered<T>(runs: [Run<T>]) {
-  require is_chain(runs)
-  decreases runs.size
-  claim is_ordered(runs)
-
-  if not runs.is_empty() { chain_is_ordered(runs[..runs.size - 1]) }
-}
-
 // What the walk needs of a side's script, which is for sequences of these sizes.
 spec fn is_side<T>(runs: [Run<T>], base_size: Int, size: Int) -> Bool {
   is_tidy(runs)
@@ -105,7 +88,7 @@ spec fn Versions.has_covered(self, regions: [Region<T>], end: Place) -> Bool {
   covers(regions, @base, @ours, @theirs, end.base, end.ours, end.theirs)
 }
 
-// Whether a region is a stretch from `start` to `end`, or a piece of it, and has the right kind.
+// Whether a region is a stretch from `start` to `end`, or some of it, and has the right kind.
 spec fn is_of_stretch<T>(
   region: Region<T>,
   is_split: Bool,
@@ -180,11 +163,4 @@ proof fn one_more_stretch<T>(
   require is_what_it_does(their_runs, they_changed, start.base, start.theirs, end.base, end.theirs)
   require none_kept_by_both(our_runs, their_runs, start.base, end.base)
   claim are_judged(regions, our_runs, their_runs, equal)
-}
-
-// A script doesn't keep the items that one of its runs deletes.
-proof fn only_kept_runs_keep<T>(runs: [Run<T>], at: Int) {
-  require is_chain(runs), 0 <= at < runs.size
-  claim runs[at].action is :keep
-    or every x in runs[at].before_at..run_end(runs[at]).0 { not is_kept(runs, x) }
 }

@@ -2,13 +2,6 @@
 
 part of myers
 
-// A script with no edits is at most one run, which is kept.
-proof fn has_no_changes<T>(runs: [Run<T>]) {
-  require is_tidy(runs), edits_in(runs) == 0
-  claim every run in runs { run.action is :keep }
-  claim runs.size <= 1
-}
-
 pub proof fn gives_ours<T>(
   regions: [Region<T>],
   base: [T],
