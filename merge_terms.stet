@@ -90,27 +90,32 @@ spec fn keep_the_same<T>(runs: [Run<T>], others: [Run<T>], x: Int, x_end: Int) -
 }
 
 // Where the two sequences end.
-spec fn Pairing.end(self) -> (Int, Int) { matches_end(@diffed) }
+spec fn placements_end(placements: [Placement]) -> (Int, Int) {
+  if placements.is_empty() { (0, 0) } else { match_end(placements[placements.size - 1].diffed) }
+}
 
-spec fn Pairing.is_unmoved(self, at: Int) -> Bool {
-  0 <= at < min(@diffed.size, @earliest.size) and @diffed[at] == @earliest[at]
+spec fn is_unmoved(placements: [Placement], at: Int) -> Bool {
+  0 <= at < placements.size and placements[at].diffed == placements[at].earliest
 }
 
 // Whether the diff keeps item x of the base, and keeping the earliest items doesn't move its pair.
-spec fn Pairing.stays(self, x: Int) -> Bool {
-  any at, piece in @diffed {
-    @is_unmoved(at) and piece.before_at <= x < match_end(piece).0
+// The item is fixed if that's true of both sides.
+spec fn stays(placements: [Placement], x: Int) -> Bool {
+  any at, each in placements {
+    is_unmoved(placements, at) and each.diffed.before_at <= x < match_end(each.diffed).0
   }
 }
 
 // Whether the base's items in x..x_end have such an item on each side, or else its start or end.
-spec fn Pairing.encloses(self, x: Int, x_end: Int) -> Bool {
-  x <= x_end and (x == 0 or @stays(x - 1)) and (x_end == @end().0 or @stays(x_end))
+spec fn encloses(placements: [Placement], x: Int, x_end: Int) -> Bool {
+  x <= x_end
+    and (x == 0 or stays(placements, x - 1))
+    and (x_end == placements_end(placements).0 or stays(placements, x_end))
 }
 
 // Whether they lie between fixed items, so that they're one part of a merge or several in a row.
-internal spec fn is_part(ours: Pairing, theirs: Pairing, x: Int, x_end: Int) -> Bool {
-  ours.encloses(x, x_end) and theirs.encloses(x, x_end)
+internal spec fn is_part(ours: [Placement], theirs: [Placement], x: Int, x_end: Int) -> Bool {
+  encloses(ours, x, x_end) and encloses(theirs, x, x_end)
 }
 
 // Whether a script keeps just what a diff does in a part, and the item on each side of it.

@@ -119,6 +119,7 @@ fn script_from<T>(before: [T], after: [T], equal: Equality<T>, matches: [Match])
 
   add_run(edit runs, :delete, x, y, before[x..])
   add_run(edit runs, :insert, before.size, y, after[y..])
+  prove edits_in(runs) == before.size + after.size - 2 * total(matches) and total(matches) >= 0
   Script { runs, before }
 }
 

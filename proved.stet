@@ -145,8 +145,8 @@ fn merge_their_part(
 ) {
   spec our_diff = diff(base, ours, equal).runs
   spec their_diff = diff(base, theirs, equal).runs
-  spec our_pairs = myers.keep_earliest(base, ours, equal, our_diff)
-  spec their_pairs = myers.keep_earliest(base, theirs, equal, their_diff)
+  spec our_pairs = myers.placements_of(base, ours, equal, our_diff)
+  spec their_pairs = myers.placements_of(base, theirs, equal, their_diff)
   spec is_theirs =
     myers.is_part(our_pairs, their_pairs, x, x_end) and not myers.changes(our_diff, x, x_end)
 

@@ -1,241 +1,249 @@
-// Why each side's script in a merge is a shortest one, and which pairs it keeps.
+// Why each side's script in a merge is a shortest one, and follows its diff in each part where only
+// one side has edits. The terms and lemmas are in the order of the steps in sides.stet.
 
 part of myers
 
-spec fn are_in_order(pieces: [Match]) -> Bool {
-  every j, later in pieces {
+spec fn ends_before(each: Match, later: Match) -> Bool {
+  match_end(each).0 <= later.before_at and match_end(each).1 <= later.after_at
+}
+
+// Unlike those of `are_matches`, these may be empty or continue each other.
+spec fn are_in_order(matches: [Match]) -> Bool {
+  every j, later in matches {
+    every i in 0..j { ends_before(matches[i], later) }
+  }
+}
+
+spec fn are_both_in_order(placements: [Placement]) -> Bool {
+  every j, later in placements {
     every i in 0..j {
-      match_end(pieces[i]).0 <= later.before_at and match_end(pieces[i]).1 <= later.after_at
+      ends_before(placements[i].diffed, later.diffed)
+        and ends_before(placements[i].earliest, later.earliest)
     }
   }
 }
 
-// Whether these are stretches of matching items, in order, that end by (x, y).
-spec fn are_pieces<T>(
+spec fn pair_count(placements: [Placement]) -> Int { placements.sum(each => each.diffed.size) }
+
+// Whether one of them, as diffed, pairs item x of the base with item y of its side.
+spec fn diffed_holds(placements: [Placement], x: Int, y: Int) -> Bool {
+  any each in placements { holds(each.diffed, x, y) }
+}
+
+// Whether the items match in both places.
+spec fn are_placed<T>(base: [T], side: [T], equal: Equality<T>, placements: [Placement]) -> Bool {
+  every each in placements {
+    is_match(base, side, equal, each.diffed, base.size, side.size)
+      and is_match(base, side, equal, each.earliest, base.size, side.size)
+  }
+}
+
+// Whether they have a script's pairs for base[..end], and each unmoved match finishes its run.
+spec fn have_pairs_of<T>(placements: [Placement], runs: [Run<T>], end: Int) -> Bool {
+  (every x: Int {
+    every y: Int {
+      diffed_holds(placements, x, y) == (x < end and has_pair(runs, x, y))
+    }
+  })
+    and every each in placements {
+      (x, y) = match_end(each.diffed)
+      if each.earliest == each.diffed { not has_pair(runs, x, y) }
+    }
+}
+
+// Whether they're right for all of a diff's pairs before (old_x, old_y), and their earliest places
+// end by (x, y).
+spec fn have_placed<T>(
   base: [T],
   side: [T],
   equal: Equality<T>,
-  pieces: [Match],
+  runs: [Run<T>],
+  placements: [Placement],
+  old_x: Int,
+  old_y: Int,
   x: Int,
   y: Int,
 ) -> Bool {
-  are_in_order(pieces) and every piece in pieces {
-    match_end(piece).0 <= x
-      and match_end(piece).1 <= y
-      and is_diagonal(base, side, equal, piece.before_at, piece.after_at, piece.size)
-  }
-}
-
-// Whether `next` also has `size` pairs from (x, y) on, in a new match or at the end of the last.
-spec fn is_with_piece(pieces: [Match], next: [Match], x: Int, y: Int, size: Int) -> Bool {
-  last = next.size - 1
-  last >= 0
-    and last <= pieces.size <= next.size
-    and (every at in 0..last { next[at] == pieces[at] })
-    and match_end(next[last]) == (x + size, y + size)
-    and if last == pieces.size {
-      next[last].size == size
-    } else {
-      match_end(pieces[last]) == (x, y) and next[last].size == pieces[last].size + size
+  x <= old_x
+    and y <= old_y
+    and are_both_in_order(placements)
+    and have_pairs_of(placements, runs, old_x)
+    and every each in placements {
+      each.diffed.size > 0
+        and is_match(base, side, equal, each.diffed, old_x, old_y)
+        and is_match(base, side, equal, each.earliest, x, y)
     }
 }
 
-proof fn still_pieces<T>(
+// Whether `next` also has the pairs of `added`, in a new placement or at the end of the last.
+spec fn is_with_placement(placements: [Placement], next: [Placement], added: Placement) -> Bool {
+  last = next.size - 1
+  last >= 0
+    and last <= placements.size <= next.size
+    and (every at in 0..last { next[at] == placements[at] })
+    and if last == placements.size {
+      next[last] == added
+    } else {
+      is_joined(placements[last].diffed, added.diffed, next[last].diffed)
+        and is_joined(placements[last].earliest, added.earliest, next[last].earliest)
+    }
+}
+
+spec fn is_joined(first: Match, second: Match, whole: Match) -> Bool {
+  match_end(first) == (second.before_at, second.after_at)
+    and (whole.before_at, whole.after_at) == (first.before_at, first.after_at)
+    and whole.size == first.size + second.size
+}
+
+proof fn one_more_placement<T>(
   base: [T],
   side: [T],
   equal: Equality<T>,
-  pieces: [Match],
-  next: [Match],
-  x: Size,
-  y: Size,
-  size: Size,
-) {
-  require are_pieces(base, side, equal, pieces, x, y), is_with_piece(pieces, next, x, y, size)
-  require is_diagonal(base, side, equal, x, y, size)
-  claim are_pieces(base, side, equal, next, x + size, y + size)
-}
-
-// The two lists have the same pairs at each index, and none has moved forward.
-spec fn Pairing.is_aligned(self) -> Bool {
-  @diffed.size == @earliest.size and every at, piece in @diffed {
-    @earliest[at].size == piece.size
-      and @earliest[at].before_at <= piece.before_at
-      and @earliest[at].after_at <= piece.after_at
-  }
-}
-
-// Whether it has a script's pairs for base[..end], and each unmoved match finishes its run.
-spec fn Pairing.has_read<T>(self, runs: [Run<T>], end: Int) -> Bool {
-  (every x: Int {
-    every y: Int {
-      any_holds(@diffed, x, y) == (x < end and has_pair(runs, x, y))
-    }
-  })
-    and every at, piece in @diffed {
-      if @is_unmoved(at) { not has_pair(runs, match_end(piece).0, match_end(piece).1) }
-    }
-}
-
-proof fn reads_on<T>(
-  was: Pairing,
-  next: Pairing,
   runs: [Run<T>],
-  old_x: Size,
-  old_y: Size,
-  x: Size,
-  y: Size,
-  size: Size,
+  was: [Placement],
+  next: [Placement],
+  added: Placement,
 ) {
-  require was.is_aligned(), was.has_read(runs, old_x), next.diffed.size == next.earliest.size
-  require is_with_piece(was.diffed, next.diffed, old_x, old_y, size)
-  require is_with_piece(was.earliest, next.earliest, x, y, size), x <= old_x, y <= old_y
+  spec (old_x, old_y) = (added.diffed.before_at, added.diffed.after_at)
+  spec (x, y) = (added.earliest.before_at, added.earliest.after_at)
+  spec size = added.diffed.size
+
+  require have_placed(base, side, equal, runs, was, old_x, old_y, x, y)
+  require is_with_placement(was, next, added), size > 0
+  require is_diagonal(base, side, equal, old_x, old_y, size)
+  require is_diagonal(base, side, equal, x, y, size)
   require every a in old_x..old_x + size {
     every b: Int { has_pair(runs, a, b) == (b - a == old_y - old_x) }
   }
 
-  require if x == old_x and y == old_y { not has_pair(runs, x + size, y + size) }
-  claim next.is_aligned() and next.has_read(runs, old_x + size)
+  require if added.earliest == added.diffed { not has_pair(runs, x + size, y + size) }
+
+  claim have_placed(base, side, equal, runs, next, old_x + size, old_y + size, x + size, y + size)
 }
 
-spec fn Pairing.is_whole(self) -> Bool {
-  @is_aligned()
-    and are_in_order(@diffed)
-    and are_in_order(@earliest)
-    and @is_unmoved(@diffed.size - 1)
-    and every at, piece in @diffed { (piece.size == 0) == (at == @diffed.size - 1) }
+// Whether they're in order, and only the last is empty, which marks the end and hasn't moved.
+spec fn are_complete(placements: [Placement]) -> Bool {
+  are_both_in_order(placements)
+    and is_unmoved(placements, placements.size - 1)
+    and every at, each in placements { (each.diffed.size == 0) == (at == placements.size - 1) }
 }
 
-spec fn Pairing.is_of<T>(self, runs: [Run<T>]) -> Bool {
-  @is_whole() and is_side(runs, @end().0, @end().1) and @has_read(runs, @end().0)
+spec fn are_placements_of<T>(placements: [Placement], runs: [Run<T>]) -> Bool {
+  (x, y) = placements_end(placements)
+  are_complete(placements) and is_side(runs, x, y) and have_pairs_of(placements, runs, x)
+}
+
+spec fn are_for_one_base(own: [Placement], other: [Placement]) -> Bool {
+  are_complete(own) and are_complete(other) and placements_end(own).0 == placements_end(other).0
 }
 
 // A group is an unmoved match, and the moved ones that are just before it.
-spec fn Pairing.group_first(self, at: Int) -> Int {
+spec fn group_first(own: [Placement], at: Int) -> Int {
   decreases at
-  claim 0 <= result <= max(at, 0) and (result == 0 or @is_unmoved(result - 1))
-  claim every i in result..at { not @is_unmoved(i) }
+  claim 0 <= result <= max(at, 0) and (result == 0 or is_unmoved(own, result - 1))
+  claim every i in result..at { not is_unmoved(own, i) }
 
-  if at <= 0 { 0 } else if @is_unmoved(at - 1) { at } else { @group_first(at - 1) }
+  if at <= 0 { 0 } else if is_unmoved(own, at - 1) { at } else { group_first(own, at - 1) }
 }
 
-spec fn Pairing.group_last(self, at: Int) -> Int {
-  decreases @diffed.size - at
-  claim at <= result <= max(at, @diffed.size - 1)
-    and (result >= @diffed.size - 1 or @is_unmoved(result))
-  claim every i in at..result { not @is_unmoved(i) }
+spec fn group_last(own: [Placement], at: Int) -> Int {
+  decreases own.size - at
+  claim at <= result <= max(at, own.size - 1)
+    and (result >= own.size - 1 or is_unmoved(own, result))
+  claim every i in at..result { not is_unmoved(own, i) }
 
-  if at >= @diffed.size - 1 or @is_unmoved(at) { at } else { @group_last(at + 1) }
+  if at >= own.size - 1 or is_unmoved(own, at) { at } else { group_last(own, at + 1) }
 }
 
 // Its gap is the base's items between its unmoved match and the previous one.
-spec fn Pairing.gap_start(self, at: Int) -> Int {
-  if @group_first(at) == 0 { 0 } else { match_end(@diffed[@group_first(at) - 1]).0 }
+spec fn gap_start(own: [Placement], at: Int) -> Int {
+  first = group_first(own, at)
+  if first == 0 { 0 } else { match_end(own[first - 1].diffed).0 }
 }
 
-spec fn Pairing.gap_end(self, at: Int) -> Int {
-  if 0 <= at < @diffed.size { @diffed[@group_last(at)].before_at } else { 0 }
+spec fn gap_end(own: [Placement], at: Int) -> Int {
+  if 0 <= at < own.size { own[group_last(own, at)].diffed.before_at } else { 0 }
 }
 
-// Whether one unmoved match spans these items of the base.
-spec fn Pairing.is_quiet(self, start: Int, end: Int) -> Bool {
-  any at in 0..@diffed.size { @is_quiet_by(at, start, end) }
+// Whether one unmoved match has the base's items in start..end, and one more on each side or else
+// the start or the end of both sequences.
+spec fn is_spanned(placements: [Placement], start: Int, end: Int) -> Bool {
+  any at in 0..placements.size { is_spanned_by(placements, at, start, end) }
 }
 
-spec fn Pairing.is_quiet_by(self, at: Int, start: Int, end: Int) -> Bool {
-  @is_unmoved(at)
-    and (@diffed[at].before_at < start or (@diffed[at].before_at, @diffed[at].after_at) == (0, 0))
-    and (end < match_end(@diffed[at]).0 or match_end(@diffed[at]) == @end())
+spec fn is_spanned_by(placements: [Placement], at: Int, start: Int, end: Int) -> Bool {
+  if not is_unmoved(placements, at) { return false }
+  kept = placements[at].diffed
+  (kept.before_at < start or (kept.before_at, kept.after_at) == (0, 0))
+    and (end < match_end(kept).0 or match_end(kept) == placements_end(placements))
 }
 
-// Whether each match is as diffed if the other side has no edits around its gap, and else earliest.
-spec fn Pairing.has_chosen(self, other: Pairing, chosen: [Match]) -> Bool {
-  chosen.size <= min(@diffed.size, @earliest.size) and every at, piece in chosen {
-    piece == if other.is_quiet(@gap_start(at), @gap_end(at)) { @diffed[at] } else { @earliest[at] }
+// A match is as diffed if the other side spans its gap, and otherwise in its earliest place.
+spec fn chosen_at(own: [Placement], other: [Placement], at: Int) -> Match {
+  require 0 <= at < own.size
+
+  if is_spanned(other, gap_start(own, at), gap_end(own, at)) {
+    own[at].diffed
+  } else {
+    own[at].earliest
   }
 }
 
-// Two matches are from the same list, unless there's an unmoved one between them.
-proof fn chosen_in_order(own: Pairing, other: Pairing, chosen: [Match]) {
-  require own.is_whole(), own.has_chosen(other, chosen)
+spec fn are_chosen(own: [Placement], other: [Placement], chosen: [Match]) -> Bool {
+  chosen.size <= own.size and every at, each in chosen { each == chosen_at(own, other, at) }
+}
+
+spec fn chosen_holds(own: [Placement], other: [Placement], x: Int, y: Int) -> Bool {
+  any at in 0..own.size { holds(chosen_at(own, other, at), x, y) }
+}
+
+// Whether a script keeps the pairs of the chosen matches, and no others.
+spec fn keeps_the_chosen<T>(runs: [Run<T>], own: [Placement], other: [Placement]) -> Bool {
+  every x: Int {
+    every y: Int { has_pair(runs, x, y) == chosen_holds(own, other, x, y) }
+  }
+}
+
+// Two matches get the same choice, unless there's an unmoved one between them.
+proof fn chosen_in_order(own: [Placement], other: [Placement], chosen: [Match]) {
+  require are_complete(own), are_chosen(own, other, chosen)
   claim are_in_order(chosen)
 }
 
-proof fn same_total(pieces: [Match], others: [Match]) {
-  require pieces.size == others.size, every at, piece in pieces { piece.size == others[at].size }
-  decreases pieces.size
-  claim total(pieces) == total(others)
+proof fn same_total(own: [Placement], chosen: [Match]) {
+  require chosen.size == own.size, every at, each in chosen { each.size == own[at].diffed.size }
+  decreases chosen.size
+  claim total(chosen) == pair_count(own)
 
-  if not pieces.is_empty() {
-    same_total(pieces[..pieces.size - 1], others[..pieces.size - 1])
+  if not chosen.is_empty() { same_total(own[..own.size - 1], chosen[..chosen.size - 1]) }
+}
+
+proof fn holds_the_chosen(own: [Placement], other: [Placement], chosen: [Match]) {
+  require chosen.size == own.size, are_chosen(own, other, chosen)
+  claim every x: Int {
+    every y: Int { any_holds(chosen, x, y) == chosen_holds(own, other, x, y) }
   }
 }
 
-proof fn unedited_is_quiet<T>(own: Pairing, runs: [Run<T>], x: Int, x_end: Int) {
-  require own.is_of(runs), own.encloses(x, x_end), not changes(runs, x, x_end)
-  claim own.is_quiet(x, x_end)
-
-  stays_is_kept(own, runs, x - 1)
-  stays_is_kept(own, runs, x_end)
-  spec y = side_start(runs, x)
-  unedited_is_kept(runs, x, y, x_end, side_end(runs, x_end))
-  if x == 0 {
-    prove own.end() == (0, 0) or (has_pair(runs, 0, 0) and any_holds(own.diffed, 0, 0))
-  } else {
-    prove any_holds(own.diffed, x - 1, y - 1)
-  }
-}
-
-proof fn stays_is_kept<T>(own: Pairing, runs: [Run<T>], x: Int) {
-  require own.is_of(runs)
-  claim if own.stays(x) { is_kept(runs, x) }
-
-  prove every piece in own.diffed {
-    if piece.before_at <= x < match_end(piece).0 { is_kept(runs, x) }
-  } by {
-    if piece.before_at <= x < match_end(piece).0 {
-      spec y = x - piece.before_at + piece.after_at
-      prove holds(piece, x, y) and any_holds(own.diffed, x, y) and has_pair(runs, x, y)
-    }
-  }
-}
-
-proof fn quiet_is_as_diffed(own: Pairing, other: Pairing, chosen: [Match], x: Int, x_end: Int) {
-  require own.is_whole(), own.has_chosen(other, chosen), chosen.size == own.diffed.size
-  require own.encloses(x, x_end), own.is_quiet(x, x_end) or other.is_quiet(x, x_end)
-  claim every a in x - 1..=x_end {
-    every b: Int { any_holds(chosen, a, b) == any_holds(own.diffed, a, b) }
-  }
-
-  prove every at, piece in chosen {
-    piece == own.diffed[at]
-      or (is_clear_of(piece, x, x_end) and is_clear_of(own.diffed[at], x, x_end))
-  } by {
-    if not own.is_unmoved(at) { moved_in_or_out(own, at, x, x_end) }
-  }
-}
-
-// Whether a match has none of the base's items in x..x_end, nor the one on either side.
-spec fn is_clear_of(piece: Match, x: Int, x_end: Int) -> Bool {
-  match_end(piece).0 < x or x_end < piece.before_at
-}
-
-// No pair moves past an unmoved one.
-proof fn moved_in_or_out(own: Pairing, at: Int, x: Int, x_end: Int) {
-  require own.is_whole(), own.encloses(x, x_end), 0 <= at < own.diffed.size, not own.is_unmoved(at)
-  claim (is_clear_of(own.diffed[at], x, x_end) and is_clear_of(own.earliest[at], x, x_end))
-    or (x <= own.gap_start(at) and own.gap_end(at) <= x_end and not own.is_quiet(x, x_end))
-}
-
-proof fn parts_are_as_diffed<T>(
-  own: Pairing,
-  other: Pairing,
+// A script that keeps the chosen matches follows its diff wherever the rule says that it should.
+proof fn follows_diff<T>(
+  base: [T],
+  side: [T],
+  equal: Equality<T>,
+  script: Script<T>,
   own_diff: [Run<T>],
   other_diff: [Run<T>],
-  chosen: [Match],
-  runs: [Run<T>],
+  own: [Placement],
+  other: [Placement],
 ) {
-  require own.is_of(own_diff), other.is_of(other_diff), keeps_just(runs, chosen)
-  require own.has_chosen(other, chosen), chosen.size == own.diffed.size
+  spec runs = script.runs
+
+  require is_script(runs, base, side, equal, base.size, side.size)
+  require is_script(own_diff, base, side, equal, base.size, side.size)
+  require are_placements_of(own, own_diff), are_placements_of(other, other_diff)
+  require are_for_one_base(own, other), keeps_the_chosen(runs, own, other)
+
+  claim if edits_in(own_diff) == 0 or edits_in(other_diff) == 0 { identical(runs, own_diff) }
   claim every x: Int {
     every x_end: Int {
       if is_part(own, other, x, x_end)
@@ -246,37 +254,101 @@ proof fn parts_are_as_diffed<T>(
   } by {
     if is_part(own, other, x, x_end)
         and not (changes(own_diff, x, x_end) and changes(other_diff, x, x_end)) {
-      part_is_as_diffed(own, other, own_diff, other_diff, chosen, runs, x, x_end)
+      part_is_as_diffed(runs, own_diff, other_diff, own, other, x, x_end)
     }
+  }
+
+  // The whole base is then such a part.
+  if edits_in(own_diff) == 0 or edits_in(other_diff) == 0 {
+    has_no_changes(if edits_in(own_diff) == 0 { own_diff } else { other_diff })
+    part_is_as_diffed(runs, own_diff, other_diff, own, other, 0, base.size)
+    same_pairs_same_runs(runs, own_diff, base, side, equal, base.size, side.size)
   }
 }
 
 proof fn part_is_as_diffed<T>(
-  own: Pairing,
-  other: Pairing,
+  runs: [Run<T>],
   own_diff: [Run<T>],
   other_diff: [Run<T>],
-  chosen: [Match],
-  runs: [Run<T>],
+  own: [Placement],
+  other: [Placement],
   x: Int,
   x_end: Int,
 ) {
-  require own.is_of(own_diff), other.is_of(other_diff), keeps_just(runs, chosen)
-  require own.has_chosen(other, chosen), chosen.size == own.diffed.size
-  require own.encloses(x, x_end), other.encloses(x, x_end)
+  require are_placements_of(own, own_diff), are_placements_of(other, other_diff)
+  require keeps_the_chosen(runs, own, other), is_part(own, other, x, x_end)
   require not changes(own_diff, x, x_end) or not changes(other_diff, x, x_end)
   claim is_as_diffed(runs, own_diff, x, x_end)
 
   if changes(own_diff, x, x_end) {
-    unedited_is_quiet(other, other_diff, x, x_end)
+    unedited_is_spanned(other, other_diff, x, x_end)
   } else {
     // With no edits there, none of its own pairs has moved.
-    unedited_is_quiet(own, own_diff, x, x_end)
+    unedited_is_spanned(own, own_diff, x, x_end)
   }
 
-  quiet_is_as_diffed(own, other, chosen, x, x_end)
+  spanned_is_as_diffed(own, other, x, x_end)
 
   // The diff keeps the fixed item on each side.
   stays_is_kept(own, own_diff, x - 1)
   stays_is_kept(own, own_diff, x_end)
+}
+
+// A side that has no edits in a part has one unmoved match for all of it.
+proof fn unedited_is_spanned<T>(own: [Placement], runs: [Run<T>], x: Int, x_end: Int) {
+  require are_placements_of(own, runs), encloses(own, x, x_end), not changes(runs, x, x_end)
+  claim is_spanned(own, x, x_end)
+
+  stays_is_kept(own, runs, x - 1)
+  stays_is_kept(own, runs, x_end)
+  spec y = side_start(runs, x)
+  unedited_is_kept(runs, x, y, x_end, side_end(runs, x_end))
+  if x == 0 {
+    prove placements_end(own) == (0, 0) or (has_pair(runs, 0, 0) and diffed_holds(own, 0, 0))
+  } else {
+    prove diffed_holds(own, x - 1, y - 1)
+  }
+}
+
+proof fn stays_is_kept<T>(own: [Placement], runs: [Run<T>], x: Int) {
+  require are_placements_of(own, runs)
+  claim if stays(own, x) { is_kept(runs, x) }
+
+  prove every each in own {
+    if each.diffed.before_at <= x < match_end(each.diffed).0 { is_kept(runs, x) }
+  } by {
+    if each.diffed.before_at <= x < match_end(each.diffed).0 {
+      spec y = x - each.diffed.before_at + each.diffed.after_at
+      prove holds(each.diffed, x, y) and diffed_holds(own, x, y) and has_pair(runs, x, y)
+    }
+  }
+}
+
+// If either side spans a part, the choice changes no pair in it.
+proof fn spanned_is_as_diffed(own: [Placement], other: [Placement], x: Int, x_end: Int) {
+  require are_complete(own), encloses(own, x, x_end)
+  require is_spanned(own, x, x_end) or is_spanned(other, x, x_end)
+  claim every a in x - 1..=x_end {
+    every b: Int { chosen_holds(own, other, a, b) == diffed_holds(own, a, b) }
+  }
+
+  prove every at in 0..own.size {
+    chosen_at(own, other, at) == own[at].diffed
+      or (is_clear_of(chosen_at(own, other, at), x, x_end)
+        and is_clear_of(own[at].diffed, x, x_end))
+  } by {
+    if not is_unmoved(own, at) { moved_in_or_out(own, at, x, x_end) }
+  }
+}
+
+// Whether a match has none of the base's items in x..x_end, nor the one on either side.
+spec fn is_clear_of(each: Match, x: Int, x_end: Int) -> Bool {
+  match_end(each).0 < x or x_end < each.before_at
+}
+
+// No pair moves past an unmoved one.
+proof fn moved_in_or_out(own: [Placement], at: Int, x: Int, x_end: Int) {
+  require are_complete(own), encloses(own, x, x_end), 0 <= at < own.size, not is_unmoved(own, at)
+  claim (is_clear_of(own[at].diffed, x, x_end) and is_clear_of(own[at].earliest, x, x_end))
+    or (x <= gap_start(own, at) and gap_end(own, at) <= x_end and not is_spanned(own, x, x_end))
 }
