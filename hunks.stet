@@ -5,7 +5,8 @@ part of myers
 // A number of kept items to show on each side of a change. Passing a negative one panics.
 pub type Context = Int where it >= 0
 
-// Says how much context a change needs before it, given the kept run there and its own first run.
+// Gives a change's lead, which is the context that's asked for before it, from the kept run there
+// and the change's own first run. A hunk shows less if the kept run is shorter.
 type LeadRule<T> = pure fn(Run<T>, Run<T>) -> Context
 
 // Changes that are close together, with the kept items between and around them. The positions and
@@ -35,7 +36,7 @@ pub fn Script.hunks(self, context: Context) -> List<Hunk<T>> {
   claim never panics
   claim can_apply(result, @before.size)
   claim identical(patched(@before, result, @before.size), output(@before, @runs))
-  claim every hunk in result { is_hunk_of(@runs, hunk, context, (_, _) => context) }
+  claim have_context(@runs, result, context)
   claim shows_changes(result, @runs)
 
   // No item of either sequence is in two hunks.
@@ -46,53 +47,50 @@ pub fn Script.hunks(self, context: Context) -> List<Hunk<T>> {
 
 // Groups the changes, with the context that `lead_of` asks for before each, and `context` after it.
 fn Script.grouped(self, context: Context, lead_of: LeadRule<T>) -> List<Hunk<T>> {
+  spec leads = leads_by(@runs, lead_of)
+
   claim never panics
   claim can_apply(result, @before.size)
   claim identical(patched(@before, result, @before.size), output(@before, @runs))
-  claim every hunk in result { is_hunk_of(@runs, hunk, context, lead_of) }
+  claim are_grouped(@runs, result, context, leads)
   claim shows_changes(result, @runs) and are_apart(result)
 
   var hunks = List<Hunk<T>>(), first: Size = 0  // The first run that isn't in a hunk yet.
-  var lead: Context = 0                         // The context before that run.
+  var lead: Context = 0                         // The context that's asked for before that run.
   for at, run in @runs {
     spec x = end_of(@runs[..first]).0
 
-    invariant first <= at and (first == 0 or @runs[first - 1].action is :keep)
-    invariant lead == lead_at(@runs, first, lead_of)
+    invariant first <= at and (first == @runs.size) == (at == @runs.size)
+    invariant first == 0 or first == @runs.size or is_break(@runs, first - 1, context, leads)
+    invariant every i in first..at { not is_break(@runs, i, context, leads) }
+    invariant lead == lead_at(leads, first)
     invariant can_apply(hunks, @before.size) and hunks_end(hunks) <= x
     invariant hunks.is_empty() or first == @runs.size or hunks_end(hunks) < x - lead
     invariant identical(patched(@before, hunks, x), output(@before, @runs[..first]))
-    invariant first == 0 or is_break(@runs, first - 1, context, lead_of)
-    invariant every i in first..at { not is_break(@runs, i, context, lead_of) }
-    invariant every hunk in hunks { is_hunk_of(@runs, hunk, context, lead_of) }
+    invariant are_grouped(@runs, hunks, context, leads)
     invariant shows_changes(hunks, @runs[..first]) and are_apart(hunks)
     invariant first == @runs.size or end_before(hunks, @runs[first], lead)
 
-    if run.action is not :keep { continue }
-
+    // A hunk can only end at a kept run, or with the script.
     is_last = at == @runs.size - 1
+    if run.action is not :keep and not is_last { continue }
+
     next_lead: Context = if is_last { 0 } else { lead_of(run, @runs[at + 1]) }
 
     // This subtracts, since the sum of two contexts might overflow.
     is_long = run.items.size - context > next_lead
     if is_long or at == 0 or is_last {
+      end = if run.action is :keep { at } else { at + 1 }
       spec earlier = hunks
-      if first < at {
-        hunks.push(@hunk(first, at, lead, context))
-        proof one_more_hunk(self, earlier, hunks[hunks.size - 1], first, at, lead, context)
-        proof one_more_group(self, earlier, hunks[hunks.size - 1], first, at, context, lead_of)
+      if first < end {
+        hunks.push(@hunk(first, end, lead, context))
+        proof one_more_hunk(self, earlier, hunks[hunks.size - 1], first, end, lead, context)
+        proof one_more_group(self, earlier, hunks[hunks.size - 1], first, end, context, leads)
       }
 
       first = at + 1
       lead = next_lead
     }
-  }
-
-  spec earlier = hunks
-  if first < @runs.size {
-    hunks.push(@hunk(first, @runs.size, lead, context))
-    proof one_more_hunk(self, earlier, hunks[hunks.size - 1], first, @runs.size, lead, context)
-    proof one_more_group(self, earlier, hunks[hunks.size - 1], first, @runs.size, context, lead_of)
   }
 
   hunks
@@ -105,7 +103,7 @@ fn Script.hunk(self, first: Size, end: Size, lead: Context, context: Context) ->
   proved require first == 0 or @runs[first - 1].action is :keep
   proved require end == @runs.size or @runs[end].action is :keep
   claim never panics
-  claim is_hunk(self, result, first, end, lead, context)
+  claim applies_as_runs(self, result, first, end, lead, context)
   claim shows_runs(@runs, result, first, end, lead, context)
 
   prove every at in first..end { @runs[first].after_at <= @runs[at].after_at }

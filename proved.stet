@@ -30,9 +30,7 @@ fn make_hunks(before: [Int], after: [Int], equal: Equality<Int>, context: myers.
 
   script = diff(before, after, equal)
   hunks = script.hunks(context)
-  prove every hunk in hunks { is_true_hunk(hunk, before, after, equal) } by {
-    myers.hunk_is_true(script.runs, hunk, context, (_, _) => context, before, after, equal)
-  }
+  proof myers.usual_hunks_are_true(script, hunks, context, after, equal)
 }
 
 // Applying all the hunks with headings gives what the script does too, whatever the headings.
@@ -66,17 +64,7 @@ fn make_headed(
 
   script = diff(before, after, equal)
   hunks = script.hunks_with_headings(context, is_heading)
-  prove every hunk in hunks { is_true_hunk(hunk, before, after, equal) } by {
-    myers.hunk_is_true(
-      script.runs,
-      hunk,
-      context,
-      (_, change) => myers.heading_lead(before, change, context, is_heading),
-      before,
-      after,
-      equal,
-    )
-  }
+  proof myers.headed_hunks_are_true(script, hunks, context, is_heading, after, equal)
 }
 
 // The count agrees with the table, and no other script has fewer edits.

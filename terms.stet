@@ -115,75 +115,98 @@ pub spec fn patched<T>(before: [T], hunks: [Hunk<T>], end: Int) -> [T] {
     + part_of(before, hunks_end(hunks), end)
 }
 
-// The context that's wanted before a change that starts with the run at this index.
-spec fn lead_at<T>(runs: [Run<T>], at: Int, lead_of: LeadRule<T>) -> Int {
-  if 0 < at < runs.size { lead_of(runs[at - 1], runs[at]) } else { 0 }
+// A lead is the context that's asked for before a change. These are a rule's leads, one for each
+// run that a change could start with.
+spec fn leads_by<T>(runs: [Run<T>], lead_of: LeadRule<T>) -> [Int] {
+  range_list(0, runs.size)
+    .map(at => if 0 < at < runs.size { lead_of(runs[at - 1], runs[at]) } else { 0 })
+}
+
+// No run comes before the first, or after the last, so there's no lead there.
+spec fn lead_at(leads: [Int], at: Int) -> Int {
+  if 0 < at < leads.size { leads[at] } else { 0 }
 }
 
 // Whether a run is kept, and has no change on one side or has more items than two contexts take.
-spec fn is_break<T>(runs: [Run<T>], at: Int, context: Int, lead_of: LeadRule<T>) -> Bool {
+spec fn is_break<T>(runs: [Run<T>], at: Int, context: Int, leads: [Int]) -> Bool {
   runs.get(at) is some(run)
     and run.action is :keep
-    and (at == 0
-      or at == runs.size - 1
-      or run.items.size > context + lead_at(runs, at + 1, lead_of))
+    and (at == 0 or at == runs.size - 1 or run.items.size > context + lead_at(leads, at + 1))
 }
 
-// Whether a hunk has all the runs from one break to the next, and the context around them.
-pub spec fn is_hunk_of<T>(
-  runs: [Run<T>],
-  hunk: Hunk<T>,
-  context: Int,
-  lead_of: LeadRule<T>,
-) -> Bool {
+// Whether first..end are all the runs from one break to the next.
+spec fn is_group<T>(runs: [Run<T>], first: Int, end: Int, context: Int, leads: [Int]) -> Bool {
+  (first == 0 or is_break(runs, first - 1, context, leads))
+    and (end == runs.size or is_break(runs, end, context, leads))
+    and every at in first..end { not is_break(runs, at, context, leads) }
+}
+
+// Whether a hunk shows one group, with its lead before it and `context` after it.
+spec fn shows_group<T>(runs: [Run<T>], hunk: Hunk<T>, context: Int, leads: [Int]) -> Bool {
   opaque
 
   any first in 0..runs.size {
     any end in first + 1..=runs.size {
-      is_group(runs, first, end, context, lead_of)
-        and shows_runs(runs, hunk, first, end, lead_at(runs, first, lead_of), context)
+      is_group(runs, first, end, context, leads)
+        and shows_runs(runs, hunk, first, end, lead_at(leads, first), context)
     }
   }
 }
 
-spec fn is_group<T>(
-  runs: [Run<T>],
-  first: Int,
-  end: Int,
-  context: Int,
-  lead_of: LeadRule<T>,
-) -> Bool {
-  (first == 0 or is_break(runs, first - 1, context, lead_of))
-    and (end == runs.size or is_break(runs, end, context, lead_of))
-    and every at in first..end { not is_break(runs, at, context, lead_of) }
+// Whether each hunk does.
+spec fn are_grouped<T>(runs: [Run<T>], hunks: [Hunk<T>], context: Int, leads: [Int]) -> Bool {
+  every hunk in hunks { shows_group(runs, hunk, context, leads) }
 }
 
-// Whether a hunk is the runs in first..end, with `wanted` items of the run before them and
-// `context` of the one after, or all that those have.
+// The leads of hunks that have no headings.
+spec fn usual_leads<T>(runs: [Run<T>], context: Context) -> [Int] { runs.map(_ => context) }
+
+// Whether the hunks have just the usual context on each side of their changes.
+pub spec fn have_context<T>(runs: [Run<T>], hunks: [Hunk<T>], context: Context) -> Bool {
+  are_grouped(runs, hunks, context, usual_leads(runs, context))
+}
+
+// Whether a hunk is the runs in first..end, with `lead` items of the run before them and `context`
+// of the one after, or all that those have.
 spec fn shows_runs<T>(
   runs: [Run<T>],
   hunk: Hunk<T>,
   first: Int,
   end: Int,
-  wanted: Int,
+  lead: Int,
   context: Int,
 ) -> Bool {
   require 0 <= first < end <= runs.size
 
-  lead = if first == 0 { 0 } else { min(wanted, runs[first - 1].items.size) }
-  trail = if end == runs.size { 0 } else { min(context, runs[end].items.size) }
+  (above, below) = shown_context(runs, first, end, lead, context)
   own = hunk.runs
-  (start, stop) = (min(lead, 1), own.size - min(trail, 1))
-  wanted >= 0
+  (start, stop) = (min(above, 1), own.size - min(below, 1))
+  lead >= 0
     and context >= 0
     and stop - start == end - first
     and identical(own[start..stop], runs[first..end])
-    and (lead == 0
-      or is_kept_slice(own[0], runs[first - 1], runs[first - 1].items.size - lead, lead))
-    and (trail == 0 or is_kept_slice(own[stop], runs[end], 0, trail))
+    and (above == 0
+      or is_kept_slice(own[0], runs[first - 1], runs[first - 1].items.size - above, above))
+    and (below == 0 or is_kept_slice(own[stop], runs[end], 0, below))
     and (hunk.before_at, hunk.after_at)
-      == (runs[first].before_at - lead, runs[first].after_at - lead)
-    and hunk_end(hunk) == (run_end(runs[end - 1]).0 + trail, run_end(runs[end - 1]).1 + trail)
+      == (runs[first].before_at - above, runs[first].after_at - above)
+    and hunk_end(hunk) == (run_end(runs[end - 1]).0 + below, run_end(runs[end - 1]).1 + below)
+}
+
+// How many kept items are shown above the runs in first..end, and how many below them.
+spec fn shown_context<T>(
+  runs: [Run<T>],
+  first: Int,
+  end: Int,
+  lead: Int,
+  context: Int,
+) -> (Int, Int) {
+  require 0 <= first < end <= runs.size
+
+  (
+    if first == 0 { 0 } else { min(lead, runs[first - 1].items.size) },
+    if end == runs.size { 0 } else { min(context, runs[end].items.size) },
+  )
 }
 
 // Whether it's `size` items of a kept run, from `offset` on.
@@ -251,8 +274,8 @@ spec fn heading_of<T>(before: [T], change: Run<T>, is_heading: HeadingTest<T>) -
   part_of(before, 0, x).find_last_where(is_heading)
 }
 
-// The context before a change: the usual one, or back to its heading if that's further.
-pub spec fn heading_lead<T>(
+// A change's lead is the usual context, or reaches back to its heading if that's further.
+spec fn heading_lead<T>(
   before: [T],
   change: Run<T>,
   context: Context,
@@ -262,21 +285,18 @@ pub spec fn heading_lead<T>(
   max(context, change.before_at - heading)
 }
 
-// Whether the hunks have just that context before their changes.
+spec fn heading_leads<T>(script: Script<T>, context: Context, is_heading: HeadingTest<T>) -> [Int] {
+  script.runs.map(change => heading_lead(script.before, change, context, is_heading))
+}
+
+// Whether the hunks have just those leads before their changes, and the usual context after.
 pub spec fn are_headed<T>(
   script: Script<T>,
   hunks: [Hunk<T>],
   context: Context,
   is_heading: HeadingTest<T>,
 ) -> Bool {
-  every hunk in hunks {
-    is_hunk_of(
-      script.runs,
-      hunk,
-      context,
-      (_, change) => heading_lead(script.before, change, context, is_heading),
-    )
-  }
+  are_grouped(script.runs, hunks, context, heading_leads(script, context, is_heading))
 }
 
 // Whether each change that has a heading is in a hunk that starts at that heading or before it.

@@ -2,25 +2,25 @@
 
 part of myers
 
-// Whether two rules show as much of each kept run that comes before a change.
-spec fn lead_alike<T>(runs: [Run<T>], one: LeadRule<T>, other: LeadRule<T>) -> Bool {
+// Whether two lists of leads show as much of each kept run that comes before a change.
+spec fn show_as_much<T>(runs: [Run<T>], leads: [Int], others: [Int]) -> Bool {
   every at in 1..runs.size {
     size = runs[at - 1].items.size
     runs[at - 1].action is not :keep
-      or min(size, lead_at(runs, at, one)) == min(size, lead_at(runs, at, other))
+      or min(size, lead_at(leads, at)) == min(size, lead_at(others, at))
   }
 }
 
-// Asking for more than the whole of a kept run makes no difference to the hunks.
-proof fn same_hunk<T>(
+// Asking for more than the whole of a kept run makes no difference to a hunk.
+proof fn still_shows_group<T>(
   runs: [Run<T>],
   hunk: Hunk<T>,
   context: Context,
-  one: LeadRule<T>,
-  other: LeadRule<T>,
+  leads: [Int],
+  others: [Int],
 ) {
-  require lead_alike(runs, one, other), is_hunk_of(runs, hunk, context, one)
-  claim is_hunk_of(runs, hunk, context, other)
+  require show_as_much(runs, leads, others), shows_group(runs, hunk, context, leads)
+  claim shows_group(runs, hunk, context, others)
 }
 
 // The hunks are those that searching all the way back from each change would give, since `reach`
@@ -32,68 +32,39 @@ proof fn finds_headings<T>(
   is_heading: HeadingTest<T>,
 ) {
   spec runs = script.runs
-  spec before = script.before
-
-  require are_from(runs, before)
-  require every hunk in hunks {
-    if before.find_where(is_heading) is some(first_heading) {
-      is_hunk_of(
-        runs,
-        hunk,
-        context,
-        (kept, change) => max(context, reach(kept, change, first_heading, is_heading)),
-      )
-    } else {
-      is_hunk_of(runs, hunk, context, (_, _) => context)
-    }
+  spec wanted = heading_leads(script, context, is_heading)
+  spec leads = if script.before.find_where(is_heading) is some(first_heading) {
+    leads_by(runs, (kept, change) => max(context, reach(kept, change, first_heading, is_heading)))
+  } else {
+    usual_leads(runs, context)
   }
+
+  require are_from(runs, script.before), are_grouped(runs, hunks, context, leads)
 
   claim are_headed(script, hunks, context, is_heading)
 
-  if before.find_where(is_heading) is some(first_heading) {
-    same_hunks(
-      script,
-      hunks,
-      context,
-      is_heading,
-      (kept, change) => max(context, reach(kept, change, first_heading, is_heading)),
-    )
-  } else {
-    same_hunks(script, hunks, context, is_heading, (_, _) => context)
+  prove show_as_much(runs, leads, wanted)
+  prove every hunk in hunks { shows_group(runs, hunk, context, wanted) } by {
+    still_shows_group(runs, hunk, context, leads, wanted)
   }
 }
 
-// Any rule that shows as much of each kept run as `heading_lead` does gives the right hunks.
-proof fn same_hunks<T>(
+// Those hunks are true of the two sequences.
+pub proof fn headed_hunks_are_true<T>(
   script: Script<T>,
   hunks: [Hunk<T>],
   context: Context,
   is_heading: HeadingTest<T>,
-  lead_of: LeadRule<T>,
+  after: [T],
+  equal: Equality<T>,
 ) {
-  require lead_alike(
-    script.runs,
-    lead_of,
-    (_, change) => heading_lead(script.before, change, context, is_heading),
-  )
-  require every hunk in hunks { is_hunk_of(script.runs, hunk, context, lead_of) }
-  claim are_headed(script, hunks, context, is_heading)
+  spec leads = heading_leads(script, context, is_heading)
 
-  prove every hunk in hunks {
-    is_hunk_of(
-      script.runs,
-      hunk,
-      context,
-      (_, change) => heading_lead(script.before, change, context, is_heading),
-    )
-  } by {
-    same_hunk(
-      script.runs,
-      hunk,
-      context,
-      lead_of,
-      (_, change) => heading_lead(script.before, change, context, is_heading),
-    )
+  require is_script(script.runs, script.before, after, equal, script.before.size, after.size)
+  require are_headed(script, hunks, context, is_heading)
+
+  claim every hunk in hunks { is_true_hunk(hunk, script.before, after, equal) } by {
+    hunk_is_true(script.runs, hunk, context, leads, script.before, after, equal)
   }
 }
 
@@ -124,28 +95,25 @@ proof fn hunk_has_heading<T>(
   heading: Int,
   context: Context,
   is_heading: HeadingTest<T>,
-  lead_of: LeadRule<T>,
 ) {
   spec runs = script.runs
+  spec leads = heading_leads(script, context, is_heading)
 
   require starts_change(runs, at), heading_of(script.before, runs[at], is_heading) == heading
-  require is_hunk_of(runs, hunk, context, lead_of), has_run(hunk, runs[at])
-  require every i in 1..runs.size {
-    lead_at(runs, i, lead_of) == heading_lead(script.before, runs[i], context, is_heading)
-  }
+  require shows_group(runs, hunk, context, leads), has_run(hunk, runs[at])
 
   claim hunk.before_at <= heading
 
   prove every first in 0..runs.size {
     every end in first + 1..=runs.size {
-      if is_group(runs, first, end, context, lead_of)
-          and shows_runs(runs, hunk, first, end, lead_at(runs, first, lead_of), context) {
+      if is_group(runs, first, end, context, leads)
+          and shows_runs(runs, hunk, first, end, lead_at(leads, first), context) {
         hunk.before_at <= heading
       }
     }
   } by {
-    if is_group(runs, first, end, context, lead_of)
-        and shows_runs(runs, hunk, first, end, lead_at(runs, first, lead_of), context) {
+    if is_group(runs, first, end, context, leads)
+        and shows_runs(runs, hunk, first, end, lead_at(leads, first), context) {
       // No later run has this one's positions, so the hunk can't start after it.
       prove every i in at + 1..runs.size {
         runs[at].before_at + runs[at].after_at < runs[i].before_at + runs[i].after_at
@@ -181,15 +149,7 @@ proof fn has_headings<T>(
     if starts_change(runs, at)
         and has_run(hunk, run)
         and heading_of(script.before, run, is_heading) is some(heading) {
-      hunk_has_heading(
-        script,
-        hunk,
-        at,
-        heading,
-        context,
-        is_heading,
-        (_, change) => heading_lead(script.before, change, context, is_heading),
-      )
+      hunk_has_heading(script, hunk, at, heading, context, is_heading)
     }
   }
 }

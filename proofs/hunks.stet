@@ -2,29 +2,28 @@
 
 part of myers
 
-// Whether a hunk stands for the script's runs in first..end, and for the context around them.
-spec fn is_hunk<T>(
+// Whether applying a hunk does what the script's runs in first..end do, and copies their context.
+spec fn applies_as_runs<T>(
   script: Script<T>,
   hunk: Hunk<T>,
   first: Int,
   end: Int,
-  wanted: Int,
+  lead: Int,
   context: Int,
 ) -> Bool {
   require 0 <= first < end <= script.runs.size
 
   start = script.runs[first].before_at
   stop = run_end(script.runs[end - 1]).0
-  lead = if first == 0 { 0 } else { min(wanted, script.runs[first - 1].items.size) }
-  trail = if end == script.runs.size { 0 } else { min(context, script.runs[end].items.size) }
+  (above, below) = shown_context(script.runs, first, end, lead, context)
   hunk.source_size == script.before.size
-    and hunk.before_at == start - lead
-    and hunk.before_at + hunk.before_size == stop + trail
+    and hunk.before_at == start - above
+    and hunk.before_at + hunk.before_size == stop + below
     and identical(
       output(script.before, hunk.runs),
-      part_of(script.before, start - lead, start)
+      part_of(script.before, start - above, start)
         + output(script.before, script.runs[first..end])
-        + part_of(script.before, stop, stop + trail),
+        + part_of(script.before, stop, stop + below),
     )
 }
 
@@ -49,7 +48,7 @@ proof fn one_more_hunk<T>(
   spec through = min(end + 1, runs.size)
 
   require 0 <= first < end <= runs.size, lead >= 0, context >= 0
-  require is_hunk(script, hunk, first, end, lead, context)
+  require applies_as_runs(script, hunk, first, end, lead, context)
   require end == runs.size or runs[end].action is :keep
   require hunks_end(hunks) <= hunk.before_at
   require identical(patched(before, hunks, runs[first].before_at), output(before, runs[..first]))
@@ -77,49 +76,66 @@ proof fn one_more_group<T>(
   first: Int,
   end: Int,
   context: Int,
-  lead_of: LeadRule<T>,
+  leads: [Int],
 ) {
   spec runs = script.runs
 
   require 0 <= first < end <= runs.size,
-    is_group(runs, first, end, context, lead_of),
-    shows_runs(runs, hunk, first, end, lead_at(runs, first, lead_of), context)
+    is_group(runs, first, end, context, leads),
+    shows_runs(runs, hunk, first, end, lead_at(leads, first), context)
   require shows_changes(hunks, runs[..first]),
     are_apart(hunks),
-    end_before(hunks, runs[first], lead_at(runs, first, lead_of))
+    end_before(hunks, runs[first], lead_at(leads, first))
 
-  claim is_hunk_of(runs, hunk, context, lead_of) and are_apart(hunks + [hunk])
+  claim shows_group(runs, hunk, context, leads) and are_apart(hunks + [hunk])
   claim shows_changes(hunks + [hunk], runs[..min(end + 1, runs.size)])
-  claim end + 1 >= runs.size
-    or end_before(hunks + [hunk], runs[end + 1], lead_at(runs, end + 1, lead_of))
+  claim end + 1 >= runs.size or end_before(hunks + [hunk], runs[end + 1], lead_at(leads, end + 1))
 }
 
-// A hunk of a script is true of the two sequences.
-pub proof fn hunk_is_true<T>(
+// The hunks that have the usual context are true of the two sequences.
+pub proof fn usual_hunks_are_true<T>(
+  script: Script<T>,
+  hunks: [Hunk<T>],
+  context: Context,
+  after: [T],
+  equal: Equality<T>,
+) {
+  spec leads = usual_leads(script.runs, context)
+
+  require is_script(script.runs, script.before, after, equal, script.before.size, after.size)
+  require have_context(script.runs, hunks, context)
+
+  claim every hunk in hunks { is_true_hunk(hunk, script.before, after, equal) } by {
+    hunk_is_true(script.runs, hunk, context, leads, script.before, after, equal)
+  }
+}
+
+// So is any hunk of a script, whatever its lead.
+proof fn hunk_is_true<T>(
   runs: [Run<T>],
   hunk: Hunk<T>,
   context: Int,
-  lead_of: LeadRule<T>,
+  leads: [Int],
   before: [T],
   after: [T],
   equal: Equality<T>,
 ) {
   require is_tidy(runs),
     is_script(runs, before, after, equal, before.size, after.size),
-    is_hunk_of(runs, hunk, context, lead_of)
+    shows_group(runs, hunk, context, leads)
   claim is_true_hunk(hunk, before, after, equal)
 
   prove every first in 0..runs.size {
     every end in first + 1..=runs.size {
-      if is_group(runs, first, end, context, lead_of)
-          and shows_runs(runs, hunk, first, end, lead_at(runs, first, lead_of), context) {
+      if is_group(runs, first, end, context, leads)
+          and shows_runs(runs, hunk, first, end, lead_at(leads, first), context) {
         is_true_hunk(hunk, before, after, equal)
       }
     }
   } by {
-    if is_group(runs, first, end, context, lead_of)
-        and shows_runs(runs, hunk, first, end, lead_at(runs, first, lead_of), context) {
-      group_is_true(runs, hunk, first, end, context, lead_of, before, after, equal)
+    if is_group(runs, first, end, context, leads)
+        and shows_runs(runs, hunk, first, end, lead_at(leads, first), context) {
+      group_is_true(runs, hunk, first, end, context, leads, before, after, equal)
     }
   }
 }
@@ -130,7 +146,7 @@ proof fn group_is_true<T>(
   first: Int,
   end: Int,
   context: Int,
-  lead_of: LeadRule<T>,
+  leads: [Int],
   before: [T],
   after: [T],
   equal: Equality<T>,
@@ -138,7 +154,7 @@ proof fn group_is_true<T>(
   require is_tidy(runs),
     is_script(runs, before, after, equal, before.size, after.size),
     0 <= first < end <= runs.size
-  require is_group(runs, first, end, context, lead_of),
-    shows_runs(runs, hunk, first, end, lead_at(runs, first, lead_of), context)
+  require is_group(runs, first, end, context, leads),
+    shows_runs(runs, hunk, first, end, lead_at(leads, first), context)
   claim is_true_hunk(hunk, before, after, equal)
 }
