@@ -50,6 +50,9 @@ data Versions<T> { base: [T], ours: [T], theirs: [T] }
 // A place in all three sequences.
 data Place { base: Size, ours: Size, theirs: Size }
 
+// One end of a stretch: its place, and the index of the run that each script is in there.
+data Edge { place: Place, our_at: Size, their_at: Size }
+
 // Divides three sequences into regions, by what each side's diff does to the base. In a part where
 // both have edits, each keeps as many items as its diff does, but the earliest that it can. Changes
 // that overlap or touch are judged together. `equal` is given an item of the base and then one of a
@@ -78,24 +81,27 @@ fn Versions.merge(self, our_runs: [Run<T>], their_runs: [Run<T>], equal: Equalit
   claim covers(result.regions, @base, @ours, @theirs, @base.size, @ours.size, @theirs.size)
   claim are_judged(result.regions, our_runs, their_runs, equal) and take_turns(result.regions)
 
-  var regions = List<Region<T>>(), done = Place { base: 0, ours: 0, theirs: 0 }
-  var our_at: Size = 0, their_at: Size = 0
-  var our_first: Size = 0, their_first: Size = 0  // The runs of the last unchanged region.
+  var regions = List<Region<T>>(), our_at: Size = 0, their_at: Size = 0
+
+  // Where the last unchanged region ends.
+  var done = Edge { place: Place { base: 0, ours: 0, theirs: 0 }, our_at: 0, their_at: 0 }
   while our_at < our_runs.size and their_at < their_runs.size {
     spec reached = max(start_at(our_runs, our_at), start_at(their_runs, their_at))
+    spec x = done.place.base
 
-    invariant our_first <= our_at <= our_runs.size and their_first <= their_at <= their_runs.size
-    invariant is_stretch_start(our_runs, our_first, done.base, done.ours)
-    invariant is_stretch_start(their_runs, their_first, done.base, done.theirs)
-    invariant done.base
+    invariant done.our_at <= our_at <= our_runs.size
+    invariant done.their_at <= their_at <= their_runs.size
+    invariant is_stretch_start(our_runs, done.our_at, x, done.place.ours)
+    invariant is_stretch_start(their_runs, done.their_at, x, done.place.theirs)
+    invariant x
       <= reached
       <= min(start_at(our_runs, our_at + 1), start_at(their_runs, their_at + 1))
-    invariant done.base == 0 or our_first < our_at or their_first < their_at
-    invariant done.base == 0
-      or done.base == min(run_end(our_runs[our_first]).0, run_end(their_runs[their_first]).0)
-    invariant @has_covered(regions, done) and (done.base == 0) == regions.is_empty()
+    invariant x == 0 or done.our_at < our_at or done.their_at < their_at
+    invariant x == 0
+      or x == min(run_end(our_runs[done.our_at]).0, run_end(their_runs[done.their_at]).0)
+    invariant @has_covered(regions, done.place) and (x == 0) == regions.is_empty()
     invariant are_judged(regions, our_runs, their_runs, equal) and can_take_stretch(regions)
-    invariant none_kept_by_both(our_runs, their_runs, done.base, reached)
+    invariant none_kept_by_both(our_runs, their_runs, x, reached)
     decreases our_runs.size - our_at + their_runs.size - their_at
 
     our_run = our_runs[our_at]
@@ -103,22 +109,11 @@ fn Versions.merge(self, our_runs: [Run<T>], their_runs: [Run<T>], equal: Equalit
     low = max(our_run.before_at, their_run.before_at)
     high = min(our_run.before_end(), their_run.before_end())
     if our_run.action is :keep and their_run.action is :keep and low < high {
-      start = kept_place(our_run, their_run, low)
-      we_changed = has_edits(our_runs[our_first..our_at])
-      they_changed = has_edits(their_runs[their_first..their_at])
-      proof side_of_stretch(our_runs, our_first, our_at, done.base, done.ours, low, start.ours)
-      proof side_of_stretch(
-        their_runs, their_first, their_at, done.base, done.theirs, low, start.theirs,
-      )
-      spec earlier = regions
-      @add_stretch(edit regions, done, start, we_changed, they_changed, equal)
-      proof one_more_stretch(
-        our_runs, their_runs, earlier, regions, done, start, we_changed, they_changed, equal,
-      )
-      done = kept_place(our_run, their_run, high)
-      regions.push(@region(:unchanged, start, done))
-      our_first = our_at
-      their_first = their_at
+      next = Edge { place: kept_place(our_run, their_run, low), our_at, their_at }
+
+      @add_stretch(edit regions, our_runs, their_runs, done, next, equal)
+      done = Edge { ..next, place: kept_place(our_run, their_run, high) }
+      regions.push(@region(:unchanged, next.place, done.place))
     }
 
     proof only_kept_runs_keep(our_runs, our_at)
@@ -126,20 +121,9 @@ fn Versions.merge(self, our_runs: [Run<T>], their_runs: [Run<T>], equal: Equalit
     if our_run.before_end() <= their_run.before_end() { our_at += 1 } else { their_at += 1 }
   }
 
-  end = Place { base: @base.size, ours: @ours.size, theirs: @theirs.size }
-  we_changed = has_edits(our_runs[our_first..])
-  they_changed = has_edits(their_runs[their_first..])
-  proof side_of_stretch(
-    our_runs, our_first, our_runs.size, done.base, done.ours, end.base, end.ours,
-  )
-  proof side_of_stretch(
-    their_runs, their_first, their_runs.size, done.base, done.theirs, end.base, end.theirs,
-  )
-  spec earlier = regions
-  @add_stretch(edit regions, done, end, we_changed, they_changed, equal)
-  proof one_more_stretch(
-    our_runs, their_runs, earlier, regions, done, end, we_changed, they_changed, equal,
-  )
+  place = Place { base: @base.size, ours: @ours.size, theirs: @theirs.size }
+  end = Edge { place, our_at: our_runs.size, their_at: their_runs.size }
+  @add_stretch(edit regions, our_runs, their_runs, done, end, equal)
   Merge { regions }
 }
 
@@ -158,21 +142,38 @@ fn has_edits<T>(runs: [Run<T>]) -> Bool { runs.any(run => run.action is not :kee
 fn Versions.add_stretch(
   self,
   edit regions: List<Region<T>>,
-  start: Place,
-  end: Place,
-  we_changed: Bool,
-  they_changed: Bool,
+  our_runs: [Run<T>],
+  their_runs: [Run<T>],
+  first: Edge,
+  last: Edge,
   equal: Equality<T>,
 ) {
-  proved require @has_covered(regions, start) and @has_place(end) and can_take_stretch(regions)
-  proved require is_side_of_stretch(we_changed, start.base, start.ours, end.base, end.ours)
-  proved require is_side_of_stretch(they_changed, start.base, start.theirs, end.base, end.theirs)
-  proved require we_changed or they_changed or start.base == end.base
+  proved require is_side(our_runs, @base.size, @ours.size)
+  proved require is_side(their_runs, @base.size, @theirs.size)
+  proved require is_stretch(our_runs, their_runs, first, last) and @has_place(last.place)
+  proved require @has_covered(regions, first.place) and can_take_stretch(regions)
+  proved require (first.place.base == 0) == regions.is_empty()
+  proved require are_judged(regions, our_runs, their_runs, equal)
   from self
   claim terminates
   claim never panics
-  claim @has_covered(regions, end)
-  claim is_with_stretch(old regions, regions, start, end, we_changed, they_changed, equal)
+  claim @has_covered(regions, last.place)
+  claim are_judged(regions, our_runs, their_runs, equal) and take_turns(regions)
+
+  // Unless the scripts end here, an unchanged region can come next.
+  claim last.our_at == our_runs.size
+    or regions.is_empty()
+    or regions[regions.size - 1].kind is not :unchanged
+
+  (start, end) = (first.place, last.place)
+  we_changed = has_edits(our_runs[first.our_at..last.our_at])
+  they_changed = has_edits(their_runs[first.their_at..last.their_at])
+  proof side_of_stretch(
+    our_runs, first.our_at, last.our_at, start.base, start.ours, end.base, end.ours,
+  )
+  proof side_of_stretch(
+    their_runs, first.their_at, last.their_at, start.base, start.theirs, end.base, end.theirs,
+  )
 
   if we_changed and they_changed {
     @add_contested(edit regions, start, end, equal)
@@ -181,6 +182,18 @@ fn Versions.add_stretch(
   } else if they_changed {
     regions.push(@region(:theirs, start, end))
   }
+
+  proof one_more_stretch(
+    our_runs,
+    their_runs,
+    old regions,
+    regions,
+    start,
+    end,
+    we_changed,
+    they_changed,
+    equal,
+  )
 }
 
 // Adds the regions for a stretch that both sides changed.

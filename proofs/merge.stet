@@ -26,6 +26,22 @@ spec fn is_stretch_end<T>(runs: [Run<T>], last: Int, x: Int, y: Int) -> Bool {
     or (0 <= last < runs.size and keeps_as(runs[last], x, y))
 }
 
+// Whether these are the two ends of a stretch. It has no item that both sides keep, and if it's
+// between two unchanged regions, some script has gone on to another run.
+spec fn is_stretch<T>(our_runs: [Run<T>], their_runs: [Run<T>], first: Edge, last: Edge) -> Bool {
+  (start, end) = (first.place, last.place)
+  start.base <= end.base
+    and first.our_at <= last.our_at
+    and first.their_at <= last.their_at
+    and is_stretch_start(our_runs, first.our_at, start.base, start.ours)
+    and is_stretch_start(their_runs, first.their_at, start.base, start.theirs)
+    and is_stretch_end(our_runs, last.our_at, end.base, end.ours)
+    and is_stretch_end(their_runs, last.their_at, end.base, end.theirs)
+    and none_kept_by_both(our_runs, their_runs, start.base, end.base)
+    and (last.our_at == our_runs.size) == (last.their_at == their_runs.size)
+    and (start.base == 0 or first.our_at < last.our_at or first.their_at < last.their_at)
+}
+
 // What one side has in a stretch, given whether it has any edits there.
 spec fn is_side_of_stretch(changed: Bool, x: Int, y: Int, x_end: Int, y_end: Int) -> Bool {
   x <= x_end
