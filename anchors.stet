@@ -15,7 +15,7 @@ import ./paths {
 }
 import ./proofs/furthest { arrival, furthest }
 import ./proofs/shortest {
-  before_departure, departure, is_end, is_live, is_span, least, live_before,
+  before_departure, departure, edits_at, is_end, is_live, is_span, least, live_before,
 }
 
 // Every shortest path comes to `start`, and then keeps `size` items.
@@ -72,9 +72,9 @@ internal fn find_anchors<T>(
     trace_search(before, after, equal, searches.backward, searches.forward, end, behind, tuning)
   for index, anchor in later {
     invariant every each in anchors {
-      edits_to(each)
+      edits_at(each.start)
         < if index < later.size {
-          end.deletes + end.inserts - edits_to(later[index])
+          end.deletes + end.inserts - edits_at(later[index].start)
         } else {
           1 << 60
         }
@@ -183,7 +183,7 @@ fn Trace.follow<T>(edit self, before: [T], after: [T], equal: Equality<T>, searc
   var replay = Search.new(search.direction, @tuning)
   for index in reverse 0..search.remembered() {
     invariant @is_right(before, after, equal, search.direction) and @continues(old self)
-    invariant @edits == search.edits_at(index) or @high - @low > @widest
+    invariant @edits == search.recalled_edits(index) or @high - @low > @widest
 
     if @high - @low > @widest { return }
     frontier = search.recall(index)

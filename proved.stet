@@ -185,53 +185,46 @@ fn merge_only_theirs(base: [Int], theirs: [Int], equal: Equality<Int>) -> Bool {
 // A claim about a function that takes a closure is proved for the closures that it's given. These
 // stand for every equality and every test for headings, since the two sets can be any at all.
 pub fn with_any_relation(
-  before: [Int],
-  after: [Int],
-  theirs: [Int],
   pairs: Set<(Int, Int)>,
   headings: Set<Int>,
-  other: [Run<Int>],
-  context: myers.Context,
+  diffing: DiffInputs,
+  merging: MergeInputs,
+) {
+  make_all_calls((a, b) => pairs.has((a, b)), item => headings.has(item), diffing, merging)
+}
+
+// `other` is a script to compare the diff's with.
+pub data DiffInputs { before: [Int], after: [Int], other: [Run<Int>], context: myers.Context }
+
+// x..x_end is a part of the base.
+pub data MergeInputs {
+  base: [Int],
+  ours: [Int],
+  theirs: [Int],
   choices: [myers.Choice<Int>],
   x: Int,
   x_end: Int,
-) {
-  make_all_calls(
-    before,
-    after,
-    theirs,
-    (a, b) => pairs.has((a, b)),
-    item => headings.has(item),
-    other,
-    context,
-    choices,
-    x,
-    x_end,
-  )
 }
 
 // They share one equality, so that the search is only proved once.
 fn make_all_calls(
-  before: [Int],
-  after: [Int],
-  theirs: [Int],
   equal: Equality<Int>,
   is_heading: pure fn(Int) -> Bool,
-  other: [Run<Int>],
-  context: myers.Context,
-  choices: [myers.Choice<Int>],
-  x: Int,
-  x_end: Int,
+  diffing: DiffInputs,
+  merging: MergeInputs,
 ) {
+  DiffInputs { before, after, other, context } = diffing
   _ = apply_script(before, after, equal)
   _ = apply_both(before, after, equal, context)
   make_hunks(before, after, equal, context)
   _ = apply_headed(before, after, equal, context, is_heading)
   make_headed(before, after, equal, context, is_heading)
   _ = count_edits(before, after, equal, other)
-  settle_merge(before, after, theirs, equal, choices) catch _ {}
-  _ = merge_once(before, after, theirs, equal) catch _ {}
-  merge_their_part(before, after, theirs, equal, x, x_end)
-  _ = merge_only_ours(before, after, theirs, equal) catch _ {}
-  _ = merge_only_theirs(before, theirs, equal) catch _ {}
+
+  MergeInputs { base, ours, theirs, choices, x, x_end } = merging
+  settle_merge(base, ours, theirs, equal, choices) catch _ {}
+  _ = merge_once(base, ours, theirs, equal) catch _ {}
+  merge_their_part(base, ours, theirs, equal, x, x_end)
+  _ = merge_only_ours(base, ours, theirs, equal) catch _ {}
+  _ = merge_only_theirs(base, theirs, equal) catch _ {}
 }

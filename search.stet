@@ -6,7 +6,7 @@
 
 part proofs/search
 
-import ./anchors { Anchor, are_anchors, edits_to, find_anchors, is_anchor }
+import ./anchors { Anchor, are_anchors, find_anchors, is_anchor }
 import ./lcs {
   Equality, common_prefix, common_suffix, is_diagonal, is_pair, lcs, sliced, two_edits,
 }
@@ -15,10 +15,10 @@ import ./meeting { Point, Searches, middle_is_on_the_way }
 import ./paths { Count, Tuning, can_count }
 import ./plain
 import ./proofs/legs {
-  about_anchor, about_leg, all_match, anchors_fit, are_inside, edits_at, is_leg, keep_first,
-  keep_last, leg_alone, through_anchor,
+  about_anchor, about_leg, all_match, anchors_fit, are_inside, is_leg, keep_first, keep_last,
+  leg_alone, through_anchor,
 }
-import ./proofs/shortest { leads, leads_on }
+import ./proofs/shortest { edits_at, leads, leads_on }
 
 // The search's state as it goes along a shortest path, one leg at a time. `whole` is the end of
 // that path, and `found` has the matches so far.
@@ -215,7 +215,7 @@ inline fn Progress.add_anchors<T>(
   claim has_reached(before, after, equal, @found, last) and @whole == old @whole
 
   for index, anchor in anchors {
-    spec reached = if index == 0 { first } else { end_of(anchors[index - 1]) }
+    spec reached = if index == 0 { first } else { anchor_end(anchors[index - 1]) }
 
     invariant @whole == old @whole and is_leg(before, after, equal, @whole, reached, last)
     invariant are_matches(

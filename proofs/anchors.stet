@@ -2,8 +2,6 @@
 
 part of anchors
 
-pub spec fn edits_to(anchor: Anchor) -> Int { anchor.start.deletes + anchor.start.inserts }
-
 // Whether it's on the only live diagonal that has its edits, after any path could have arrived
 // there and before any could leave.
 pub spec fn is_anchor<T: Exact>(
@@ -33,7 +31,7 @@ pub spec fn are_anchors<T: Exact>(
 ) -> Bool {
   (every anchor in anchors { is_anchor(a, b, equal, :forward, end, anchor) })
     and every j in 0..anchors.size {
-      every i in 0..j { edits_to(anchors[i]) < edits_to(anchors[j]) }
+      every i in 0..j { edits_at(anchors[i].start) < edits_at(anchors[j].start) }
     }
 }
 
@@ -49,10 +47,10 @@ spec fn are_traced<T: Exact>(
   high: Int,
 ) -> Bool {
   (every anchor in anchors {
-    is_anchor(a, b, equal, direction, end, anchor) and low < edits_to(anchor) < high
+    is_anchor(a, b, equal, direction, end, anchor) and low < edits_at(anchor.start) < high
   })
     and every j in 0..anchors.size {
-      every i in 0..j { edits_to(anchors[i]) > edits_to(anchors[j]) }
+      every i in 0..j { edits_at(anchors[i].start) > edits_at(anchors[j].start) }
     }
 }
 

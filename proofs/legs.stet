@@ -1,12 +1,12 @@
 // Parts of a shortest path, and how an anchor divides one. None of this is compiled.
 
-import ../anchors { Anchor, are_anchors, edits_to, is_anchor }
+import ../anchors { Anchor, are_anchors, is_anchor }
 import ../lcs { Equality, common_prefix, common_suffix, cut, is_diagonal, lcs, sliced }
 import ../meeting { Point }
 import ./furthest { after_arrival, arrival, furthest }
 import ./shortest {
-  before_departure, departure, is_end, is_live, is_on_the_way, leads, leads_on, least, live_before,
-  on_diagonal,
+  before_departure, departure, edits_at, is_end, is_live, is_on_the_way, leads, leads_on, least,
+  live_before, on_diagonal,
 }
 
 // Whether some shortest path to `whole` goes through one point and then the other.
@@ -32,8 +32,6 @@ pub spec fn is_leg<T: Exact>(
     and leads(a, b, equal, start, end)
     and leads(a, b, equal, end, whole)
 }
-
-pub spec fn edits_at(point: Point) -> Int { point.deletes + point.inserts }
 
 pub spec fn longest_between<T: Exact>(
   a: [T],
@@ -72,23 +70,6 @@ pub proof fn about_leg<T: Exact>(
   cut(a, b, equal, 0, 0, x, y, a.size, b.size)
 }
 
-pub proof fn split_leg<T: Exact>(
-  a: [T],
-  b: [T],
-  equal: Equality<T>,
-  whole: Point,
-  start: Point,
-  middle: Point,
-  end: Point,
-) {
-  require is_leg(a, b, equal, whole, start, end),
-    leads(a, b, equal, start, middle),
-    leads(a, b, equal, middle, end)
-  claim is_leg(a, b, equal, whole, start, middle) and is_leg(a, b, equal, whole, middle, end)
-
-  leads_on(a, b, equal, Point {}, start, middle)
-}
-
 // A leg that has no edits only passes items that match.
 pub proof fn all_match<T: Exact>(a: [T], b: [T], equal: Equality<T>, x: Int, y: Int, size: Int) {
   require size >= 0, lcs(a, b, equal, x, y, x + size, y + size) >= size
@@ -112,8 +93,8 @@ proof fn to_anchor<T: Exact>(
     is_anchor(a, b, equal, :forward, whole, anchor),
     is_on_the_way(a, b, equal, whole, point)
   require is_in(anchor, target)
-  require edits_at(point) < edits_to(anchor)
-    or (edits_at(point) == edits_to(anchor) and point.kept <= target.kept)
+  require edits_at(point) < edits_at(anchor.start)
+    or (edits_at(point) == edits_at(anchor.start) and point.kept <= target.kept)
   decreases edits_at(whole) + whole.kept - edits_at(point) - point.kept
   claim leads(a, b, equal, point, target)
 
@@ -152,8 +133,8 @@ proof fn from_anchor<T: Exact>(
     is_anchor(a, b, equal, :forward, whole, anchor),
     is_on_the_way(a, b, equal, whole, point)
   require is_in(anchor, target)
-  require edits_at(point) > edits_to(anchor)
-    or (edits_at(point) == edits_to(anchor) and point.kept >= target.kept)
+  require edits_at(point) > edits_at(anchor.start)
+    or (edits_at(point) == edits_at(anchor.start) and point.kept >= target.kept)
   decreases edits_at(point) + point.kept
   claim leads(a, b, equal, target, point)
 
@@ -213,7 +194,7 @@ pub proof fn through_anchor<T: Exact>(
   anchor: Anchor,
   point: Point,
 ) {
-  spec edits = edits_to(anchor)
+  spec edits = edits_at(anchor.start)
 
   require is_leg(a, b, equal, whole, start, end),
     is_anchor(a, b, equal, :forward, whole, anchor),
@@ -264,7 +245,7 @@ pub spec fn are_inside<T: Exact>(
   anchors: [Anchor],
 ) -> Bool {
   are_anchors(a, b, equal, whole, anchors)
-    and every anchor in anchors { edits_at(start) < edits_to(anchor) < edits_at(end) }
+    and every anchor in anchors { edits_at(start) < edits_at(anchor.start) < edits_at(end) }
 }
 
 // Items that match at the start of a leg can be kept.

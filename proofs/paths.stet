@@ -156,7 +156,7 @@ pub proof fn latest_is_right<T: Exact>(
 }
 
 // The edits of an earlier frontier, or after those, of the latest.
-pub spec fn Search.edits_at(self, index: Int) -> Int {
+pub spec fn Search.recalled_edits(self, index: Int) -> Int {
   if 0 <= index < @earlier.size { @earlier[index].edits } else { @latest.edits }
 }
 
@@ -170,7 +170,9 @@ pub proof fn earlier_is_right<T: Exact>(
 ) {
   require search.is_sound(a, b, equal, limits), 0 <= index < search.past().size
   claim is_frontier(a, b, equal, search.direction, search.past()[index], limits)
-  claim search.past()[index].edits == search.edits_at(index) < search.edits_at(index + 1)
+  claim search.past()[index].edits
+    == search.recalled_edits(index)
+    < search.recalled_edits(index + 1)
 }
 
 pub proof fn tighter_limits<T: Exact>(

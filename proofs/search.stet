@@ -36,7 +36,7 @@ spec fn is_trimmed<T: Exact>(
   x0 == x or y0 == y or not (is_pair(a, b, equal, x0, y0) or is_pair(a, b, equal, x - 1, y - 1))
 }
 
-spec fn end_of(anchor: Anchor) -> Point {
+spec fn anchor_end(anchor: Anchor) -> Point {
   Point { ..anchor.start, kept: min(anchor.start.kept + anchor.size, 1 << 56) }
 }
 
@@ -75,7 +75,7 @@ proof fn past_anchor<T: Exact>(
   spec kept = max(start.kept, anchor.start.kept + anchor.size)
 
   require is_leg(a, b, equal, whole, start, end), is_anchor(a, b, equal, :forward, whole, anchor)
-  require edits_at(start) == edits_to(anchor) < edits_at(end)
+  require edits_at(start) == edits_at(anchor.start) < edits_at(end)
 
   claim kept <= end.kept and is_leg(a, b, equal, whole, Point { ..start, kept }, end)
   claim is_diagonal(
@@ -88,7 +88,7 @@ proof fn past_anchor<T: Exact>(
   )
 
   if kept > start.kept {
-    through_anchor(a, b, equal, whole, start, end, anchor, end_of(anchor))
+    through_anchor(a, b, equal, whole, start, end, anchor, anchor_end(anchor))
     all_match(
       a,
       b,
@@ -113,7 +113,7 @@ proof fn short_of_anchor<T: Exact>(
   spec kept = min(end.kept, anchor.start.kept)
 
   require is_leg(a, b, equal, whole, start, end), is_anchor(a, b, equal, :forward, whole, anchor)
-  require edits_at(start) < edits_to(anchor) == edits_at(end)
+  require edits_at(start) < edits_at(anchor.start) == edits_at(end)
 
   claim is_leg(a, b, equal, whole, start, Point { ..end, kept })
   claim is_diagonal(a, b, equal, end.deletes + kept, end.inserts + kept, end.kept - kept)
@@ -139,18 +139,18 @@ proof fn next_anchor<T: Exact>(
   spec kept = anchor.start.kept
 
   require is_leg(a, b, equal, whole, start, end), is_anchor(a, b, equal, :forward, whole, anchor)
-  require edits_at(start) < edits_to(anchor) < edits_at(end)
+  require edits_at(start) < edits_at(anchor.start) < edits_at(end)
 
   claim kept + anchor.size <= end.kept
     and is_diagonal(a, b, equal, deletes + kept, inserts + kept, anchor.size)
   claim is_leg(a, b, equal, whole, start, anchor.start)
     and is_leg(a, b, equal, whole, anchor.start, end)
-  claim is_leg(a, b, equal, whole, start, end_of(anchor))
-    and is_leg(a, b, equal, whole, end_of(anchor), end)
+  claim is_leg(a, b, equal, whole, start, anchor_end(anchor))
+    and is_leg(a, b, equal, whole, anchor_end(anchor), end)
 
   about_anchor(a, b, equal, whole, anchor)
   through_anchor(a, b, equal, whole, start, end, anchor, anchor.start)
-  through_anchor(a, b, equal, whole, start, end, anchor, end_of(anchor))
+  through_anchor(a, b, equal, whole, start, end, anchor, anchor_end(anchor))
   all_match(a, b, equal, deletes + kept, inserts + kept, anchor.size)
 }
 

@@ -6,6 +6,8 @@ import ../lcs { Equality, cut, lcs }
 import ../meeting { Point }
 import ./furthest { after_arrival, arrival, at_most_longest, furthest, reaches }
 
+pub spec fn edits_at(point: Point) -> Int { point.deletes + point.inserts }
+
 // Whether a shortest path through the whole grid does what `end` says.
 pub spec fn is_end<T: Exact>(a: [T], b: [T], equal: Equality<T>, end: Point) -> Bool {
   end.deletes + end.kept == a.size
