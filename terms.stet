@@ -159,7 +159,9 @@ spec fn are_grouped<T>(runs: [Run<T>], hunks: [Hunk<T>], context: Int, leads: [I
 }
 
 // The leads of hunks that have no headings.
-spec fn usual_leads<T>(runs: [Run<T>], context: Context) -> [Int] { runs.map(_ => context) }
+spec fn usual_leads<T>(runs: [Run<T>], context: Context) -> [Int] {
+  leads_by(runs, (_, _) => context)
+}
 
 // Whether the hunks have just the usual context on each side of their changes.
 pub spec fn have_context<T>(runs: [Run<T>], hunks: [Hunk<T>], context: Context) -> Bool {

@@ -2,13 +2,11 @@
 
 part of myers
 
-// Whether two lists of leads show as much of each kept run that comes before a change.
-spec fn show_as_much<T>(runs: [Run<T>], leads: [Int], others: [Int]) -> Bool {
-  every at in 1..runs.size {
-    size = runs[at - 1].items.size
-    runs[at - 1].action is not :keep
-      or min(size, lead_at(leads, at)) == min(size, lead_at(others, at))
-  }
+// Whether two lists of leads show as much of any kept run that's just before the run at this index.
+spec fn shows_as_much<T>(runs: [Run<T>], at: Int, leads: [Int], others: [Int]) -> Bool {
+  kept = runs.get(at - 1) else return true
+  kept.action is not :keep
+    or min(kept.items.size, lead_at(leads, at)) == min(kept.items.size, lead_at(others, at))
 }
 
 // Asking for more than the whole of a kept run makes no difference to a hunk.
@@ -19,12 +17,31 @@ proof fn still_shows_group<T>(
   leads: [Int],
   others: [Int],
 ) {
-  require show_as_much(runs, leads, others), shows_group(runs, hunk, context, leads)
+  require every at in 1..runs.size { shows_as_much(runs, at, leads, others) }
+  require shows_group(runs, hunk, context, leads)
   claim shows_group(runs, hunk, context, others)
 }
 
-// The hunks are those that searching all the way back from each change would give, since `reach`
-// only stops short of a heading where it takes the whole kept run.
+// `reach` only stops short of a heading where it takes the whole kept run.
+proof fn reaches_far_enough<T>(
+  before: [T],
+  kept: Run<T>,
+  change: Run<T>,
+  first_heading: Int,
+  context: Context,
+  is_heading: HeadingTest<T>,
+) {
+  spec size = kept.items.size
+
+  require before.find_where(is_heading) == first_heading, kept.action is :keep
+  require are_from([kept, change], before), run_end(kept).0 == change.before_at
+  require not change.items.is_empty(), run_end(change).0 <= before.size
+
+  claim min(size, max(context, reach(kept, change, first_heading, is_heading)))
+    == min(size, heading_lead(before, change, context, is_heading))
+}
+
+// So the hunks are those that searching all the way back from each change would give.
 proof fn finds_headings<T>(
   script: Script<T>,
   hunks: [Hunk<T>],
@@ -43,7 +60,13 @@ proof fn finds_headings<T>(
 
   claim are_headed(script, hunks, context, is_heading)
 
-  prove show_as_much(runs, leads, wanted)
+  prove every at in 1..runs.size { shows_as_much(runs, at, leads, wanted) } by {
+    if script.before.find_where(is_heading) is some(first_heading)
+        and runs[at - 1].action is :keep {
+      reaches_far_enough(script.before, runs[at - 1], runs[at], first_heading, context, is_heading)
+    }
+  }
+
   prove every hunk in hunks { shows_group(runs, hunk, context, wanted) } by {
     still_shows_group(runs, hunk, context, leads, wanted)
   }
