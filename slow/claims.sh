@@ -2,14 +2,8 @@
 # Proves a user's own claims about a diff and a merge of their own type. Their proof checks the
 # package's lemmas again, and can refuse one that passes here.
 set -eu
-package=$PWD
-folder=$(mktemp -d)
-trap 'rm -rf "$folder"' EXIT
-stet new "$folder/user" tool empty
-cd "$folder/user"
-stet add "$package" libs/myers
+. test/user_program.sh
 
-rm -f src/*.tests
 cat > src/main.stet <<END
 import libs/myers
 

@@ -5,14 +5,8 @@
 # The program's equality could overflow, so the package's claims can't be proved for it. It has no
 # claims of its own, and mustn't be asked to. It would be if a `pub` function had a `proved require`.
 set -eu
-package=$PWD
-folder=$(mktemp -d)
-trap 'rm -rf "$folder"' EXIT
-stet new "$folder/user" tool empty
-cd "$folder/user"
-stet add "$package" libs/myers
+. test/user_program.sh
 
-rm -f src/*.tests
 cat > src/main.stet <<END
 import libs/myers
 
