@@ -1,7 +1,8 @@
 # myers
-Shortest diffs between sequences of any type, by the linear-space form of the Myers algorithm. You supply two sequences and an equality, and get a script of what to keep, delete and insert. Its changes can be grouped into hunks with context and headings, and two edited versions of one sequence can be merged.
+This Stet package compares two sequences of any type, and finds the fewest deletions and insertions that turn the first into the second. You decide when two items are equal, so it can ignore case or compare only ids. A review tool can use it to show changed lines, and a list view to work out which rows to update. It can also merge two edited versions of one sequence.
 
-Add the package to your program with `stet add PATH/TO/THIS/FOLDER libs/myers`, and then:
+## Making a diff
+Add the package to your program with `stet add PATH/TO/THIS/FOLDER libs/myers`. Then give `diff` two sequences and an equality. It returns a *script*, which says what to keep, delete and insert. A script's changes can be grouped into *hunks*, which have some kept items around them as context.
 
 ```stet
 import libs/myers
@@ -11,33 +12,41 @@ fn main() {
   after = ["RED", "Pink", "BLUE", "GRAY"]
   script = myers.diff(before, after, (a, b) => a.equals_no_case_ascii(b))
 
-  // This prints keep ["Red"], delete ["Green"], insert ["Pink"] and keep ["Blue"].
   for hunk in script.hunks(1) {
     for run in hunk.runs { Console.print("{run.action.name} {run.items}") }
   }
 
-  Console.print("{script.apply(before)}")  // ["Red", "Pink", "Blue", "Gray"]
+  Console.print("{script.apply(before)}")
 }
 ```
 
-demo/main.stet has a review tool that prints changed lines, and a list view that works out which rows to update. Build it with `stet build demo/main.stet -o tmp/demo`.
+It prints the one hunk, and then the result of applying the script:
 
-## Calls
+```text
+keep ["Red"]
+delete ["Green"]
+insert ["Pink"]
+keep ["Blue"]
+["Red", "Pink", "Blue", "Gray"]
+```
+
+demo/main.stet has a small review tool and a list view. Build it with `stet build demo/main.stet -o tmp/demo`.
+
 | Call | What it gives |
 |-|-|
 | `diff(before, after, equal)` | A shortest script. `equal` gets an item of `before` and then one of `after`. It has to be pure, but needn't be symmetric or transitive. |
 | `script.runs` | The runs, in order. Each has an `action` (`:keep`, `:delete` or `:insert`), its `items`, and its position in each sequence, from 0: `before_at` to `before_end()`, and `after_at` to `after_end()`. |
-| `script.edit_count()` | The number of items that are inserted or deleted. |
+| `script.edit_count()` | The number of *edits*, which are the items that are inserted or deleted. |
 | `script.apply(before)` | The second sequence, as a new list. |
-| `script.hunks(context)` | The changes, with up to `context` kept items on each side. Changes share a hunk if their contexts would overlap or touch. A negative context panics. Each hunk has `runs`, `before_at`, `before_size`, `after_at` and `after_size`. |
-| `script.hunks_with_headings(context, is_heading)` | The same sort of hunks, but the context before each change reaches back to its heading, as below. |
-| `apply_hunks(before, hunks)` | The first sequence with those hunks applied. Pass them all, or just the ones that a reviewer accepted. It fails with `OutOfOrder` if they're swapped or repeated, or if two from different scripts overlap or touch, context included. |
+| `script.hunks(context)` | The hunks, each with `runs`, `before_at`, `before_size`, `after_at` and `after_size`. |
+| `script.hunks_with_headings(context, is_heading)` | Hunks that also show each change's heading. |
+| `apply_hunks(before, hunks)` | The first sequence with just those hunks applied, such as the ones that a reviewer accepted. It fails with `OutOfOrder` if they're swapped or repeated, or if two from different scripts overlap or touch, context included. |
 
 - **A script borrows both sequences,** so no item is copied until you apply it, and it can't outlive them. Hunks borrow their script too, so a function has to return the script, and leave `hunks` to its caller.
 - **Kept items come from the first sequence,** so they keep whatever the equality ignored. The item that matched `run.items[i]` is `after[run.after_at + i]`.
-- **Applying goes by position.** A sequence of another size fails with `WrongSize`, but the items aren't compared again, so for a sequence that has changed since, merge instead.
-- **Hunks from different scripts can apply a shared change twice,** so merge instead.
 - **Ties are always broken the same way.** A common start is kept first, and then a common end. Where items are replaced, the deletion comes before the insertion.
+- **A hunk shows `context` kept items on each side,** or all that there are. Changes share a hunk just if their contexts would overlap or touch, so that at most twice the context lies between them. A negative context is the caller's mistake, and panics at the call.
+- **Applying goes by position.** A sequence of another size fails with `WrongSize`, but the items aren't compared again. Hunks from different scripts can also apply a shared change twice. So if the sequence has changed, or there are two scripts, merge instead.
 
 ## Headings
 To show which function or chapter each change is in, give a test that says whether an item is a heading:
@@ -50,17 +59,22 @@ fn main() {
   after = ["# Tea", "Boil.", "# Pancakes", "2 eggs", "flour", "milk", "Whisk.", "Fry."]
   script = myers.diff(before, after, (a, b) => a == b)
 
-  // This prints keep # Pancakes, 2 eggs, flour, milk / delete salt / keep Whisk.
   for hunk in script.hunks_with_headings(1, line => line.starts_with("#")) {
-    Console.print(hunk.runs.map(run => "{run.action.name} {run.items.join(", ")}").join(" / "))
+    for run in hunk.runs { Console.print("{run.action.name} {run.items.join(", ")}") }
   }
 }
 ```
 
-- A change is a deletion, an insertion, or a deletion with the insertion that replaces it. **Its heading is the nearest item before it in the first sequence that your test accepts.** But if the first item that it deletes is a heading, that one is its heading.
-- The context before a change reaches back to its heading, and includes it. If the heading is nearer than `context`, or there's none, the change gets the usual context. The context after it is as usual.
-- Hunks that would overlap or touch are still merged, so **all the changes under one heading share a hunk,** however far apart they are, and are applied or left out together.
-- Your test has to be pure. It's only given items of the first sequence, so an inserted item is never a heading.
+```text
+keep # Pancakes, 2 eggs, flour, milk
+delete salt
+keep Whisk.
+```
+
+- A *change* is a deletion, an insertion, or a deletion with the insertion that replaces it. **Its heading is the nearest item before it in the first sequence that your test accepts.** But if the first item that it deletes is a heading, that one is its heading.
+- The context before a change reaches back just to its heading, and includes it. If the heading is nearer than `context`, or there's none, the change gets the usual context. The context after it is as usual.
+- Contexts that would overlap or touch still share a hunk, so **all the changes under one heading are in one hunk,** however far apart they are, and are applied or left out together.
+- Your test has to be pure. It's only given items of the first sequence, each at most twice, so an inserted item is never a heading.
 
 ## Merging
 A merge takes a base and two versions of it, ours and theirs. To carry accepted hunks onto a file that has changed since, apply them to the base that they were made from, and merge that with the file:
@@ -85,39 +99,25 @@ fn main() {
     return
   }
 
-  // This prints Pancakes / 2 eggs / Flour / milk / salt / Whisk. / Fry. / Serve.
   Console.print(lines.join(" / "))
 }
+```
+
+```text
+Pancakes / 2 eggs / Flour / milk / salt / Whisk. / Fry. / Serve.
 ```
 
 **Their differences that the equality ignores aren't carried over,** like "WHISK." here. Ours stay in any item that both sides keep, like "Flour".
 
 | Call | What it gives |
 |-|-|
-| `merge(base, ours, theirs, equal)` | A merge, in which each side's changes come from `diff(base, side, equal)`, by the rule below. Where the sides are compared with each other, `equal` gets our item first. It borrows the three sequences, copies no item, and can't outlive them. |
-| `merge.regions` | The regions, in order. Each has a `kind`, its items in `base`, `ours` and `theirs`, and its positions from 0 in `base_at`, `ours_at` and `theirs_at`. None is empty in all three. |
+| `merge(base, ours, theirs, equal)` | A merge, in which each side's changes come from `diff(base, side, equal)`. Where the sides are compared with each other, `equal` gets our item first. It borrows the three sequences, copies no item, and can't outlive them. |
+| `merge.regions` | The regions, in order. Each has a `kind`, its items in `base`, `ours` and `theirs`, and its positions from 0 in `base_at`, `ours_at` and `theirs_at`. |
 | `merge.conflict_count()` | The number of regions that are conflicts. |
 | `merge.merged()` | The merged sequence, as a new list. If there are conflicts, it fails with `Conflicts`, which has their `count` and `first_base_at`. |
 | `merge.settled(choices)` | The merged sequence, given a choice for each conflict, in order: `:ours`, `:theirs` or `:items(list)`. With too few or too many, it fails with `WrongChoiceCount`. |
 
-Among repeating items, the sequences can't always show which one was edited. So **where both sides have edits, each keeps as many items as its script does, but the earliest that it can.** The script's kept pairs are taken in order:
-1. The pair's base item becomes the first one, after the previous pair as it now stands, that the equality accepts with the pair's side item.
-2. Its side item then becomes the first one, after that previous pair, that the equality accepts with the new base item.
-
-A base item is **fixed** if both scripts keep it, and those steps move neither of its two pairs. The fixed items cut the sequences into parts, including any before the first or after the last.
-- **In a part where only one script has edits, both are used just as they are.** If that's theirs, each item that it inserts is merged exactly as they wrote it, and each that it keeps is exactly ours. Ignoring case, "a-b", "z-b" and "a-xByb" merge to "z-xByb".
-- Where both have edits, each side keeps the earliest items, and all else is its changes.
-
-With a letter or dash for each item, the base "ab-cd", ours "Xb-F-cd" and theirs "ab-F-cd" merge to "Xb-F-cd", since both sides keep their first dash and insert "F-" after it. The rule has limits:
-- **If each side meant to add or remove a different one of the same repeats, that counts as one shared change.** If we remove the first dash of "a---b" and they remove the last, the merge is "a--b". Replacing one counts as removing it, so "00000000", "01000000" and "00000010" merge to "010000010", which is an item longer.
-- **A shortest script isn't always what its author did, so a merge with no conflict can still double, drop or misplace a change.** With "A--B--", "A--B--C--" and "B--C--", both sides added "C--". But their script replaces A with B and B with C, so the merge is "B--C--C--".
-- It doesn't choose between equally short scripts that keep different items. So now and then a stretch that both sides rewrote alike is still a conflict, as with "-bdaabad", "X-adaa" and "-adaa". Settling such a needless conflict can give what neither side wrote.
-- A merge doesn't recognize moves. A row that both sides move can appear twice.
-- If they move or delete an item, any edit of ours to it that the equality ignores is lost.
-
-An `:unchanged` region is a longest stretch of base items that both sides keep, with no insertion among them. All that lies between two of those, or before the first or after the last, is judged as one stretch, so changes that overlap or touch are judged together:
-
-| Kind | Who changed the stretch | Whose items are merged |
+| Kind of region | Who changed it | Whose items are merged |
 |-|-|-|
 | `:unchanged` | Neither side | Ours |
 | `:ours` | Only we did | Ours |
@@ -125,12 +125,20 @@ An `:unchanged` region is a longest stretch of base items that both sides keep, 
 | `:shared` | Both, and their items are equal pair by pair. There may be none | Ours |
 | `:conflict` | Both, and their items differ | You choose |
 
-The items that the sides have alike at a conflict's start, and then those left alike at its end, are split off as shared regions with no base items. The conflict keeps all the base items, and stays even if one side then has none.
+### Limits of a merge
+Here each letter, digit or dash is an item, and the sequences are in the order base, ours, theirs.
+- **A shortest script isn't always what its author did, so a merge with no conflict can still double, drop or misplace a change.** With "A--B--", "A--B--C--" and "B--C--", both sides added "C--". But their script replaces A with B and B with C, so the merge is "B--C--C--".
+- **If each side meant to add or remove a different one of the same repeats, that counts as one shared change.** If we remove the first dash of "a---b" and they remove the last, the merge is "a--b". Replacing one counts as removing it, so "00000000", "01000000" and "00000010" merge to "010000010", which is an item longer.
+- A merge doesn't choose between equally short scripts that keep different items. So now and then a stretch that both sides rewrote alike is still a conflict, as with "-bdaabad", "X-adaa" and "-adaa". Settling such a needless conflict can give what neither side wrote.
+- It doesn't recognize moves, so a row that both sides move can appear twice.
+- If they move or delete an item, any edit of ours to it that the equality ignores is lost.
 
 ## Speed
-Time grows with the combined length times the number of edits. Working memory is at most a few hundred bytes for each edit, on top of about 1 MB that's only touched as it's needed. It never settles for a longer script to save time, so limit the size of input that you don't trust. A diff runs on your own thread, so its items can be of any type. To use more cores, compare several pairs at once with `parallel.map`.
+The search is the linear-space form of the Myers algorithm. Its time grows with the combined length times the number of edits. It never settles for a longer script to save time, so limit the size of input that you don't trust. Finding hunks with headings takes time linear in the two lengths. Finding a merge's regions takes the time of its two diffs, and then time linear in the three lengths.
 
-These times are from bench/load.stet, and include the hunks or applying the script:
+Working memory is at most a few hundred bytes for each edit, on top of about 1 MB that's only touched as it's needed. A diff runs on your own thread, so to use more cores, compare several pairs at once with `parallel.map`.
+
+The first four times are from bench/load.stet, and include the hunks or applying the script. The rest are for integers, as in bench/main.stet.
 
 | Work | Edits | Time |
 |-|-:|-:|
@@ -138,73 +146,68 @@ These times are from bench/load.stet, and include the hunks or applying the scri
 | Two files of 100,000 lines | 54,000 | 0.6 s |
 | A rewritten file of 10,000 lines | 17,000 | 0.26 s |
 | 100 refreshes of a list of 50,000 rows | 67,000 | 0.2 s |
-
-These are from bench/main.stet, on integers:
-
-| Sequences | Edits | Time |
-|-|-:|-:|
 | A million items, 100 replaced | 200 | 2 ms |
+| Finding that script's hunks with headings | 200 | under 1 ms |
 | A million items, 10,000 replaced | 20,000 | 110 ms |
 | A million items against 10 others | 1,000,010 | 65 ms |
 | 20,000 items each, nothing in common | 40,000 | 230 ms |
-
-Finding hunks with headings gives your test each item at most twice, and takes time linear in the two lengths. For a million integers with 100 replaced, it's under 1 ms.
-
-Finding a merge's regions takes the time of its two diffs, and then time linear in the three lengths. For a million items with 100 replaced on each side, it's 5 ms in all.
+| Merging a million items, 100 replaced on each side | 400 | 5 ms |
 
 ## What's proved
-All of this is proved of `diff` and `merge` themselves, with the fast search.
+These promises are proved of the code that you call, with its fast search.
 
-Of a script:
-- Applying it to the first sequence gives the second: each item is the second's own, or one that the equality accepts in its place.
-- The number of edits agrees with the table-based method, and no script has fewer.
+**Scripts**
+- Applying a script to the first sequence gives the second: each item is the second's own, or one that the equality accepts in its place.
+- No script has fewer edits, and their number agrees with the slow table-based method.
 - The runs follow on from each other, cover both sequences, and hold the items at their positions. None is empty, neighbors have different actions, and no deletion directly follows an insertion.
-- `diff` ends. It doesn't panic unless the equality does, or the stack or memory runs out.
 
-Of its hunks, for any context from 0 up:
+**Hunks,** for any context from 0 up, and with any test for headings or none
 - Applying them all gives exactly what the script does.
-- Each change is in a hunk. Two neighboring changes share one just if at most twice the context lies between them.
-- A hunk shows as many kept items on each side as the context, or all that there are.
-- Its positions and sizes are right for both sequences, and its runs hold the items that are there. No item of either sequence is in two hunks.
+- Each change is in a hunk, together with any heading that it has and everything between them. No item of either sequence is in two hunks.
+- A hunk has just the context, and just the changes, that the rules above give it. Its positions and sizes are right for both sequences, and its runs hold the items that are there.
+- If the test accepts no item of the first sequence, the hunks are exactly those of `hunks`.
+- `apply_hunks` succeeds just if the hunks, from whatever scripts, are for a sequence of that size, are in order and don't touch. It then replaces each one's items and leaves the rest.
 
-Of its hunks with headings, for any context from 0 up and any test:
-- Applying them all gives exactly what the script does.
-- Each change is in a hunk. If it has a heading, that hunk has the heading and everything between them.
-- Before its first change, a hunk shows the usual context, or reaches back just to the heading if that's further. After its last, it shows the usual context. Two neighboring changes share a hunk just if those contexts would overlap or touch.
-- A hunk's positions, sizes and runs are right, as above, and no item of either sequence is in two hunks.
-- If the test accepts no item of the first sequence, they're exactly what `hunks` gives.
-
-Of a merge, which works from one script for each side:
-- Each script turns the base into its side, with the fewest edits. If either side has no edits, they're the two scripts that `diff` gives. And in a part where only one diff has edits, each keeps just the pairs that its diff does.
+**Merges,** which work from one script for each side
+- Each script turns the base into its side with the fewest edits. If either side has no edits, they're the two that `diff` gives.
 - The regions cover each of the three sequences once, in order, and hold the items at their positions. None is empty in all three.
-- Both scripts keep an unchanged region, with no edit inside it. No two are neighbors, and no other region has a base item that both keep.
-- In a region of ours or of theirs, that side made a change and the other made none. It has only unchanged regions as neighbors.
-- In a shared region, the sides' items are equal pair by pair. Both sides made a change there, or else it has no base items and is next to a conflict.
-- In a conflict, the sides' items differ. Both sides made a change there, or in the shared items that were split off it.
-- In a merge with no conflicts, an edit of ours and one of theirs that overlap or touch lie wholly in one shared region, whose items are merged once.
-- `merged` fails just if there's a conflict, and `settled` just if there isn't exactly one choice for each. Otherwise you get their items for a region of theirs, your choice for a conflict, and our items for the rest.
-- In a part where only their diff has edits, each item that it inserts is merged exactly as they wrote it, and each that it keeps is exactly ours. Finding which items are fixed, and so where the parts are, is only tested.
+- Each region's kind is true of the two scripts, as the table of kinds says. Unchanged regions take turns with the others, and no other has a base item that both sides keep. Shared items that are split off a conflict are equal pair by pair, but otherwise count as part of it here.
+- `merged` fails just if there's a conflict, and `settled` just if there isn't exactly one choice for each. Otherwise you get the items that the table of kinds names.
+- If there's no conflict, an edit of ours and one of theirs that overlap or touch lie wholly in one shared region, whose items are merged once.
+- In a part of the base (see the last section) where only one diff has edits, each script keeps just the pairs that its diff does. If that diff is theirs, each item that it inserts is merged exactly as they wrote it, and each that it keeps is exactly ours. Finding which items are fixed, and so where the parts are, is only tested.
 - If their script has no edits, you get exactly ours. If ours is the base itself and has no edits, you get exactly what applying their script gives.
-- `merge` ends, and doesn't panic unless the equality does, or the stack or memory runs out. `conflict_count`, `merged` and `settled` never panic.
 
-Of the other calls:
-- `apply_hunks` takes any hunks, even from different scripts. It succeeds just if they're for a sequence of that size, are in order and don't touch, and then it replaces each one's items and leaves the rest.
-- `edit_count`, `apply` and `apply_hunks` never panic. Nor does `hunks`, unless the context is negative. That's the caller's mistake, and panics at the call. The same goes for `hunks_with_headings`, unless your test panics.
+**Ending and panics**
+- `diff` and `merge` end, and don't panic unless the equality does, or the stack or memory runs out.
+- `edit_count`, `apply`, `apply_hunks`, `conflict_count`, `merged` and `settled` never panic. Nor do `hunks` and `hunks_with_headings`, unless the context is negative or your test panics.
 
-Where the proofs stop:
-- In a merge, a side's changes and edits mean those of its script, which may not be what its author did. So **it isn't proved that a change which both authors made is merged once.** That needs both scripts to put it in the same place, and they don't always, as the limits under "Merging" show.
-- They're checked for sequences of Int, of any length, with any relation as the equality and any set of items as the headings. Other types run the same generic code. A claim on your own function that calls `diff` or `merge` has them checked for your type, but only those that it rests on. That takes a minute or so, and needs an equality that can't panic. slow/claims.sh has an example.
-- They don't say which of the equally short scripts you get, or how much time, memory or stack any call takes. Since the stack's depth isn't proved, a program under `must not panic` can't call `diff` or `merge`. One under `must only panic explicitly` can.
+**Where the proofs stop**
+- In a merge, a side's changes are those of its script. So **it isn't proved that a change which both authors made is merged once,** and the limits of a merge show that it isn't always.
+- The proofs are checked for sequences of Int, of any length, with any relation as the equality and any set of items as the headings. Other types run the same generic code. A claim on your own function that calls `diff` or `merge` has the proofs that it rests on checked for your type. That takes a minute or so, and needs an equality that can't panic. slow/claims.sh has an example.
+- The stack's depth isn't proved, so a program under `must not panic` can't call `diff` or `merge`. One under `must only panic explicitly` can.
 
-proved.stet and the claims on the calls state these promises, in the terms of terms.stet, merge_terms.stet and lcs.stet. proofs/ has the reasons.
+proved.stet and the claims on the calls state these promises, and proofs/ has the reasons.
 
 ## What's only tested
-- The choice among equally short scripts. It's checked on examples, and keeping a common start and end on generated edits. `diff` is also compared with the plain search in plain.stet on every pair of short words, on generated edits and relations, and on the benchmark's load. Small limits make short sequences leap, go back to steps and replay, as long ones do.
-- That our edits elsewhere don't change which items are merged where only they have edits, if unchanged items that don't repeat lie between. It's checked on generated repeats, with a mark on each item that the equality ignores.
-- Which items of a merge are fixed, that each side keeps the earliest items just in the parts where both have edits, that a stretch which both sides changed makes at most one conflict, and how much is split off it. Merges are compared with a plain version that goes item by item, on every three short words and on generated edits and relations.
-- That the same insertion or deletion among repeats is merged once, if unchanged items that don't repeat separate it from the sides' other changes.
-- Time, by counting comparisons. That includes repeating items with over a thousand edits, which is enough to leap and replay, and what a merge compares beyond its two diffs.
-- That a test for headings is only given items of the first sequence, and each at most twice.
-- Memory, by measuring whole diffs of up to four million items or 300,000 edits, hunks with headings for four million, and two merges of four million, one of them all repeats (test/memory.sh). Each is allowed 8 MB, and 300 bytes for each edit.
-- Which failure `apply_hunks` reports, and the numbers in a failure.
-- That the package compiles once it's added to a program (test/install.sh), and that a claim there can rest on `diff`, `hunks_with_headings` or `merge` (slow/claims.sh). test/readme.sh runs the examples of headings and a merge above.
+- **The choice among equally short scripts** is checked on examples, and keeping a common start and end on generated edits. `diff` is also compared with the plain search in plain.stet on every pair of short words, on generated edits and relations, and on the benchmark's load. Small limits make short sequences go through the code that long ones do.
+- **The finer rules of merging** are checked against a plain version, on every three short words and on generated edits and relations. Only those tests show that the earliest items are kept where both sides have edits, that a stretch makes at most one conflict, and how much is split off it.
+- **Edits that are far apart** are checked on generated repeats, with unchanged items that don't repeat between them. The same insertion or deletion is then merged once, and our edits elsewhere don't change which items are merged where only they have edits.
+- **Time** is checked by counting comparisons, including for repeating items with over a thousand edits, and for what a merge compares beyond its two diffs. So is which items a test for headings is given, and how often.
+- **Memory** is measured for diffs of up to four million items or 300,000 edits, for hunks with headings, and for two merges of four million items (test/memory.sh). Each is allowed 8 MB, and 300 bytes for each edit.
+- **Failures** are checked on examples, for which one `apply_hunks` reports and for the numbers in each.
+- **Using the package** is checked by adding it to a program (test/install.sh), by resting a claim there on `diff`, `hunks_with_headings` and `merge` (slow/claims.sh), and by running this page's three examples (test/readme.sh).
+
+## The finer rules of merging
+### Which items each side changed
+Among repeating items, the sequences can't always show which one was edited. So **where both sides have edits, each keeps as many items as its diff does, but the earliest that it can.** A diff's kept pairs are taken in order:
+1. The pair's base item becomes the first one, after the previous pair as it now stands, that the equality accepts with the pair's side item.
+2. Its side item then becomes the first one, after that previous pair, that the equality accepts with the new base item.
+
+A base item is **fixed** if both diffs keep it, and those steps move neither of its two pairs. The fixed items cut the sequences into **parts**, including any before the first or after the last.
+- In a part where both diffs have edits, each side keeps the earliest items, and all else is its changes. So "ab-cd", "Xb-F-cd" and "ab-F-cd" merge to "Xb-F-cd", since both sides keep their first dash and insert "F-" after it.
+- In a part where only one has edits, both are used just as they are. So ignoring case, "a-b", "z-b" and "a-xByb" merge to "z-xByb".
+
+### Where the regions end
+An unchanged region is a longest stretch of base items that both sides keep, with no insertion among them. All that lies between two of those, or before the first or after the last, is judged as one stretch, so changes that overlap or touch are judged together.
+
+The items that the sides have alike at a conflict's start, and then those left alike at its end, are split off as shared regions with no base items. The conflict keeps all the base items, and stays even if one side then has none.
