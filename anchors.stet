@@ -124,7 +124,6 @@ fn trace_search<T>(
   claim terminates
   claim are_traced(before, after, equal, search.direction, end, result, -1, edits)
 
-  proof latest_is_right(other, before, after, equal, others)
   own = search.frontier()
   opposite = other.frontier()
   low = own.edits - limits.deletes
@@ -283,7 +282,6 @@ fn Trace.step_back<T>(
   @low = max(@low - 1, previous.first)
   @high = min(@high, previous.end() - 1)
   spec wide = self
-  prove @has_needs(before, after, equal, direction)
   proof some_need(wide, before, after, equal, direction, old @low)
   @narrow()
   proof narrowed(wide, self, before, after, equal, direction)

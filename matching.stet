@@ -40,17 +40,6 @@ internal fn add_match<T>(
   } else {
     found.push(next)
   }
-
-  proof still_matches(
-    before,
-    after,
-    equal,
-    old found,
-    found,
-    next.before_at,
-    next.after_at,
-    next.size,
-  )
 }
 
 // How many items match at the start or the end of the part of the grid from (x0, y0) to (x, y).
@@ -138,19 +127,4 @@ pub spec fn is_with_match(found: [Match], next: [Match], x: Size, y: Size, size:
   } else {
     next == found + [Match { before_at: x, after_at: y, size }]
   }
-}
-
-pub proof fn still_matches<T: Exact>(
-  a: [T],
-  b: [T],
-  equal: Equality<T>,
-  found: [Match],
-  next: [Match],
-  x: Size,
-  y: Size,
-  size: Size,
-) {
-  require are_matches(a, b, equal, found, x, y), is_with_match(found, next, x, y, size)
-  require is_diagonal(a, b, equal, x, y, size)
-  claim are_matches(a, b, equal, next, x + size, y + size)
 }

@@ -73,9 +73,9 @@ internal fn Searches.meet<T>(edit self, before: [T], after: [T], equal: Equality
   @backward.start(before, after, equal)
   var ahead = Limits { deletes: before.size, inserts: after.size }, behind = ahead, may_leap = true
   loop {
-    // The prover can find these two, but they say why the loop works.
+    // The prover can find this, but it says why the loop works.
     invariant @forward.is_sound(before, after, equal, ahead)
-    invariant @backward.is_sound(before, after, equal, behind)
+      and @backward.is_sound(before, after, equal, behind)
     invariant @backward.edits() <= @forward.edits() <= @backward.edits() + 1
     invariant @forward.edits() + @backward.edits() <= fewest
     invariant allows_all(before, after, equal, end, half, ahead, behind)

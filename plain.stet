@@ -20,7 +20,7 @@ import ./lcs {
   Equality, common_prefix, common_suffix, cut, cut_at_waypoint, is_diagonal, lcs, sliced, two_edits,
   waypoint,
 }
-import ./matching { Match, are_matches, is_with_match, still_matches, total }
+import ./matching { Match, are_matches, is_with_match, total }
 
 // A place in the grid, after x items of `before` and y items of `after`.
 data Point { x: Size, y: Size }

@@ -130,7 +130,6 @@ fn Progress.add_leg<T>(
   if anchors.sum(anchor => anchor.size) == last.kept - first.kept {
     @add_anchors(before, after, equal, first, last, anchors)
   } else {
-    proof about_leg(before, after, equal, @whole, first, last)
     proof two_edits(before, after, equal, first.x(), first.y(), last.x(), last.y())
     middle = @midpoint(before, after, equal, first, last, anchors)
 
@@ -217,7 +216,6 @@ inline fn Progress.add_anchors<T>(
   for index, anchor in anchors {
     spec reached = if index == 0 { first } else { anchor_end(anchors[index - 1]) }
 
-    invariant @whole == old @whole and is_leg(before, after, equal, @whole, reached, last)
     invariant are_matches(
       before,
       after,

@@ -100,8 +100,6 @@ proof fn to_anchor<T: Exact>(
 
   Point { deletes, inserts, kept } = point
   on_diagonal(a, b, equal, whole, point)
-  prove is_live(a, b, equal, :forward, whole, edits_at(point) - inserts, inserts)
-  live_before(a, b, equal, :forward, whole, deletes, inserts)
   before_departure(a, b, equal, :forward, whole, deletes, inserts, kept)
   if point != target {
     next = if kept < departure(a, b, equal, :forward, whole, deletes, inserts) {

@@ -183,7 +183,6 @@ proof fn first_crossing<T: Exact>(
     }
 
     one_is_live(a, b, equal, end, front.edits)
-    prove crosses(front, back, a.size, b.size, some_live(a, b, equal, end, front.edits))
   }
 
   if found is some(crossing) {

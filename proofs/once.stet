@@ -69,7 +69,6 @@ proof fn in_one_region<T>(
 
     spec next = regions.find_where(region => region.kind is :unchanged and region.base_at >= place)
       else regions.size
-    prove every region in regions { region.kind is not :conflict }
     prove every region in regions {
       if region.kind is :unchanged {
         region.base.size > 0 and region.base.size == region.ours.size == region.theirs.size

@@ -62,8 +62,8 @@ pub proof fn gives_their_part<T>(
       spec end = region_end(region)
 
       // Its neighbors are unchanged, so their script has a pair on each side of it.
-      if at > 0 { prove regions[at - 1].kind is :unchanged }
-      if at < regions.size - 1 { prove regions[at + 1].kind is :unchanged }
+      prove (at == 0 or regions[at - 1].kind is :unchanged)
+        and (at == regions.size - 1 or regions[at + 1].kind is :unchanged)
 
       inserts_the_same(their_runs, their_diff, region.base_at, region.theirs_at, end.0, end.2)
     }

@@ -244,3 +244,18 @@ proof fn searches_meet<T: Exact>(
   reaches(a, b, equal, :forward, ahead - inserts, inserts, frontiers.forward[inserts], count)
   reaches(a, b, equal, :backward, behind - other, other, frontiers.backward[other], kept - count)
 }
+
+proof fn still_matches<T: Exact>(
+  a: [T],
+  b: [T],
+  equal: Equality<T>,
+  found: [Match],
+  next: [Match],
+  x: Size,
+  y: Size,
+  size: Size,
+) {
+  require are_matches(a, b, equal, found, x, y), is_with_match(found, next, x, y, size)
+  require is_diagonal(a, b, equal, x, y, size)
+  claim are_matches(a, b, equal, next, x + size, y + size)
+}

@@ -332,23 +332,15 @@ proof fn spanned_is_as_diffed(own: [Placement], other: [Placement], x: Int, x_en
     every b: Int { chosen_holds(own, other, a, b) == diffed_holds(own, a, b) }
   }
 
+  // No pair moves past an unmoved one, so a match that has moved is all inside the part or outside.
   prove every at in 0..own.size {
     chosen_at(own, other, at) == own[at].diffed
       or (is_clear_of(chosen_at(own, other, at), x, x_end)
         and is_clear_of(own[at].diffed, x, x_end))
-  } by {
-    if not is_unmoved(own, at) { moved_in_or_out(own, at, x, x_end) }
   }
 }
 
 // Whether a match has none of the base's items in x..x_end, nor the one on either side.
 spec fn is_clear_of(each: Match, x: Int, x_end: Int) -> Bool {
   match_end(each).0 < x or x_end < each.before_at
-}
-
-// No pair moves past an unmoved one.
-proof fn moved_in_or_out(own: [Placement], at: Int, x: Int, x_end: Int) {
-  require are_complete(own), encloses(own, x, x_end), 0 <= at < own.size, not is_unmoved(own, at)
-  claim (is_clear_of(own[at].diffed, x, x_end) and is_clear_of(own[at].earliest, x, x_end))
-    or (x <= gap_start(own, at) and gap_end(own, at) <= x_end and not is_spanned(own, x, x_end))
 }
