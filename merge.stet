@@ -110,7 +110,6 @@ fn Versions.merge(self, our_runs: [Run<T>], their_runs: [Run<T>], equal: Equalit
     high = min(our_run.before_end(), their_run.before_end())
     if our_run.action is :keep and their_run.action is :keep and low < high {
       next = Edge { place: kept_place(our_run, their_run, low), our_at, their_at }
-
       @add_stretch(edit regions, our_runs, their_runs, done, next, equal)
       done = Edge { ..next, place: kept_place(our_run, their_run, high) }
       regions.push(@region(:unchanged, next.place, done.place))

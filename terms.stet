@@ -277,7 +277,7 @@ spec fn heading_of<T>(before: [T], change: Run<T>, is_heading: HeadingTest<T>) -
 }
 
 // A change's lead is the usual context, or reaches back to its heading if that's further.
-spec fn heading_lead<T>(
+pub spec fn heading_lead<T>(
   before: [T],
   change: Run<T>,
   context: Context,
