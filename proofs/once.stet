@@ -82,6 +82,8 @@ proof fn in_one_region<T>(
       and run_end(our_runs[i]).1 <= region_end(home).1
       and run_end(their_runs[j]).1 <= region_end(home).2
     prove next == 1 or (regions[next - 2].kind is :unchanged and regions[next - 2].base_at < place)
+
+    // Both sides changed that region, and there are no conflicts.
     prove home.kind is :shared
   }
 }
